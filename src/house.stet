@@ -1,0 +1,62 @@
+// The house, which runs on mains power, takes in readings and gives receipts for them.
+import ./readings { Reading, Receipt, Round, SensorId }
+
+// Which of one sensor's readings have arrived. They may come in any order, and more than once.
+pub type Arrivals { pub readonly complete_below: Size = 0, after_gap: Set<Size> = Set() }
+
+pub fn Arrivals.has(self, number: Size) -> Bool {
+  number < @complete_below or @after_gap.has(number)
+}
+
+// Returns true if this is the first time that the reading has arrived.
+fn Arrivals.add(edit self, number: Size) -> Bool {
+  claim result == not (old self).has(number)
+  claim every other: Size { @has(other) == ((old self).has(other) or other == number) }
+
+  if @has(number) { return false }
+  @after_gap.add(number)
+  while @after_gap.swap_remove(@complete_below) {
+    invariant every other: Size { @has(other) == ((old self).has(other) or other == number) }
+
+    @complete_below += 1
+  }
+
+  true
+}
+
+// What the house has heard of one sensor.
+pub type Record {
+  pub readonly arrivals: Arrivals = Arrivals {},
+  pub readonly delivered: Int = 0,
+  pub readonly total_delay: Int = 0,    // in rounds, from taking each reading to its first arrival
+  pub readonly heard_until: Round = 0,  // when the newest reading here was taken
+}
+
+pub type House { pub readonly records: List<Record> }
+
+pub fn House.new(sensor_count: Size) -> House {
+  House { records: List.filled(sensor_count, Record {}) }
+}
+
+pub fn House.take_in(edit self, reading: Reading, round: Round) {
+  require reading.sensor < @records.size
+
+  edit record = @records[reading.sensor]
+  if not record.arrivals.add(reading.number) { return }
+  record.delivered += 1
+  record.total_delay += round - reading.taken_in
+  record.heard_until = max(record.heard_until, reading.taken_in)
+}
+
+pub fn House.receipt_for(self, sensor: SensorId) -> Receipt {
+  require sensor < @records.size
+  claim result.sensor == sensor
+  claim every number in 0..result.below { @records[sensor].arrivals.has(number) }
+
+  Receipt { sensor, below: @records[sensor].arrivals.complete_below }
+}
+
+// Returns the answer to an upload, which is a receipt for each sensor that had a reading in it.
+pub fn House.receipts_for(self, upload: [Reading]) -> List<Receipt> {
+  Set.of(upload.map(reading => reading.sensor)).map(sensor => @receipt_for(sensor))
+}
