@@ -1,0 +1,35 @@
+// What the sensors say on the air.
+import ./battery { Energy }
+import ./readings { Held, Reading, Receipt, SensorId }
+
+pub type Standing = searching | attached(SensorId) | collecting | resigning
+
+// What a sensor says about itself at the head of every whisper.
+pub data Status {
+  id: SensorId,
+  // This is the charge at the start of the round. If a sensor compared its current charge with what
+  // a neighbor said a moment ago, each could think that the other had more, and wait for it.
+  charge: Energy,
+  standing: Standing,
+  is_fit: Bool,  // It has enough charge to be a collector.
+}
+
+// A cheap broadcast, which every sensor in range may hear.
+pub data Whisper { from: Status, body: Body }
+
+pub type Body =
+  | hello                                              // from a sensor with no collector
+  | report(to: SensorId, readings: List<Reading>)      // from a member to its collector
+  | beacon(held: List<Held>, receipts: List<Receipt>)  // from a collector to its members
+
+// Returns how many readings, acknowledgments and receipts a whisper carries.
+pub fn Body.item_count(self) -> Size {
+  match self {
+    :hello => 0
+    :report(_, readings) => readings.size
+    :beacon(held, receipts) => held.size + receipts.size
+  }
+}
+
+// A costly message to the house.
+pub data Upload { readings: List<Reading>, has_no_successor: Bool = false }

@@ -1,0 +1,69 @@
+// What one sensor has overheard of the others, and the choices that it makes from that.
+import ./messages { Status }
+import ./readings { Round, SensorId }
+
+// A neighbor that goes unheard for this many whole rounds is taken for dead.
+const silent_rounds = 4
+
+data Heard { status: Status, round: Round }
+
+pub type Neighbors { latest: Map<SensorId, Heard> = Map() }
+
+pub fn Neighbors.new() -> Neighbors { Neighbors {} }
+
+pub fn Neighbors.note(edit self, status: Status, round: Round) {
+  @latest[status.id] = Heard { status, round }
+}
+
+// Call this as `round` begins.
+pub fn Neighbors.forget_silent(edit self, round: Round) {
+  @latest.retain((_, heard) => round - heard.round <= silent_rounds)
+}
+
+pub fn Neighbors.statuses(self) -> List<Status> { @latest.map((_, heard) => heard.status) }
+
+// More charge wins, and a tie goes to the sensor that's listed first.
+pub fn outranks(a: Status, b: Status) -> Bool {
+  a.charge > b.charge or (a.charge == b.charge and a.id < b.id)
+}
+
+// Returns the neighbor with the most charge among those that `qualifies` accepts.
+fn richest(neighbors: [Status], qualifies: fn(Status) -> Bool) -> Status? {
+  var best: Status? = none
+  for neighbor in neighbors {
+    if not qualifies(neighbor) { continue }
+    if best is some(leader) and not outranks(neighbor, leader) { continue }
+    best = neighbor
+  }
+
+  best
+}
+
+// A member reports to the collector that has the most charge.
+pub fn choose_collector(neighbors: [Status]) -> Status? {
+  claim (result is none) == neighbors.all(other => other.standing is not :collecting)
+  claim if result is some(chosen) {
+    neighbors.has(chosen) and chosen.standing is :collecting and every other in neighbors {
+      if other.standing is :collecting { other.charge <= chosen.charge }
+    }
+  }
+
+  richest(neighbors, neighbor => neighbor.standing is :collecting)
+}
+
+// A sensor with no collector in range becomes one, unless a neighbor with more charge is about to.
+pub fn should_stand(me: Status, neighbors: [Status]) -> Bool {
+  me.is_fit and not neighbors.any(other => match other.standing {
+    :collecting => true
+    :searching => other.is_fit and outranks(other, me)
+    :attached(_) | :resigning => false
+  })
+}
+
+// Two fit sensors that are searching, and hear only each other, neither both stand nor both wait.
+pub proof fn exactly_one_of_a_pair_stands(a: Status, b: Status) {
+  require a.id != b.id and a.is_fit and b.is_fit
+  require a.standing is :searching and b.standing is :searching
+  claim should_stand(a, [b]) != should_stand(b, [a])
+  claim if should_stand(a, [b]) { a.charge >= b.charge }
+}
