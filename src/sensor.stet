@@ -1,0 +1,189 @@
+// The rules that each sensor follows. A sensor knows only its own state and what it hears.
+//
+// A round is a series of time slots, and each has a method here. The network calls them in the
+// order that they're written in, and calls `hear` for each whisper that gets through.
+import ./battery { Battery, Energy, Purpose }
+import ./costs { Costs }
+import ./messages { Body, Standing, Status, Upload, Whisper }
+import ./neighbors { Neighbors, choose_collector, should_stand }
+import ./outbox { Outbox }
+import ./readings { Held, Reading, Receipt, Round, SensorId }
+
+// A sensor passes its readings again if this many uploads have brought no receipt.
+const uploads_before_retry = 3
+
+pub type Period = Int where 1 <= it <= 1_000_000  // in rounds
+
+// The settings that all the sensors share.
+pub data Rules { upload_every: Period }
+
+pub type Role = member | collecting | flat
+
+pub type Sensor {
+  pub readonly id: SensorId,
+  pub readonly battery: Battery,
+  pub readonly outbox: Outbox,
+  pub readonly role: Role = :member,
+  pub readonly collector: SensorId? = none,    // the one that this sensor is attached to
+  pub readonly backlog: Set<Reading> = Set(),  // collected, and not known to have reached the house
+  costs: Costs,
+  rules: Rules,
+  neighbors: Neighbors = Neighbors(),
+  round: Round = 0,
+  announced_charge: Energy,
+  has_settled: Bool = false,     // It has been a collector, or attached to one.
+  held: List<Held> = [],         // for this round's beacon
+  receipts: List<Receipt> = [],  // for this round's beacon
+}
+
+pub fn Sensor.new(id: SensorId, charge: Energy, costs: Costs, rules: Rules) -> Sensor {
+  Sensor {
+    id,
+    battery: Battery(charge),
+    outbox: Outbox(id),
+    costs,
+    rules,
+    announced_charge: charge,
+  }
+}
+
+// Takes the round's reading. A sensor that can no longer afford one is flat.
+pub fn Sensor.begin_round(edit self, round: Round) {
+  if @role is :flat { return }
+  @round = round
+  @announced_charge = @battery.remaining
+  @neighbors.forget_silent(round)
+  @outbox.wait_a_round(uploads_before_retry * @rules.upload_every)
+  if @try_pay(:sensing, @costs.sense) {
+    @outbox.add_reading(round)
+  } else if @role is :member {
+    @role = :flat
+  }
+}
+
+// A member passes its readings to a collector, or says hello if it knows of none. A collector adds
+// its own readings to its backlog.
+pub fn Sensor.report(edit self) -> Whisper? {
+  if @role is :collecting {
+    if @collect(copy @outbox.unpassed()) is some(held) { @outbox.note_held(held) }
+  }
+
+  if @role is not :member { return none }
+  @collector = choose_collector(@neighbors.statuses())?.id
+  collector = @collector else return @say(:hello)
+  @has_settled = true
+
+  // After a long time alone, there may be more readings than the battery can send.
+  var count = @outbox.unpassed().size
+  while count > 0 and @costs.to_whisper(count) > @battery.remaining { count /= 2 }
+  @say(:report(collector, @outbox.unpassed()[..count]))
+}
+
+// Returns true if the sensor has just made itself a collector.
+pub fn Sensor.stand(edit self) -> Bool {
+  if @role is not :member or @has_settled { return false }
+  if not should_stand(@status(), @neighbors.statuses()) { return false }
+  @become_collector()
+  true
+}
+
+pub fn Sensor.upload(edit self) -> Upload? {
+  if @role is not :collecting or @round % @rules.upload_every != 0 { return none }
+  if not @try_pay(:uploading, @costs.to_upload(@backlog.size)) { return none }
+  Upload { readings: @backlog.keys() }
+}
+
+// Takes the house's answer to the upload just made, which shows that the whole backlog arrived.
+pub fn Sensor.hear_house(edit self, receipts: [Receipt]) {
+  @note_receipts(receipts)
+  if @role is not :collecting { return }
+  @backlog.clear()
+  @receipts = receipts.filter(receipt => receipt.sensor != @id)
+}
+
+// A collector shows that it's there, acknowledges reports and passes on the house's receipts.
+pub fn Sensor.beacon(edit self) -> Whisper? {
+  if @role is not :collecting { return none }
+  @say(:beacon(replace(edit @held, []), replace(edit @receipts, [])))
+}
+
+// A collector that's running low tells the house that it has no successor, and sends its backlog.
+pub fn Sensor.conclude(edit self) -> Upload? {
+  if @role is not :collecting or @is_fit() { return none }
+  @battery.spend(:uploading, @costs.to_upload(@backlog.size))
+  last_word = Upload { readings: @backlog.keys(), has_no_successor: true }
+  @step_down()
+  last_word
+}
+
+pub fn Sensor.hear(edit self, whisper: Whisper) {
+  if @role is :flat or not @try_pay(:listening, @costs.listen) { return }
+  @neighbors.note(whisper.from, @round)
+  match whisper.body {
+    :hello => {}
+    :report(to, readings) => if to == @id and @role is :collecting {
+      if @collect(readings) is some(held) { @held.push(held) }
+    }
+    :beacon(all_held, receipts) => {
+      for held in all_held { @outbox.note_held(held) }
+      @note_receipts(receipts)
+    }
+  }
+}
+
+fn Sensor.note_receipts(edit self, receipts: [Receipt]) {
+  for receipt in receipts { @outbox.note_receipt(receipt) }
+}
+
+// Adds one sensor's readings to the backlog, for as long as the reserve can grow to cover them.
+fn Sensor.collect(edit self, readings: [Reading]) -> Held? {
+  var held: Held? = none
+  for reading in readings {
+    if not @backlog.has(reading) and @battery.remaining < @reserve_for(@backlog.size + 1) { break }
+    @backlog.add(reading)
+    held = Held { sensor: reading.sensor, below: reading.number + 1 }
+  }
+
+  held
+}
+
+fn Sensor.become_collector(edit self) {
+  @role = :collecting
+  @collector = none
+  @has_settled = true
+}
+
+fn Sensor.step_down(edit self) {
+  @role = :member
+  @backlog.clear()
+}
+
+// Returns the charge that a collector must keep back to leave the job with a backlog of this size.
+fn Sensor.reserve_for(self, readings: Size) -> Energy { @costs.to_upload(readings) }
+
+// A sensor is fit to collect if it could serve through an upload and still have its reserve.
+fn Sensor.is_fit(self) -> Bool {
+  @battery.remaining >= @reserve_for(@backlog.size) + @costs.to_serve(@backlog.size)
+}
+
+// Pays for a job, unless that would take more than the battery has, or touch a collector's reserve.
+fn Sensor.try_pay(edit self, purpose: Purpose, amount: Energy) -> Bool {
+  reserve = if @role is :collecting { @reserve_for(@backlog.size) } else { 0 }
+  if amount > @battery.remaining - reserve { return false }
+  @battery.spend(purpose, amount)
+  true
+}
+
+fn Sensor.say(edit self, take body: Body) -> Whisper? {
+  if not @try_pay(:whispering, @costs.to_whisper(body.item_count())) { return none }
+  Whisper { from: @status(), body }
+}
+
+fn Sensor.status(self) -> Status {
+  standing: Standing = match @role {
+    :collecting => :collecting
+    :member | :flat => if @collector is some(id) { :attached(id) } else { :searching }
+  }
+
+  Status { id: @id, charge: @announced_charge, standing, is_fit: @is_fit() }
+}
