@@ -18,15 +18,17 @@ pub data Status {
 pub data Whisper { from: Status, body: Body }
 
 pub type Body =
-  | hello                                              // from a sensor with no collector
-  | report(to: SensorId, readings: List<Reading>)      // from a member to its collector
+  | hello  // from a sensor with no collector
+  | report(to: SensorId, readings: List<Reading>)  // from a member to its collector
   | beacon(held: List<Held>, receipts: List<Receipt>)  // from a collector to its members
+  | offer(to: SensorId, backlog: List<Reading>)  // from a collector to its chosen successor
+  | accept(to: SensorId)  // from that successor, which now has the job and the backlog
 
 // Returns how many readings, acknowledgments and receipts a whisper carries.
 pub fn Body.item_count(self) -> Size {
   match self {
-    :hello => 0
-    :report(_, readings) => readings.size
+    :hello | :accept(_) => 0
+    :report(_, readings) | :offer(_, readings) => readings.size
     :beacon(held, receipts) => held.size + receipts.size
   }
 }

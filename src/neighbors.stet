@@ -67,3 +67,51 @@ pub proof fn exactly_one_of_a_pair_stands(a: Status, b: Status) {
   claim should_stand(a, [b]) != should_stand(b, [a])
   claim if should_stand(a, [b]) { a.charge >= b.charge }
 }
+
+// A turn is over when the collector has this many percent less charge than a neighbor.
+pub type Margin = Int where 1 <= it <= 100
+
+pub table Reason | text: Str {
+  running_low    | "it's running low"
+  not_needed     | "it has no members, and a richer collector is in range"
+  turn_is_over   | "a neighbor has much more charge"
+}
+
+fn may_succeed(me: Status, other: Status, reason: Reason, margin: Margin) -> Bool {
+  other.is_fit and other.standing is not :resigning and match reason {
+    :running_low => true
+    :not_needed => other.standing is :collecting and outranks(other, me)
+    :turn_is_over => me.charge * 100 < other.charge * (100 - margin)
+  }
+}
+
+pub fn reason_to_resign(me: Status, neighbors: [Status], margin: Margin) -> Reason? {
+  claim (result == :running_low) == not me.is_fit
+
+  if not me.is_fit { return :running_low }
+  has_members = neighbors.any(other => other.standing == :attached(me.id))
+  if not has_members and neighbors.any(other => may_succeed(me, other, :not_needed, margin)) {
+    return :not_needed
+  }
+
+  if neighbors.any(other => may_succeed(me, other, :turn_is_over, margin)) { return :turn_is_over }
+  none
+}
+
+pub const max_offers = 4
+
+// Returns who to offer the job to, in order. The best successor is asked twice, as a whisper may be
+// lost, and then so is the next best, as the best may be dead.
+pub fn plan_handover(
+  me: Status,
+  neighbors: [Status],
+  reason: Reason,
+  margin: Margin,
+) -> List<SensorId> {
+  claim result.size <= max_offers
+
+  best = richest(neighbors, other => may_succeed(me, other, reason, margin)) else return []
+  next = richest(neighbors, other => other.id != best.id and may_succeed(me, other, reason, margin))
+    else best
+  [best.id, best.id, next.id, next.id]
+}

@@ -5,7 +5,10 @@
 import ./battery { Battery, Energy, Purpose }
 import ./costs { Costs }
 import ./messages { Body, Standing, Status, Upload, Whisper }
-import ./neighbors { Neighbors, choose_collector, should_stand }
+import ./neighbors {
+  Margin, Neighbors, Reason, choose_collector, max_offers, plan_handover, reason_to_resign,
+  should_stand,
+}
 import ./outbox { Outbox }
 import ./readings { Held, Reading, Receipt, Round, SensorId }
 
@@ -14,10 +17,22 @@ const uploads_before_retry = 3
 
 pub type Period = Int where 1 <= it <= 1_000_000  // in rounds
 
-// The settings that all the sensors share.
-pub data Rules { upload_every: Period }
+// With `fixed`, the first collectors keep the job for as long as they can, and nobody follows them.
+pub table Policy | title: Str         | offers: Size {
+  taking_turns   | "taking turns"     | max_offers
+  fixed          | "fixed collectors" | 0
+}
 
-pub type Role = member | collecting | flat
+// The settings that all the sensors share.
+pub data Rules { policy: Policy, upload_every: Period, margin: Margin }
+
+pub type Role =
+  | member
+  | collecting
+  | resigning(plan: List<SensorId>)  // It's still a collector, and has these offers left to make.
+  | flat
+
+pub fn Role.is_on_duty(self) -> Bool { self is :collecting | :resigning(_) }
 
 pub type Sensor {
   pub readonly id: SensorId,
@@ -31,8 +46,9 @@ pub type Sensor {
   neighbors: Neighbors = Neighbors(),
   round: Round = 0,
   announced_charge: Energy,
-  has_settled: Bool = false,     // It has been a collector, or attached to one.
-  held: List<Held> = [],         // for this round's beacon
+  has_settled: Bool = false,  // It has been a collector, or attached to one.
+  stays_until: Round = 0,  // After a failed handover, only low charge starts another before this.
+  held: List<Held> = [],  // for this round's beacon
   receipts: List<Receipt> = [],  // for this round's beacon
 }
 
@@ -81,7 +97,8 @@ pub fn Sensor.report(edit self) -> Whisper? {
 
 // Returns true if the sensor has just made itself a collector.
 pub fn Sensor.stand(edit self) -> Bool {
-  if @role is not :member or @has_settled { return false }
+  if @role is not :member or @collector is not none { return false }
+  if @rules.policy is :fixed and @has_settled { return false }
   if not should_stand(@status(), @neighbors.statuses()) { return false }
   @become_collector()
   true
@@ -107,20 +124,66 @@ pub fn Sensor.beacon(edit self) -> Whisper? {
   @say(:beacon(replace(edit @held, []), replace(edit @receipts, [])))
 }
 
-// A collector that's running low tells the house that it has no successor, and sends its backlog.
+// A collector decides whether to resign, and plans its handover if so.
+pub fn Sensor.review(edit self) -> Reason? {
+  if @role is not :collecting { return none }
+  if @rules.policy is :fixed {
+    if @is_fit() { return none }
+    @role = :resigning([])
+    return :running_low
+  }
+
+  me = @status()
+  others = @neighbors.statuses()
+  reason = try reason_to_resign(me, others, @rules.margin)
+  if reason is not :running_low and @round < @stays_until { return none }
+  @role = :resigning(plan_handover(me, others, reason, @rules.margin))
+  reason
+}
+
+// A collector that's resigning makes the next offer in its plan, which its reserve pays for. There
+// are `max_offers` of these slots, and after each comes a slot for the answer.
+pub fn Sensor.offer(edit self) -> Whisper? {
+  :resigning(plan) = @role else return none
+  successor = try plan.first()
+  @battery.spend(:whispering, @costs.to_whisper(@backlog.size))
+  @battery.spend(:listening, @costs.listen)
+  @role = :resigning(plan[1..])
+  Whisper { from: @status(), body: :offer(successor, @backlog.keys()) }
+}
+
+// Ends a handover that nobody accepted. A collector that's still fit stays on. One that isn't tells
+// the house that it has no successor, and sends its backlog with the news.
 pub fn Sensor.conclude(edit self) -> Upload? {
-  if @role is not :collecting or @is_fit() { return none }
+  if @role is not :resigning(_) { return none }
+  if @is_fit() {
+    @role = :collecting
+    @stays_until = @round + @rules.upload_every
+    return none
+  }
+
   @battery.spend(:uploading, @costs.to_upload(@backlog.size))
   last_word = Upload { readings: @backlog.keys(), has_no_successor: true }
   @step_down()
   last_word
 }
 
-pub fn Sensor.hear(edit self, whisper: Whisper) {
-  if @role is :flat or not @try_pay(:listening, @costs.listen) { return }
+// Returns the answer to send in the next slot, if the whisper calls for one.
+pub fn Sensor.hear(edit self, whisper: Whisper) -> Whisper? {
+  if @role is :resigning(_) {
+    // It listens only for the answer to its offer, and has already paid for that.
+    if whisper.body == :accept(@id) {
+      @neighbors.note(whisper.from, @round)
+      @step_down()
+    }
+
+    return none
+  }
+
+  if @role is :flat or not @try_pay(:listening, @costs.listen) { return none }
   @neighbors.note(whisper.from, @round)
   match whisper.body {
-    :hello => {}
+    :hello | :accept(_) => {}
     :report(to, readings) => if to == @id and @role is :collecting {
       if @collect(readings) is some(held) { @held.push(held) }
     }
@@ -128,7 +191,21 @@ pub fn Sensor.hear(edit self, whisper: Whisper) {
       for held in all_held { @outbox.note_held(held) }
       @note_receipts(receipts)
     }
+    :offer(to, backlog) => if to == @id { return @consider_offer(whisper.from.id, backlog) }
   }
+
+  none
+}
+
+// Takes the job with the whole backlog, or stays silent if that's more than it can afford. An offer
+// that's repeated because the answer was lost is accepted again.
+fn Sensor.consider_offer(edit self, from: SensorId, backlog: [Reading]) -> Whisper? {
+  var merged = copy @backlog
+  merged.extend(backlog)
+  if not @is_fit_for(merged.size) { return none }
+  @backlog = merged
+  @become_collector()
+  @say(:accept(from))
 }
 
 fn Sensor.note_receipts(edit self, receipts: [Receipt]) {
@@ -159,16 +236,20 @@ fn Sensor.step_down(edit self) {
 }
 
 // Returns the charge that a collector must keep back to leave the job with a backlog of this size.
-fn Sensor.reserve_for(self, readings: Size) -> Energy { @costs.to_upload(readings) }
+fn Sensor.reserve_for(self, readings: Size) -> Energy {
+  @costs.to_hand_over(@rules.policy.offers, readings)
+}
 
 // A sensor is fit to collect if it could serve through an upload and still have its reserve.
-fn Sensor.is_fit(self) -> Bool {
-  @battery.remaining >= @reserve_for(@backlog.size) + @costs.to_serve(@backlog.size)
+fn Sensor.is_fit_for(self, readings: Size) -> Bool {
+  @battery.remaining >= @reserve_for(readings) + @costs.to_serve(readings)
 }
+
+fn Sensor.is_fit(self) -> Bool { @is_fit_for(@backlog.size) }
 
 // Pays for a job, unless that would take more than the battery has, or touch a collector's reserve.
 fn Sensor.try_pay(edit self, purpose: Purpose, amount: Energy) -> Bool {
-  reserve = if @role is :collecting { @reserve_for(@backlog.size) } else { 0 }
+  reserve = if @role.is_on_duty() { @reserve_for(@backlog.size) } else { 0 }
   if amount > @battery.remaining - reserve { return false }
   @battery.spend(purpose, amount)
   true
@@ -182,6 +263,7 @@ fn Sensor.say(edit self, take body: Body) -> Whisper? {
 fn Sensor.status(self) -> Status {
   standing: Standing = match @role {
     :collecting => :collecting
+    :resigning(_) => :resigning
     :member | :flat => if @collector is some(id) { :attached(id) } else { :searching }
   }
 

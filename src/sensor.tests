@@ -9,7 +9,9 @@ const prices = Costs {
   upload_per_reading: 50,
 }
 
-fn new_sensor(charge: Energy) -> Sensor { Sensor(0, charge, prices, Rules { upload_every: 2 }) }
+fn new_sensor(charge: Energy, policy: Policy = :taking_turns) -> Sensor {
+  Sensor(0, charge, prices, Rules { policy, upload_every: 2, margin: 10 })
+}
 
 fn whisper(id: SensorId, charge: Energy, standing: Standing, take body: Body) -> Whisper {
   Whisper { from: Status { id, charge, standing, is_fit: true }, body }
@@ -20,8 +22,8 @@ fn readings_of(sensor: SensorId, count: Size) -> List<Reading> {
 }
 
 // Returns a sensor that has made itself a collector in round 1.
-fn new_collector(charge: Energy) -> Sensor {
-  var sensor = new_sensor(charge)
+fn new_collector(charge: Energy, policy: Policy = :taking_turns) -> Sensor {
+  var sensor = new_sensor(charge, policy)
   sensor.begin_round(1)
   expect sensor.report()?.body == :hello
   expect sensor.stand()
@@ -31,19 +33,19 @@ fn new_collector(charge: Energy) -> Sensor {
 test "a member repeats a reading until it's held, and keeps it until the receipt" {
   var sensor = new_sensor(10_000)
   sensor.begin_round(1)
-  sensor.hear(whisper(1, 5000, :collecting, :beacon([], [])))
+  _ = sensor.hear(whisper(1, 5000, :collecting, :beacon([], [])))
   expect sensor.report()?.body == :report(1, readings_of(0, 1))
   expect not sensor.stand()
 
   sensor.begin_round(2)
   expect sensor.report()?.body == :report(1, readings_of(0, 2))
-  sensor.hear(whisper(1, 5000, :collecting, :beacon([Held { sensor: 0, below: 2 }], [])))
+  _ = sensor.hear(whisper(1, 5000, :collecting, :beacon([Held { sensor: 0, below: 2 }], [])))
 
   sensor.begin_round(3)
   expect sensor.report()?.body == :report(1, readings_of(0, 3)[2..])
   expect sensor.outbox.kept == readings_of(0, 3)
 
-  sensor.hear(whisper(1, 5000, :collecting, :beacon([], [Receipt { sensor: 0, below: 2 }])))
+  _ = sensor.hear(whisper(1, 5000, :collecting, :beacon([], [Receipt { sensor: 0, below: 2 }])))
   expect sensor.outbox.kept == readings_of(0, 3)[2..]
   expect Purpose.all.map(purpose => sensor.battery.spent_on(purpose)) == [3, 12 + 14 + 12, 9, 0]
 }
@@ -54,8 +56,8 @@ test "a collector uploads on schedule, and keeps its backlog until the house ans
 
   sensor.begin_round(2)
   expect sensor.report() is none
-  sensor.hear(whisper(1, 5000, :attached(0), :report(0, readings_of(1, 2))))
-  sensor.hear(whisper(2, 5000, :attached(9), :report(9, readings_of(2, 2))))
+  _ = sensor.hear(whisper(1, 5000, :attached(0), :report(0, readings_of(1, 2))))
+  _ = sensor.hear(whisper(2, 5000, :attached(9), :report(9, readings_of(2, 2))))
   expect sensor.upload() == Upload { readings: readings_of(0, 2) + readings_of(1, 2) }
   expect (sensor.backlog.size, sensor.battery.spent_on(:uploading)) == (4, 1200)
 
@@ -66,10 +68,11 @@ test "a collector uploads on schedule, and keeps its backlog until the house ans
 }
 
 test "a collector takes only the readings that it could still get rid of" {
-  var sensor = new_collector(2100)
-  sensor.hear(whisper(1, 5000, :attached(0), :report(0, readings_of(1, 100))))
+  var sensor = new_collector(2100, :fixed)
+  _ = sensor.hear(whisper(1, 5000, :attached(0), :report(0, readings_of(1, 100))))
   expect sensor.backlog.size == 21  // 2,086 is left, and to upload 21 readings costs 2,050.
   expect sensor.beacon()?.body == :beacon([Held { sensor: 1, below: 21 }], [])
+  expect sensor.review() == :running_low
   expect sensor.conclude() == Upload { readings: readings_of(1, 21), has_no_successor: true }
   expect sensor.role is :member
 }
@@ -77,7 +80,7 @@ test "a collector takes only the readings that it could still get rid of" {
 test "a member that can't afford to send all its readings sends the oldest" {
   var sensor = new_sensor(43)
   for round in 1..=20 { sensor.begin_round(round) }
-  sensor.hear(whisper(1, 5000, :collecting, :beacon([], [])))
+  _ = sensor.hear(whisper(1, 5000, :collecting, :beacon([], [])))
   expect sensor.report()?.body == :report(1, readings_of(0, 5))
 }
 
@@ -88,4 +91,85 @@ test "a sensor that can't afford a reading is flat, and does nothing more" {
 
   sensor.begin_round(2)
   expect sensor.role is :flat and sensor.outbox.taken == 1
+}
+
+// Returns a collector in round 1 that holds three readings of a member with the given charge.
+fn collector_with_member(charge: Energy, member_charge: Energy) -> Sensor {
+  var sensor = new_collector(charge)
+  _ = sensor.hear(whisper(1, member_charge, :attached(0), :report(0, readings_of(1, 3))))
+  sensor
+}
+
+test "a collector keeps the job and the backlog until its successor accepts" {
+  var sensor = collector_with_member(10_000, 20_000)
+  expect sensor.review() == :turn_is_over
+  expect sensor.offer()?.body == :offer(1, readings_of(1, 3))
+  _ = sensor.hear(whisper(1, 20_000, :collecting, :accept(5)))
+  expect sensor.role.is_on_duty() and sensor.backlog.size == 3
+
+  expect sensor.offer()?.body == :offer(1, readings_of(1, 3))
+  _ = sensor.hear(whisper(1, 20_000, :collecting, :accept(0)))
+  expect sensor.role is :member and sensor.backlog.is_empty()
+  expect sensor.offer() is none and sensor.conclude() is none
+
+  sensor.begin_round(2)
+  expect sensor.report()?.body == :report(1, readings_of(0, 2))
+}
+
+test "a fit collector that gets no answer stays on, and waits before it tries again" {
+  var sensor = collector_with_member(10_000, 20_000)
+  expect sensor.review() == :turn_is_over
+  for _ in 0..max_offers { expect sensor.offer() is not none }
+  expect sensor.conclude() is none and sensor.role is :collecting and sensor.backlog.size == 3
+
+  sensor.begin_round(2)
+  expect sensor.review() is none
+  sensor.begin_round(3)
+  expect sensor.review() == :turn_is_over
+}
+
+test "a collector that's down to its reserve pays for every offer, and then for the report" {
+  var sensor = collector_with_member(2299, 2400)
+  for _ in 0..1000 { _ = sensor.hear(whisper(1, 2400, :attached(0), :hello)) }
+  expect sensor.battery.remaining == 4 * 19 + 1150
+
+  expect sensor.review() == :running_low
+  for _ in 0..max_offers { expect sensor.offer()?.body == :offer(1, readings_of(1, 3)) }
+  expect sensor.offer() is none
+  expect sensor.conclude() == Upload { readings: readings_of(1, 3), has_no_successor: true }
+  expect sensor.battery.remaining == 0 and sensor.role is :member
+}
+
+test "a successor takes the whole backlog once, however often it's offered" {
+  var sensor = new_sensor(10_000)
+  for _ in 0..2 {
+    answer = sensor.hear(whisper(1, 500, :resigning, :offer(0, readings_of(2, 3))))
+    expect answer?.body == :accept(1)
+    expect sensor.role is :collecting and sensor.backlog.keys() == readings_of(2, 3)
+  }
+}
+
+test "an offer that's too costly, or for someone else, gets no answer" {
+  var sensor = new_sensor(10_000)
+  body: Body = each(:offer(0, readings_of(2, 100)), :offer(3, []))
+  expect sensor.hear(whisper(1, 500, :resigning, body)) is none
+  expect sensor.role is :member and sensor.backlog.is_empty()
+}
+
+test "when its collector falls silent, a member stands only if sensors take turns" {
+  policy = each(Policy.all)
+  var sensor = new_sensor(10_000, policy)
+  sensor.begin_round(1)
+  _ = sensor.hear(whisper(1, 5000, :collecting, :beacon([], [])))
+  for round in 2..=6 {
+    sensor.begin_round(round)
+    _ = sensor.report()
+    expect sensor.stand() == (round == 6 and policy is :taking_turns)
+  }
+}
+
+test "a fixed collector doesn't give way to a richer neighbor" {
+  var sensor = new_collector(10_000, :fixed)
+  _ = sensor.hear(whisper(1, 90_000, :attached(0), :report(0, [])))
+  expect sensor.review() is none
 }
