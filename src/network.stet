@@ -1,0 +1,170 @@
+// The simulated world. It gives the sensors their time slots, carries or loses their messages and
+// breaks them on schedule. It makes no decisions for them.
+//
+// Whispers in one slot don't collide, and each listener loses each one independently.
+import random
+import ./greenhouse { Greenhouse, Percent, Radio }
+import ./house { House }
+import ./messages { Upload, Whisper }
+import ./neighbors { Reason, max_offers }
+import ./readings { Round, SensorId }
+import ./sensor { Policy, Rules, Sensor }
+
+type Slot = sense | report | stand | upload | beacon | review | offer | answer | conclude
+
+const schedule: List<Slot> = slots_of_a_round()
+
+fn slots_of_a_round() -> List<Slot> {
+  var slots: List<Slot> = [:sense, :report, :stand, :upload, :beacon, :review]
+  for _ in 0..max_offers { slots += [:offer, :answer] }
+  slots + [:conclude]
+}
+
+pub type Change =
+  | stood
+  | attached(to: SensorId)
+  | began_resigning(Reason)
+  | handed_over(to: SensorId, readings: Size)
+  | stayed_on
+  | had_no_successor(readings: Size, was_heard: Bool)
+  | went_flat
+  | broke
+
+pub data Event { sensor: SensorId, change: Change }
+
+pub type Fate = running | flat(Round) | broken(Round)
+
+// A sensor, and what the world knows about it.
+pub type Node {
+  pub readonly sensor: Sensor,
+  pub readonly fate: Fate = :running,
+  pub readonly rounds_on_duty: Int = 0,
+  in_range: List<SensorId>,
+  breaks_at: (Round, Int)?,  // the round, and the position in its schedule
+}
+
+pub type Network {
+  pub readonly nodes: List<Node>,
+  pub readonly house: House,
+  pub readonly round: Round = 0,
+  pub readonly messages_arrived: Int = 0,  // A whisper counts once for each sensor in range.
+  pub readonly messages_lost: Int = 0,
+  radio: Radio,
+  luck: random.Rng,
+  answers: List<Whisper> = [],  // waiting for the next slot
+  events: List<Event> = [],
+}
+
+pub fn Network.new(greenhouse: Greenhouse, policy: Policy, seed: Int) -> Network {
+  rules = Rules { policy, upload_every: greenhouse.upload_every, margin: greenhouse.margin_percent }
+  var luck = random.new(seed), nodes = List<Node>()
+  for id, placement in greenhouse.sensors {
+    // A sensor may break at any moment of its round, even in the middle of a handover.
+    breaks_at = placement.breaks_in_round.map(round => (Round(round), luck.below(schedule.size)))
+    sensor = Sensor(id, placement.charge, greenhouse.costs_for(id), rules)
+    nodes.push(Node { sensor, in_range: greenhouse.in_range_of(id), breaks_at })
+  }
+
+  Network { nodes, house: House(greenhouse.sensors.size), radio: greenhouse.radio, luck }
+}
+
+pub fn Network.is_running(self) -> Bool { @nodes.any(node => node.fate is :running) }
+
+// Plays one round, and returns what changed in it.
+pub fn Network.play_round(edit self) -> List<Event> {
+  @round += 1
+  for position in 0..schedule.size { @play_slot(position) }
+  replace(edit @events, [])
+}
+
+fn Network.play_slot(edit self, position: Int) {
+  var whispers = replace(edit @answers, [])
+  for id in 0..@nodes.size {
+    if @nodes[id].fate is not :running { continue }
+    if @nodes[id].breaks_at == (@round, position) {
+      @nodes[id].fate = :broken(@round)
+      @record(id, :broke)
+    } else if @give_turn(id, schedule[position]) is some(whisper) {
+      whispers.push(whisper)
+    }
+  }
+
+  // Everyone speaks before anyone hears, so that a sensor's place in the list gives it no edge.
+  for whisper in whispers {
+    if @nodes[whisper.from.id].fate is :running { @broadcast(whisper) }
+  }
+}
+
+// Lets a sensor act in a slot, and returns what it whispers.
+fn Network.give_turn(edit self, id: SensorId, slot: Slot) -> Whisper? {
+  edit node = @nodes[id]
+  match slot {
+    :sense => {
+      node.sensor.begin_round(@round)
+      if node.sensor.role is :flat {
+        node.fate = :flat(@round)
+        @record(id, :went_flat)
+      }
+    }
+    :report => {
+      previous = node.sensor.collector
+      whisper = node.sensor.report()
+      if node.sensor.collector is some(to) and previous != to { @record(id, :attached(to)) }
+      return whisper
+    }
+    :stand => if node.sensor.stand() { @record(id, :stood) }
+    :upload => if node.sensor.upload() is some(upload) { _ = @send_to_house(id, upload) }
+    :beacon => {
+      if node.sensor.role is :collecting { node.rounds_on_duty += 1 }
+      return node.sensor.beacon()
+    }
+    :review => if node.sensor.review() is some(reason) { @record(id, :began_resigning(reason)) }
+    :offer => return node.sensor.offer()
+    :answer => {}
+    :conclude => if node.sensor.role is :resigning(_) {
+      change: Change = match node.sensor.conclude() {
+        some(upload) => :had_no_successor(upload.readings.size, @send_to_house(id, upload))
+        none => :stayed_on
+      }
+
+      @record(id, change)
+    }
+  }
+
+  none
+}
+
+fn Network.broadcast(edit self, whisper: Whisper) {
+  for at in 0..@nodes[whisper.from.id].in_range.size {
+    id = @nodes[whisper.from.id].in_range[at]
+    if @nodes[id].fate is not :running or not @arrives(@radio.whisper_loss_percent) { continue }
+    edit sensor = @nodes[id].sensor
+    was_on_duty = sensor.role.is_on_duty()
+    backlog_size = sensor.backlog.size
+    if sensor.hear(whisper) is some(answer) { @answers.push(answer) }
+    if was_on_duty and not sensor.role.is_on_duty() {
+      @record(id, :handed_over(whisper.from.id, backlog_size))
+    }
+  }
+}
+
+// Returns true if the upload reached the house, whether or not the answer came back.
+fn Network.send_to_house(edit self, id: SensorId, upload: Upload) -> Bool {
+  if not @arrives(@radio.upload_loss_percent) { return false }
+  for reading in upload.readings { @house.take_in(reading, @round) }
+  if @arrives(@radio.upload_loss_percent) {
+    @nodes[id].sensor.hear_house(@house.receipts_for(upload.readings))
+  }
+
+  true
+}
+
+fn Network.arrives(edit self, loss: Percent) -> Bool {
+  is_lost = @luck.below(100) < loss
+  if is_lost { @messages_lost += 1 } else { @messages_arrived += 1 }
+  not is_lost
+}
+
+fn Network.record(edit self, sensor: SensorId, change: Change) {
+  @events.push(Event { sensor, change })
+}
