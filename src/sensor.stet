@@ -148,7 +148,7 @@ pub fn Sensor.offer(edit self) -> Whisper? {
   successor = try plan.first()
   @battery.spend(:whispering, @costs.to_whisper(@backlog.size))
   @battery.spend(:listening, @costs.listen)
-  @role = :resigning(plan[1..])
+  @role = :resigning(copy plan[1..])
   Whisper { from: @status(), body: :offer(successor, @backlog.keys()) }
 }
 

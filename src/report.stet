@@ -1,0 +1,148 @@
+// The report that sets taking turns beside keeping the same collectors.
+import unicode
+import ./battery { Battery, Purpose }
+import ./greenhouse { Greenhouse }
+import ./outcome { Outcome }
+import ./readings { Round, SensorId }
+import ./sensor { Policy }
+
+pub data Comparison { greenhouse: Greenhouse, turns: Outcome, fixed: Outcome }
+
+type Row = List<Text>
+
+const how_to_read = """
+  A sensor with no collector spends little, so its battery may outlast its usefulness. "Heard until"
+  is the round of the newest reading that the house got, and its summary leaves out broken sensors.
+
+  """
+
+pub fn Comparison.report(self) -> Text {
+  summary = [@lifetime_rows(), @reading_rows(), @collector_rows(), @energy_rows()].join([[]])
+  [
+    unicode.format_table(summary, [:left, :right, :right, :right]),
+    how_to_read,
+    @sensor_table(:taking_turns, @turns),
+    @sensor_table(:fixed, @fixed),
+  ].join("\n")
+}
+
+fn Comparison.lifetime_rows(self) -> List<Row> {
+  half = @greenhouse.sensors.size.ceil_div(2)
+  [
+    ["Life, in rounds", Policy.taking_turns.title, Policy.fixed.title, "ratio"],
+    @ratio_row("first battery flat", run => run.flat_by(1)),
+    @ratio_row("half the batteries flat", run => run.flat_by(half)),
+    @ratio_row("all sensors heard until", run => @silences(run).first()),
+    @ratio_row("half of them heard until", run => {
+      silences = @silences(run)
+      silences.get(silences.size / 2)
+    }),
+    @ratio_row("rounds run", run => run.network.round),
+  ]
+}
+
+// Returns the last round that the house heard about from each sensor, earliest first. A sensor that
+// broke in either run is left out of both, since its silence says nothing about batteries.
+fn Comparison.silences(self, run: Outcome) -> List<Round> {
+  var rounds = List<Round>()
+  for id, record in run.network.house.records {
+    if not @broke_in_either_run(id) { rounds.push(record.heard_until) }
+  }
+
+  rounds.sorted()
+}
+
+fn Comparison.broke_in_either_run(self, id: SensorId) -> Bool {
+  @turns.network.nodes[id].fate is :broken(_) or @fixed.network.nodes[id].fate is :broken(_)
+}
+
+fn Comparison.reading_rows(self) -> List<Row> {
+  [
+    ["Readings"],
+    @count_row("taken", run => run.taken()),
+    @ratio_row("reached the house", run => run.delivered()),
+    @count_row("still waiting", run => run.undelivered(has_stopped: false)),
+    @count_row("stranded in dead sensors", run => run.undelivered(has_stopped: true)),
+    ["  mean delay, in rounds", mean_delay(@turns), mean_delay(@fixed)],
+  ]
+}
+
+fn mean_delay(run: Outcome) -> Text {
+  quotient(run.network.house.records.sum(record => record.total_delay), run.delivered())
+}
+
+fn Comparison.collector_rows(self) -> List<Row> {
+  [
+    ["Collectors"],
+    @count_row("elected", run => run.elections),
+    @count_row("handovers", run => run.handovers),
+    @count_row("readings handed over", run => run.readings_handed_over),
+    @count_row("reports of no successor", run => run.no_successor_reports),
+    @count_row("  that reached the house", run => run.no_successor_reports_heard),
+    [],
+    ["Messages"],
+    @count_row("arrived", run => run.network.messages_arrived),
+    @count_row("lost", run => run.network.messages_lost),
+  ]
+}
+
+fn Comparison.energy_rows(self) -> List<Row> {
+  var rows: List<Row> = [["Energy, in microjoules"]]
+  for purpose in Purpose.all {
+    rows.push(@energy_row(purpose.name, battery => battery.spent_on(purpose)))
+  }
+
+  rows.push(@energy_row("remaining", battery => battery.remaining))
+  rows.push(@energy_row("starting charge", battery => battery.starting))
+  rows
+}
+
+fn Comparison.energy_row(self, label: Str, amount: fn(Battery) -> Int) -> Row {
+  @count_row(label, run => run.network.nodes.sum(node => amount(node.sensor.battery)))
+}
+
+fn Comparison.count_row(self, label: Str, figure: fn(Outcome) -> Int) -> Row {
+  ["  {label}", figure(@turns).with_commas(), figure(@fixed).with_commas()]
+}
+
+fn Comparison.ratio_row(self, label: Str, figure: fn(Outcome) -> Int?) -> Row {
+  turns = figure(@turns)
+  fixed = figure(@fixed)
+  ratio: Text = if (turns, fixed) is (some(a), some(b)) { quotient(a, b) } else { "-" }
+  ["  {label}", count_or_dash(turns), count_or_dash(fixed), ratio]
+}
+
+fn count_or_dash(count: Int?) -> Text { count.map(known => known.with_commas()) else "-" }
+
+fn quotient(dividend: Int, divisor: Int) -> Text {
+  if divisor == 0 { "-" } else { (F64(dividend) / F64(divisor)).to_fixed(2) }
+}
+
+fn Comparison.sensor_table(self, policy: Policy, run: Outcome) -> Text {
+  var rows: List<Row> = [
+    ["  sensor", "fate", "on duty", "heard until", "taken", "delivered", "spent", "remaining"],
+  ]
+  for id, node in run.network.nodes {
+    record = run.network.house.records[id]
+    fate: Text = match node.fate {
+      :running => "running"
+      :flat(round) => "flat in {round.with_commas()}"
+      :broken(round) => "broke in {round.with_commas()}"
+    }
+
+    figures: List<Int> = [
+      node.rounds_on_duty,
+      record.heard_until,
+      node.sensor.outbox.taken,
+      record.delivered,
+      node.sensor.battery.spent(),
+      node.sensor.battery.remaining,
+    ]
+    labels: Row = ["  {@greenhouse.sensors[id].name}", fate]
+    rows.push(labels + figures.map(figure => figure.with_commas()))
+  }
+
+  columns =
+    unicode.format_table(rows, [:left, :left, :right, :right, :right, :right, :right, :right])
+  "Each sensor, {policy.title}\n{columns}"
+}
