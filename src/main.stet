@@ -2,22 +2,42 @@
 import cli
 import io
 import ./greenhouse { Greenhouse, RoundNumber }
-import ./outcome
+import ./outcome { Outcome }
 import ./report { Comparison }
+import ./sensor { Policy }
+import ./trace
 
 // Simulates greenhouse sensors that take turns to upload, and compares that with fixed collectors.
 data Options {
   file: cli.File,        // the greenhouse, in JSON
   seed: Int = 1,         // chooses which messages are lost
   rounds: RoundNumber?,  // stop after N rounds, even if some sensors are still running
+  trace: Bool,           // first list each election, handover and death
 }
 
 Options is cli.Cli { file as "FILE" }
 
+fn simulate_policy(
+  greenhouse: Greenhouse,
+  policy: Policy,
+  options: Options,
+  print: fn([u8]) fails io.Error,
+) -> Outcome {
+  if options.trace { print("Events, {policy.title}\n") }
+  finished = outcome.run(greenhouse, policy, options.seed, options.rounds, (round, event) => {
+    if options.trace { print(trace.line(greenhouse, round, event)) }
+  })
+
+  if options.trace { print("\n") }
+  finished
+}
+
 fn print_comparison(greenhouse: Greenhouse, options: Options) {
-  turns = outcome.run(greenhouse, :taking_turns, options.seed, options.rounds)
-  fixed = outcome.run(greenhouse, :fixed, options.seed, options.rounds)
-  io.with_stdout(print => print(Comparison { greenhouse, turns, fixed }.report()))
+  io.with_stdout(print => {
+    turns = simulate_policy(greenhouse, :taking_turns, options, print)
+    fixed = simulate_policy(greenhouse, :fixed, options, print)
+    print(Comparison { greenhouse, turns, fixed }.report())
+  })
 }
 
 fn main() -> u8 {

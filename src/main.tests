@@ -69,3 +69,40 @@ test "bad input ends with 2, and says what's wrong" with scenarios {
     expect run_command("pair.json --rounds 0").exit_code == 2
   })
 }
+
+test "the trace tells each run's events before the same report" with scenarios {
+  with_tool(() => {
+    events = """
+      Events, taking turns
+        round 1: basil becomes a collector
+        round 2: mint attaches to basil
+        round 41: basil wants to resign: a neighbor has much more charge
+        round 41: basil hands over to mint, with 2 unsent readings
+        round 42: basil attaches to mint
+
+      Events, fixed collectors
+        round 1: basil becomes a collector
+        round 2: mint attaches to basil
+      """
+    report = run_command("pair.json --rounds 50").stdout
+    expect run_command("pair.json --rounds 50 --trace").stdout == "{events}\n\n{report}"
+  })
+}
+
+// Basil's last upload is in round 180. Mint goes on taking readings that nobody collects.
+test "with fixed collectors, the house hears nothing after the report of no successor"
+    with scenarios {
+  with_tool(() => {
+    output = run_command("pair.json --trace").stdout
+    expect output.contains("""
+        round 180: basil wants to resign: it's running low
+        round 180: basil reports that it has no successor, with 0 unsent readings
+        round 190: basil goes flat
+        round 4473: mint goes flat
+      """)
+    expect figures(output, "all sensors heard until")[1] == "180"
+    expect figures(output, "first battery flat")[1] == "190"
+    expect figures(output, "stranded in dead sensors")[1] == "{(189 - 180) + (4472 - 180)}"
+    expect figures(output, "reports of no successor") == ["1", "1"]
+  })
+}

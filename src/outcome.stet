@@ -14,10 +14,19 @@ pub type Outcome {
 }
 
 // Runs until every sensor has stopped, or to the end of `last_round`.
-pub fn run(greenhouse: Greenhouse, policy: Policy, seed: Int, last_round: Round?) -> Outcome {
+pub fn run<E>(
+  greenhouse: Greenhouse,
+  policy: Policy,
+  seed: Int,
+  last_round: Round?,
+  watch: fn(Round, Event) fails E,
+) -> Outcome {
   var outcome = Outcome { network: Network(greenhouse, policy, seed) }
   while outcome.network.is_running() and last_round != outcome.network.round {
-    for event in outcome.network.play_round() { outcome.count(event) }
+    for event in outcome.network.play_round() {
+      outcome.count(event)
+      watch(outcome.network.round, event)
+    }
   }
 
   outcome

@@ -1,0 +1,25 @@
+// Tells the story of a run, an event to a line.
+import ./greenhouse { Greenhouse }
+import ./network { Event }
+import ./readings { Round }
+
+pub fn line(greenhouse: Greenhouse, round: Round, event: Event) -> Text {
+  what: Text = match event.change {
+    :stood => "becomes a collector"
+    :attached(to) => "attaches to {greenhouse.sensors[to].name}"
+    :began_resigning(reason) => "wants to resign: {reason.text}"
+    :handed_over(to, readings) =>
+      "hands over to {greenhouse.sensors[to].name}, with {backlog(readings)}"
+    :stayed_on => "gets no answer, and stays on"
+    :had_no_successor(readings, was_heard) => {
+      ending = if was_heard { "" } else { ", but the house doesn't hear" }
+      "reports that it has no successor, with {backlog(readings)}{ending}"
+    }
+    :went_flat => "goes flat"
+    :broke => "breaks"
+  }
+
+  "  round {round}: {greenhouse.sensors[event.sensor].name} {what}\n"
+}
+
+fn backlog(readings: Int) -> Text { readings.with_noun("unsent reading", "unsent readings") }
