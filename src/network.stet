@@ -10,12 +10,12 @@ import ./neighbors { Reason, max_offers }
 import ./readings { Round, SensorId }
 import ./sensor { Policy, Rules, Sensor }
 
-type Slot = sense | report | stand | upload | beacon | review | offer | answer | conclude
+type Slot = sense | report | upload | beacon | stand | review | offer | answer | conclude
 
 const schedule: List<Slot> = slots_of_a_round()
 
 fn slots_of_a_round() -> List<Slot> {
-  var slots: List<Slot> = [:sense, :report, :stand, :upload, :beacon, :review]
+  var slots: List<Slot> = [:sense, :report, :upload, :beacon, :stand, :review]
   for _ in 0..max_offers { slots += [:offer, :answer] }
   slots + [:conclude]
 }
@@ -112,13 +112,16 @@ fn Network.give_turn(edit self, id: SensorId, slot: Slot) -> Whisper? {
       if node.sensor.collector is some(to) and previous != to { @record(id, :attached(to)) }
       return whisper
     }
-    :stand => if node.sensor.stand() { @record(id, :stood) }
     :upload => if node.sensor.upload() is some(upload) { _ = @send_to_house(id, upload) }
-    :beacon => {
-      if node.sensor.role is :collecting { node.rounds_on_duty += 1 }
-      return node.sensor.beacon()
+    :beacon => return node.sensor.beacon()
+    :stand => if node.sensor.stand() is some(beacon) {
+      @record(id, :stood)
+      return beacon
     }
-    :review => if node.sensor.review() is some(reason) { @record(id, :began_resigning(reason)) }
+    :review => {
+      if node.sensor.role is :collecting { node.rounds_on_duty += 1 }
+      if node.sensor.review() is some(reason) { @record(id, :began_resigning(reason)) }
+    }
     :offer => return node.sensor.offer()
     :answer => {}
     :conclude => if node.sensor.role is :resigning(_) {

@@ -95,15 +95,6 @@ pub fn Sensor.report(edit self) -> Whisper? {
   @say(:report(collector, @outbox.unpassed()[..count]))
 }
 
-// Returns true if the sensor has just made itself a collector.
-pub fn Sensor.stand(edit self) -> Bool {
-  if @role is not :member or @collector is not none { return false }
-  if @rules.policy is :fixed and @has_settled { return false }
-  if not should_stand(@status(), @neighbors.statuses()) { return false }
-  @become_collector()
-  true
-}
-
 pub fn Sensor.upload(edit self) -> Upload? {
   if @role is not :collecting or @round % @rules.upload_every != 0 { return none }
   if not @try_pay(:uploading, @costs.to_upload(@backlog.size)) { return none }
@@ -122,6 +113,17 @@ pub fn Sensor.hear_house(edit self, receipts: [Receipt]) {
 pub fn Sensor.beacon(edit self) -> Whisper? {
   if @role is not :collecting { return none }
   @say(:beacon(replace(edit @held, []), replace(edit @receipts, [])))
+}
+
+// A sensor that's still searching may make itself a collector, and says so with a beacon. This
+// comes after the others' beacons, so that one who missed a handover can first hear from the
+// successor.
+pub fn Sensor.stand(edit self) -> Whisper? {
+  if @role is not :member or @collector is not none { return none }
+  if @rules.policy is :fixed and @has_settled { return none }
+  if not should_stand(@status(), @neighbors.statuses()) { return none }
+  @become_collector()
+  @say(:beacon([], []))
 }
 
 // A collector decides whether to resign, and plans its handover if so.

@@ -26,7 +26,7 @@ fn new_collector(charge: Energy, policy: Policy = :taking_turns) -> Sensor {
   var sensor = new_sensor(charge, policy)
   sensor.begin_round(1)
   expect sensor.report()?.body == :hello
-  expect sensor.stand()
+  expect sensor.stand()?.body == :beacon([], [])
   sensor
 }
 
@@ -35,7 +35,7 @@ test "a member repeats a reading until it's held, and keeps it until the receipt
   sensor.begin_round(1)
   _ = sensor.hear(whisper(1, 5000, :collecting, :beacon([], [])))
   expect sensor.report()?.body == :report(1, readings_of(0, 1))
-  expect not sensor.stand()
+  expect sensor.stand() is none
 
   sensor.begin_round(2)
   expect sensor.report()?.body == :report(1, readings_of(0, 2))
@@ -68,7 +68,7 @@ test "a collector uploads on schedule, and keeps its backlog until the house ans
 }
 
 test "a collector takes only the readings that it could still get rid of" {
-  var sensor = new_collector(2100, :fixed)
+  var sensor = new_collector(2110, :fixed)
   _ = sensor.hear(whisper(1, 5000, :attached(0), :report(0, readings_of(1, 100))))
   expect sensor.backlog.size == 21  // 2,086 is left, and to upload 21 readings costs 2,050.
   expect sensor.beacon()?.body == :beacon([Held { sensor: 1, below: 21 }], [])
@@ -87,7 +87,7 @@ test "a member that can't afford to send all its readings sends the oldest" {
 test "a sensor that can't afford a reading is flat, and does nothing more" {
   var sensor = new_sensor(1)
   sensor.begin_round(1)
-  expect sensor.report() is none and not sensor.stand() and sensor.role is :member
+  expect sensor.report() is none and sensor.stand() is none and sensor.role is :member
 
   sensor.begin_round(2)
   expect sensor.role is :flat and sensor.outbox.taken == 1
@@ -129,7 +129,7 @@ test "a fit collector that gets no answer stays on, and waits before it tries ag
 }
 
 test "a collector that's down to its reserve pays for every offer, and then for the report" {
-  var sensor = collector_with_member(2299, 2400)
+  var sensor = collector_with_member(2309, 2400)
   for _ in 0..1000 { _ = sensor.hear(whisper(1, 2400, :attached(0), :hello)) }
   expect sensor.battery.remaining == 4 * 19 + 1150
 
@@ -164,7 +164,7 @@ test "when its collector falls silent, a member stands only if sensors take turn
   for round in 2..=6 {
     sensor.begin_round(round)
     _ = sensor.report()
-    expect sensor.stand() == (round == 6 and policy is :taking_turns)
+    expect (sensor.stand() is not none) == (round == 6 and policy is :taking_turns)
   }
 }
 
@@ -172,4 +172,14 @@ test "a fixed collector doesn't give way to a richer neighbor" {
   var sensor = new_collector(10_000, :fixed)
   _ = sensor.hear(whisper(1, 90_000, :attached(0), :report(0, [])))
   expect sensor.review() is none
+}
+
+test "a member that missed the handover hears the successor's beacon, and doesn't stand" {
+  var sensor = new_sensor(10_000)
+  sensor.begin_round(1)
+  _ = sensor.hear(whisper(1, 5000, :resigning, :offer(2, [])))
+  sensor.begin_round(2)
+  expect sensor.report()?.body == :hello
+  _ = sensor.hear(whisper(2, 6000, :collecting, :beacon([], [])))
+  expect sensor.stand() is none
 }
