@@ -34,12 +34,33 @@ pub type Record {
 
 pub type House { pub readonly records: List<Record> }
 
+spec fn House.has(self, sensor: Int, number: Size) -> Bool {
+  0 <= sensor < @records.size and @records[sensor].arrivals.has(number)
+}
+
 pub fn House.new(sensor_count: Size) -> House {
+  claim every sensor in 0..sensor_count {
+    every number: Size { not result.has(sensor, number) }
+  }
+
   House { records: List.filled(sensor_count, Record {}) }
 }
 
 pub fn House.take_in(edit self, reading: Reading, round: Round) {
   require reading.sensor < @records.size
+  claim @records.size == old @records.size
+  claim every sensor in 0..@records.size {
+    every number: Size {
+      @has(sensor, number)
+        == ((old self).has(sensor, number)
+          or (sensor == reading.sensor and number == reading.number))
+    }
+  }
+
+  // A repeat isn't counted again.
+  claim @records[reading.sensor].delivered
+    == (old @records)[reading.sensor].delivered
+      + if (old self).has(reading.sensor, reading.number) { 0 } else { 1 }
 
   edit record = @records[reading.sensor]
   if not record.arrivals.add(reading.number) { return }
@@ -51,12 +72,16 @@ pub fn House.take_in(edit self, reading: Reading, round: Round) {
 pub fn House.receipt_for(self, sensor: SensorId) -> Receipt {
   require sensor < @records.size
   claim result.sensor == sensor
-  claim every number in 0..result.below { @records[sensor].arrivals.has(number) }
+  claim every number in 0..result.below { @has(sensor, number) }
 
   Receipt { sensor, below: @records[sensor].arrivals.complete_below }
 }
 
 // Returns the answer to an upload, which is a receipt for each sensor that had a reading in it.
 pub fn House.receipts_for(self, upload: [Reading]) -> List<Receipt> {
+  claim every receipt in result {
+    every number in 0..receipt.below { @has(receipt.sensor, number) }
+  }
+
   Set.of(upload.map(reading => reading.sensor)).map(sensor => @receipt_for(sensor))
 }

@@ -29,6 +29,13 @@ pub fn outranks(a: Status, b: Status) -> Bool {
 
 // Returns the neighbor with the most charge among those that `qualifies` accepts.
 fn richest(neighbors: [Status], qualifies: fn(Status) -> Bool) -> Status? {
+  claim (result is none) == not neighbors.any(qualifies)
+  claim if result is some(chosen) {
+    neighbors.has(chosen) and qualifies(chosen) and every other in neighbors {
+      if qualifies(other) { other.charge <= chosen.charge }
+    }
+  }
+
   var best: Status? = none
   for neighbor in neighbors {
     if not qualifies(neighbor) { continue }
@@ -109,6 +116,20 @@ pub fn plan_handover(
   margin: Margin,
 ) -> List<SensorId> {
   claim result.size <= max_offers
+
+  // A collector that's running low gives up on nobody who says that they're fit.
+  claim if reason is :running_low {
+    result.is_empty() == neighbors.all(other => not other.is_fit or other.standing is :resigning)
+  }
+
+  // The first offer goes to the richest of those who could take over.
+  claim if result.first() is some(first) {
+    any chosen in neighbors {
+      chosen.id == first and chosen.is_fit and every other in neighbors {
+        if may_succeed(me, other, reason, margin) { other.charge <= chosen.charge }
+      }
+    }
+  }
 
   best = richest(neighbors, other => may_succeed(me, other, reason, margin)) else return []
   next = richest(neighbors, other => other.id != best.id and may_succeed(me, other, reason, margin))

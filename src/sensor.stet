@@ -51,6 +51,42 @@ pub type Sensor {
   held: List<Held> = [],  // for this round's beacon
   receipts: List<Receipt> = [],  // for this round's beacon
 }
+  claim @outbox.owner == @id
+
+  // A collector can always afford the rest of its handover, even if no offer is answered.
+  claim if @role is :collecting {
+    @battery.remaining >= price_of_leaving(@costs, @rules.policy.offers, @backlog.size)
+  }
+  claim if @role is :resigning(plan) {
+    @battery.remaining >= price_of_leaving(@costs, plan.size, @backlog.size)
+  }
+
+  claim every pub method {
+    @battery.starting == old @battery.starting and @battery.remaining <= old @battery.remaining
+  }
+
+  // Nothing lets go of readings or of the job, apart from the methods that are named here.
+  claim every pub method except [hear, hear_house] { @outbox.kept.starts_with(old @outbox.kept) }
+  claim every pub method except [hear, conclude] {
+    if old @role.is_on_duty() { @role.is_on_duty() }
+  }
+  claim every pub method except [hear, hear_house, conclude] { @backlog.has_all(old @backlog) }
+
+// Each offer is a whisper with the backlog and a wait for the answer, and then comes one upload.
+spec fn price_of_leaving(costs: Costs, offers: Int, readings: Int) -> Int {
+  offer = costs.whisper + costs.whisper_per_item * readings + costs.listen
+  offers * offer + costs.upload + costs.upload_per_reading * readings
+}
+
+// True if the only readings that have gone from the outbox are ones that a receipt here covers.
+spec fn only_receipted_are_gone(before: Outbox, after: Outbox, receipts: [Receipt]) -> Bool {
+  after.taken == before.taken
+    and before.receipted <= after.receipted
+    and after.kept == before.kept[after.receipted - before.receipted..]
+    and (after.receipted == before.receipted or any receipt in receipts {
+      receipt.sensor == before.owner and receipt.below == after.receipted
+    })
+}
 
 pub fn Sensor.new(id: SensorId, charge: Energy, costs: Costs, rules: Rules) -> Sensor {
   Sensor {
@@ -65,6 +101,8 @@ pub fn Sensor.new(id: SensorId, charge: Energy, costs: Costs, rules: Rules) -> S
 
 // Takes the round's reading. A sensor that can no longer afford one is flat.
 pub fn Sensor.begin_round(edit self, round: Round) {
+  require @role is not :resigning(_)  // A handover ends in the round that it began in.
+
   if @role is :flat { return }
   @round = round
   @announced_charge = @battery.remaining
@@ -103,7 +141,9 @@ pub fn Sensor.upload(edit self) -> Upload? {
 
 // Takes the house's answer to the upload just made, which shows that the whole backlog arrived.
 pub fn Sensor.hear_house(edit self, receipts: [Receipt]) {
-  @note_receipts(receipts)
+  claim only_receipted_are_gone(old @outbox, @outbox, receipts)
+
+  note_receipts(edit @outbox, receipts)
   if @role is not :collecting { return }
   @backlog.clear()
   @receipts = receipts.filter(receipt => receipt.sensor != @id)
@@ -128,6 +168,8 @@ pub fn Sensor.stand(edit self) -> Whisper? {
 
 // A collector decides whether to resign, and plans its handover if so.
 pub fn Sensor.review(edit self) -> Reason? {
+  claim if old @role is :collecting and not (old self).is_fit() { @role is :resigning(_) }
+
   if @role is not :collecting { return none }
   if @rules.policy is :fixed {
     if @is_fit() { return none }
@@ -146,6 +188,13 @@ pub fn Sensor.review(edit self) -> Reason? {
 // A collector that's resigning makes the next offer in its plan, which its reserve pays for. There
 // are `max_offers` of these slots, and after each comes a slot for the answer.
 pub fn Sensor.offer(edit self) -> Whisper? {
+  claim if old @role is :resigning(plan) and not plan.is_empty() {
+    result is some(whisper)
+      and whisper.body is :offer(to, backlog)
+      and to == plan[0]
+      and backlog == (old @backlog).keys()
+  }
+
   :resigning(plan) = @role else return none
   successor = try plan.first()
   @battery.spend(:whispering, @costs.to_whisper(@backlog.size))
@@ -157,6 +206,13 @@ pub fn Sensor.offer(edit self) -> Whisper? {
 // Ends a handover that nobody accepted. A collector that's still fit stays on. One that isn't tells
 // the house that it has no successor, and sends its backlog with the news.
 pub fn Sensor.conclude(edit self) -> Upload? {
+  claim @role is not :resigning(_)
+  claim if old @role.is_on_duty() and not @role.is_on_duty() {
+    result is some(upload) and upload.has_no_successor and upload.readings == (old @backlog).keys()
+  } else {
+    result is none and identical(@backlog, old @backlog)
+  }
+
   if @role is not :resigning(_) { return none }
   if @is_fit() {
     @role = :collecting
@@ -164,14 +220,33 @@ pub fn Sensor.conclude(edit self) -> Upload? {
     return none
   }
 
-  @battery.spend(:uploading, @costs.to_upload(@backlog.size))
   last_word = Upload { readings: @backlog.keys(), has_no_successor: true }
   @step_down()
+  @battery.spend(:uploading, @costs.to_upload(last_word.readings.size))
   last_word
 }
 
 // Returns the answer to send in the next slot, if the whisper calls for one.
 pub fn Sensor.hear(edit self, whisper: Whisper) -> Whisper? {
+  claim if whisper.body is :beacon(_, receipts) {
+    only_receipted_are_gone(old @outbox, @outbox, receipts)
+  } else {
+    @outbox.kept == old @outbox.kept
+  }
+
+  // A collector lets go of the job and the backlog only when its offer is accepted.
+  claim if old @role.is_on_duty() and whisper.body != :accept(@id) {
+    @role.is_on_duty() and @backlog.has_all(old @backlog)
+  }
+
+  // A sensor answers only when it has taken on the job and all of the backlog that was offered.
+  claim if result is not none {
+    @role is :collecting
+      and whisper.body is :offer(to, backlog)
+      and to == @id
+      and every reading in backlog { @backlog.has(reading) }
+  }
+
   if @role is :resigning(_) {
     // It listens only for the answer to its offer, and has already paid for that.
     if whisper.body == :accept(@id) {
@@ -191,7 +266,7 @@ pub fn Sensor.hear(edit self, whisper: Whisper) -> Whisper? {
     }
     :beacon(all_held, receipts) => {
       for held in all_held { @outbox.note_held(held) }
-      @note_receipts(receipts)
+      note_receipts(edit @outbox, receipts)
     }
     :offer(to, backlog) => if to == @id { return @consider_offer(whisper.from.id, backlog) }
   }
@@ -202,6 +277,8 @@ pub fn Sensor.hear(edit self, whisper: Whisper) -> Whisper? {
 // Takes the job with the whole backlog, or stays silent if that's more than it can afford. An offer
 // that's repeated because the answer was lost is accepted again.
 fn Sensor.consider_offer(edit self, from: SensorId, backlog: [Reading]) -> Whisper? {
+  proved require @role is :member | :collecting
+
   var merged = copy @backlog
   merged.extend(backlog)
   if not @is_fit_for(merged.size) { return none }
@@ -210,14 +287,25 @@ fn Sensor.consider_offer(edit self, from: SensorId, backlog: [Reading]) -> Whisp
   @say(:accept(from))
 }
 
-fn Sensor.note_receipts(edit self, receipts: [Receipt]) {
-  for receipt in receipts { @outbox.note_receipt(receipt) }
+fn note_receipts(edit outbox: Outbox, receipts: [Receipt]) {
+  claim outbox.owner == old outbox.owner and only_receipted_are_gone(old outbox, outbox, receipts)
+
+  for receipt in receipts {
+    invariant outbox.owner == old outbox.owner
+    invariant only_receipted_are_gone(old outbox, outbox, receipts)
+
+    outbox.note_receipt(receipt)
+  }
 }
 
 // Adds one sensor's readings to the backlog, for as long as the reserve can grow to cover them.
 fn Sensor.collect(edit self, readings: [Reading]) -> Held? {
+  proved require @role is :collecting
+
   var held: Held? = none
   for reading in readings {
+    invariant @backlog.has_all(old @backlog)
+
     if not @backlog.has(reading) and @battery.remaining < @reserve_for(@backlog.size + 1) { break }
     @backlog.add(reading)
     held = Held { sensor: reading.sensor, below: reading.number + 1 }
@@ -227,6 +315,8 @@ fn Sensor.collect(edit self, readings: [Reading]) -> Held? {
 }
 
 fn Sensor.become_collector(edit self) {
+  proved require @battery.remaining >= price_of_leaving(@costs, @rules.policy.offers, @backlog.size)
+
   @role = :collecting
   @collector = none
   @has_settled = true
@@ -251,13 +341,17 @@ fn Sensor.is_fit(self) -> Bool { @is_fit_for(@backlog.size) }
 
 // Pays for a job, unless that would take more than the battery has, or touch a collector's reserve.
 fn Sensor.try_pay(edit self, purpose: Purpose, amount: Energy) -> Bool {
-  reserve = if @role.is_on_duty() { @reserve_for(@backlog.size) } else { 0 }
+  proved require @role is not :resigning(_)  // Then the reserve is being spent, by plan.
+
+  reserve = if @role is :collecting { @reserve_for(@backlog.size) } else { 0 }
   if amount > @battery.remaining - reserve { return false }
   @battery.spend(purpose, amount)
   true
 }
 
 fn Sensor.say(edit self, take body: Body) -> Whisper? {
+  proved require @role is not :resigning(_)
+
   if not @try_pay(:whispering, @costs.to_whisper(body.item_count())) { return none }
   Whisper { from: @status(), body }
 }
