@@ -1,3 +1,5 @@
+import ./battery { Purpose }
+import ./neighbors
 import ./greenhouse { Charge, Placement, Point, Prices }
 
 // Returns sensors that stand a meter apart in a row, and lose no messages.
@@ -106,4 +108,138 @@ test "with a third of all messages lost, the readings still get through" {
   var network = Network(greenhouse, :taking_turns, each(0..10))
   _ = network.play(500)
   expect network.house.records.all(record => record.arrivals.complete_below >= 400)
+}
+
+// The tests below try generated greenhouses, where radios may be perfect or useless, and any job
+// may be free or cost more than a battery holds.
+type Spot = Int where 0 <= it <= 4
+type SmallCharge = Int where 0 <= it <= 100  // in hundreds
+type SmallCost = Int where 0 <= it <= 30
+type EarlyRound = Int where 1 <= it <= 30
+type ShortPeriod = Int where 1 <= it <= 5
+data Seat { x: Spot, y: Spot, charge: SmallCharge, breaks_in_round: EarlyRound? }
+
+data Sketch {
+  seats: [Seat; 6],
+  range: Spot,
+  costs: [SmallCost; 7],
+  losses: [Percent; 2],
+  upload_every: ShortPeriod,
+  margin: neighbors.Margin,
+}
+
+fn meters(count: Spot) -> greenhouse.Meters { greenhouse.Meters.units(100 * count) }
+
+fn Sketch.greenhouse(self) -> Greenhouse {
+  Greenhouse {
+    house: Point { x: -1, y: 0 },
+    radio: Radio {
+      whisper_range: meters(@range),
+      whisper_loss_percent: @losses[0],
+      upload_loss_percent: @losses[1],
+    },
+    costs: Prices {
+      sense: 1 + @costs[0],
+      whisper: @costs[1],
+      whisper_per_item: @costs[2],
+      listen: @costs[3],
+      upload: 20 * @costs[4],
+      upload_per_square_meter: @costs[5],
+      upload_per_reading: @costs[6],
+    },
+    upload_every: @upload_every,
+    margin_percent: @margin,
+    sensors: List.filled_by(@seats.size, at => {
+      seat = @seats[at]
+      Placement {
+        name: "s{at}",
+        x: meters(seat.x),
+        y: meters(seat.y),
+        charge: 100 * seat.charge,
+        breaks_in_round: seat.breaks_in_round.map(round => greenhouse.RoundNumber(round)),
+      }
+    }),
+  }
+}
+
+fn Network.expect_nothing_is_lost(self, greenhouse: Greenhouse) {
+  for id, node in @nodes {
+    battery = node.sensor.battery
+    spent = Purpose.all.sum(purpose => Int(battery.spent_on(purpose)))
+    expect spent + battery.remaining == greenhouse.sensors[id].charge
+
+    outbox = node.sensor.outbox
+    record = @house.records[id]
+    gone = outbox.taken - outbox.kept.size
+    expect gone <= record.arrivals.complete_below <= outbox.taken
+    expect record.delivered == gone + outbox.kept.count(kept => record.arrivals.has(kept.number))
+  }
+}
+
+// Checks that each collector that left the job during a slot did it in one of the allowed ways.
+fn Network.expect_orderly_exits(self, before: [Node], events: [Event]) {
+  for id, earlier in before {
+    if not earlier.sensor.role.is_on_duty() or @nodes[id].sensor.role.is_on_duty() { continue }
+    backlog = earlier.sensor.backlog
+    match events.first_where(event => event.sensor == id)?.change {
+      some(:handed_over(to, _)) => {
+        successor = @nodes[to].sensor
+        expect successor.role is :collecting and successor.backlog.has_all(backlog)
+      }
+      some(:had_no_successor(readings, was_heard)) => {
+        expect readings == backlog.size
+        expect not was_heard
+          or backlog.all(reading => @house.records[reading.sensor].arrivals.has(reading.number))
+      }
+      else => panic("a collector just stopped")
+    }
+  }
+}
+
+test "the rules hold after every slot" (sketch: Sketch, policy: Policy, seed: u8) {
+  greenhouse = sketch.greenhouse()
+  var network = Network(greenhouse, policy, seed), has_settled = Set<Int>()
+  for round in 1..=60 {
+    network.round = round
+    for position in 0..schedule.size {
+      before = copy network.nodes
+      network.play_slot(position)
+      events = replace(edit network.events, [])
+      network.expect_nothing_is_lost(greenhouse)
+      network.expect_orderly_exits(before, events)
+      if policy is :fixed { expect_first_collectors_only(events, edit has_settled) }
+    }
+
+    expect network.nodes.all(
+      node => node.fate is :broken(_) or node.sensor.role is not :resigning(_)
+    )
+  }
+}
+
+fn expect_first_collectors_only(events: [Event], edit has_settled: Set<Int>) {
+  for event in events {
+    expect event.change is not :handed_over(_, _)
+    if event.change is :stood { expect not has_settled.has(event.sensor) }
+    if event.change is :stood | :attached(_) { has_settled.add(event.sensor) }
+  }
+}
+
+test "with charge to spare and no losses, every sensor that still runs is heard" (
+  sketch: Sketch,
+  policy: Policy,
+) {
+  var greenhouse = sketch.greenhouse()
+  greenhouse.radio = Radio { whisper_range: greenhouse.radio.whisper_range }
+  for edit placement in greenhouse.sensors {
+    placement.charge = 1_000_000 + 100 * placement.charge
+    if policy is :fixed { placement.breaks_in_round = none }  // Nobody would follow a collector.
+  }
+
+  var network = Network(greenhouse, policy, 1)
+  _ = network.play(80)
+  for id, node in network.nodes {
+    if node.fate is :running {
+      expect network.house.records[id].arrivals.complete_below >= 70
+    }
+  }
 }
