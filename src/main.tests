@@ -13,6 +13,7 @@ fn with_tool(scene: fn()) {
       ("glasshouse.json", glasshouse),
       ("pair.json", pair),
       ("empty.json", pair.replace("100000", "0").replace("90000", "0")),
+      ("broken.json", pair.replace("90000", `90000, "breaks_in_round": 6`)),
       ("bad.json", pair.replace("90000", "-1")),
     ],
     scene,
@@ -46,6 +47,15 @@ test "batteries that start empty give dashes, and no division by zero" with scen
     expect figures(report, "first battery flat") == ["1", "1", "1.00"]
     expect figures(report, "reached the house") == ["0", "0", "-"]
     expect figures(report, "mean delay, in rounds") == ["-", "-"]
+  })
+}
+
+test "a broken sensor counts neither as flat nor as unheard" with scenarios {
+  with_tool(() => {
+    report = run_command("broken.json --rounds 12").stdout
+    expect figures(report, "first battery flat") == ["-", "-", "-"]
+    expect figures(report, "all sensors heard until") == ["12", "12", "1.00"]
+    expect figures(report, "mint")[..3] == ["broke", "in", "6"]
   })
 }
 
