@@ -15,6 +15,28 @@
 4. A collector can always afford its planned handover, so its battery never goes flat on duty.
 5. Unless it breaks, a collector leaves the job only when a successor has taken its whole backlog, or
    by reporting that it has no successor.
-6. The job goes to the neighbor with the most charge, as far as the sensors have heard.
+6. The job is offered first to the eligible neighbor with the most charge, as far as is known.
 7. The comparison is fair: both runs have the same sensors, costs, breakdowns and seed, and the same
    input always gives the same report.
+
+## Other rules
+- The sensors count rounds and slots in step. A message arrives in its slot or is lost, and whispers
+  don't collide. A whisper goes one hop, and every sensor can reach the house if it can pay.
+- Charges are compared as they stood at the start of the round. A tie goes to the sensor listed first.
+- A neighbor that's unheard for four whole rounds is taken for dead.
+- A sensor is fit to collect if it has the reserve for a handover, and enough besides for a round with
+  an upload. A collector that's no longer fit is running low.
+- A collector skips any job, even taking a reading, that would touch its reserve. It acknowledges only
+  as much of a report as its reserve can cover.
+- A lost upload is tried again when the next is due.
+- A sensor passes its readings again if no new receipt has come for three upload periods.
+- After a handover that nobody accepted, a fit collector waits an upload period before it tries again.
+- If an acceptance is lost, two sensors may both take the job, until one finds that it isn't needed.
+- A collector that has reported no successor drops its backlog, whose owners still have their copies,
+  and goes on as a member. When sensors take turns, it may stand again if it's then fit.
+- With fixed collectors, only a sensor that has never collected or attached may stand. The reserve is
+  then only for the report of no successor.
+- A sensor is flat when it can't pay for a reading. One that breaks does so at a slot of that round
+  that the seed chooses, and its charge counts as remaining.
+- The report leaves a sensor out of the "heard until" summary if it broke in either run. A dash means
+  that there's no such figure, as when the run ended first.
