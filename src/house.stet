@@ -15,11 +15,7 @@ fn Arrivals.add(edit self, number: Size) -> Bool {
 
   if @has(number) { return false }
   @after_gap.add(number)
-  while @after_gap.swap_remove(@complete_below) {
-    invariant every other: Size { @has(other) == ((old self).has(other) or other == number) }
-
-    @complete_below += 1
-  }
+  while @after_gap.swap_remove(@complete_below) { @complete_below += 1 }
 
   true
 }

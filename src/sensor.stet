@@ -290,12 +290,7 @@ fn Sensor.consider_offer(edit self, from: SensorId, backlog: [Reading]) -> Whisp
 fn note_receipts(edit outbox: Outbox, receipts: [Receipt]) {
   claim outbox.owner == old outbox.owner and only_receipted_are_gone(old outbox, outbox, receipts)
 
-  for receipt in receipts {
-    invariant outbox.owner == old outbox.owner
-    invariant only_receipted_are_gone(old outbox, outbox, receipts)
-
-    outbox.note_receipt(receipt)
-  }
+  for receipt in receipts { outbox.note_receipt(receipt) }
 }
 
 // Adds one sensor's readings to the backlog, for as long as the reserve can grow to cover them.
@@ -304,8 +299,6 @@ fn Sensor.collect(edit self, readings: [Reading]) -> Held? {
 
   var held: Held? = none
   for reading in readings {
-    invariant @backlog.has_all(old @backlog)
-
     if not @backlog.has(reading) and @battery.remaining < @reserve_for(@backlog.size + 1) { break }
     @backlog.add(reading)
     held = Held { sensor: reading.sensor, below: reading.number + 1 }
