@@ -59,8 +59,8 @@ These hold for one sensor, or for the house, whatever messages it's given.
 - A collector always has the charge for all its remaining offers and a last upload, with its whole
   backlog. So it never goes flat on duty.
 - A collector leaves the job only on hearing an acceptance that's addressed to it, or by sending a
-  report of no successor with its whole backlog. Every offer carries the whole backlog, and a sensor
-  accepts only once it's a collector and holds all that was offered.
+  report of no successor with its whole backlog. Each planned offer carries the whole backlog, and a
+  sensor answers an offer only after it has taken the job and all that was offered.
 - A sensor lets go of a reading only on hearing a receipt that covers it.
 - The house's receipts cover only readings that it has taken in, and it counts each reading once.
 - From a list of neighbors, the collector that's chosen has the most charge, and so has the first

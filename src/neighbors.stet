@@ -125,9 +125,12 @@ pub fn plan_handover(
   // The first offer goes to the richest of those who could take over.
   claim if result.first() is some(first) {
     any chosen in neighbors {
-      chosen.id == first and chosen.is_fit and every other in neighbors {
-        if may_succeed(me, other, reason, margin) { other.charge <= chosen.charge }
-      }
+      chosen.id == first
+        and chosen.is_fit
+        and may_succeed(me, chosen, reason, margin)
+        and every other in neighbors {
+          if may_succeed(me, other, reason, margin) { other.charge <= chosen.charge }
+        }
     }
   }
 
