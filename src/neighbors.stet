@@ -27,12 +27,17 @@ pub fn outranks(a: Status, b: Status) -> Bool {
   a.charge > b.charge or (a.charge == b.charge and a.id < b.id)
 }
 
+// True if `a` has more charge than `b`, or the same and isn't listed later.
+spec fn is_no_worse(a: Status, b: Status) -> Bool {
+  a.charge >= b.charge and (a.charge > b.charge or a.id <= b.id)
+}
+
 // Returns the neighbor with the most charge among those that `qualifies` accepts.
 fn richest(neighbors: [Status], qualifies: fn(Status) -> Bool) -> Status? {
   claim (result is none) == not neighbors.any(qualifies)
   claim if result is some(chosen) {
     neighbors.has(chosen) and qualifies(chosen) and every other in neighbors {
-      if qualifies(other) { other.charge <= chosen.charge }
+      if qualifies(other) { is_no_worse(chosen, other) }
     }
   }
 
@@ -51,7 +56,7 @@ pub fn choose_collector(neighbors: [Status]) -> Status? {
   claim (result is none) == neighbors.all(other => other.standing is not :collecting)
   claim if result is some(chosen) {
     neighbors.has(chosen) and chosen.standing is :collecting and every other in neighbors {
-      if other.standing is :collecting { other.charge <= chosen.charge }
+      if other.standing is :collecting { is_no_worse(chosen, other) }
     }
   }
 
@@ -84,7 +89,19 @@ pub table Reason | text: Str {
   turn_is_over   | "a neighbor has much more charge"
 }
 
+// Who may be offered the job. The claims use this, so that a slip in `may_succeed` can't hide.
+spec fn is_eligible(me: Status, other: Status, reason: Reason, margin: Margin) -> Bool {
+  if not other.is_fit or other.standing is :resigning { return false }
+  match reason {
+    :running_low => true
+    :not_needed => other.standing is :collecting and not is_no_worse(me, other)
+    :turn_is_over => 100 * (other.charge - me.charge) > margin * other.charge
+  }
+}
+
 fn may_succeed(me: Status, other: Status, reason: Reason, margin: Margin) -> Bool {
+  claim result == is_eligible(me, other, reason, margin)
+
   other.is_fit and other.standing is not :resigning and match reason {
     :running_low => true
     :not_needed => other.standing is :collecting and outranks(other, me)
@@ -107,6 +124,25 @@ pub fn reason_to_resign(me: Status, neighbors: [Status], margin: Margin) -> Reas
 
 pub const max_offers = 4
 
+// True if the plan begins with the richest eligible neighbor, or is empty because there's none.
+pub spec fn asks_best_first(
+  plan: [SensorId],
+  me: Status,
+  neighbors: [Status],
+  reason: Reason,
+  margin: Margin,
+) -> Bool {
+  if plan.size == 0 {
+    return every other in neighbors { not is_eligible(me, other, reason, margin) }
+  }
+
+  any chosen in neighbors {
+    chosen.id == plan[0] and is_eligible(me, chosen, reason, margin) and every other in neighbors {
+      if is_eligible(me, other, reason, margin) { is_no_worse(chosen, other) }
+    }
+  }
+}
+
 // Returns who to offer the job to, in order. The best successor is asked twice, as a whisper may be
 // lost, and then so is the next best, as the best may be dead.
 pub fn plan_handover(
@@ -117,20 +153,17 @@ pub fn plan_handover(
 ) -> List<SensorId> {
   claim result.size <= max_offers
 
+  claim asks_best_first(result, me, neighbors, reason, margin)
+
   // A collector that's running low gives up on nobody who says that they're fit.
   claim if reason is :running_low {
     result.is_empty() == neighbors.all(other => not other.is_fit or other.standing is :resigning)
   }
 
-  // The first offer goes to the richest of those who could take over.
-  claim if result.first() is some(first) {
-    any chosen in neighbors {
-      chosen.id == first
-        and chosen.is_fit
-        and may_succeed(me, chosen, reason, margin)
-        and every other in neighbors {
-          if may_succeed(me, other, reason, margin) { other.charge <= chosen.charge }
-        }
+  // The job is never pushed on a sensor that's unfit for it, nor by choice on a poorer one.
+  claim every id in result {
+    any other in neighbors {
+      other.id == id and other.is_fit and (reason is :running_low or other.charge >= me.charge)
     }
   }
 

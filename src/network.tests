@@ -243,3 +243,21 @@ test "with charge to spare and no losses, every sensor that still runs is heard"
     }
   }
 }
+
+// Here everyone hears everything, so what a collector knows is the truth about the batteries.
+test "with no losses, the job goes to the sensor that began the round with the most charge" (
+  extras: [SmallCharge; 5],
+) {
+  var network = Network(row(extras.map(extra => Charge(100_000 + 100 * extra))), :taking_turns, 1)
+  var handovers = 0
+  for _ in 0..200 {
+    charges = network.nodes.map(node => Int(node.sensor.battery.remaining))
+    for event in network.play_round() {
+      :handed_over(to, _) = event.change else continue
+      expect charges.find_max_by(charge => charge) == to
+      handovers += 1
+    }
+  }
+
+  expect handovers >= 3
+}

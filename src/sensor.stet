@@ -6,8 +6,8 @@ import ./battery { Battery, Energy, Purpose }
 import ./costs { Costs }
 import ./messages { Body, Standing, Status, Upload, Whisper }
 import ./neighbors {
-  Margin, Neighbors, Reason, choose_collector, max_offers, plan_handover, reason_to_resign,
-  should_stand,
+  Margin, Neighbors, Reason, asks_best_first, choose_collector, max_offers, plan_handover,
+  reason_to_resign, should_stand,
 }
 import ./outbox { Outbox }
 import ./readings { Held, Reading, Receipt, Round, SensorId }
@@ -71,6 +71,11 @@ pub type Sensor {
     if old @role.is_on_duty() { @role.is_on_duty() }
   }
   claim every pub method except [hear, hear_house, conclude] { @backlog.has_all(old @backlog) }
+
+  // Only `review` makes a plan, and only `offer` moves on through it.
+  claim every pub method except [review, offer] {
+    if @role is :resigning(_) { @role == old @role }
+  }
 
 // Each offer is a whisper with the backlog and a wait for the answer, and then comes one upload.
 spec fn price_of_leaving(costs: Costs, offers: Int, readings: Int) -> Int {
@@ -169,6 +174,19 @@ pub fn Sensor.stand(edit self) -> Whisper? {
 // A collector decides whether to resign, and plans its handover if so.
 pub fn Sensor.review(edit self) -> Reason? {
   claim if old @role is :collecting and not (old self).is_fit() { @role is :resigning(_) }
+  claim if result is none { identical(self, old self) }
+  claim if result is some(reason) {
+    old @role is :collecting and @role is :resigning(plan) and match @rules.policy {
+      :fixed => plan.is_empty()
+      :taking_turns => asks_best_first(
+        plan,
+        (old self).status(),
+        (old @neighbors).statuses(),
+        reason,
+        @rules.margin,
+      )
+    }
+  }
 
   if @role is not :collecting { return none }
   if @rules.policy is :fixed {
@@ -193,6 +211,10 @@ pub fn Sensor.offer(edit self) -> Whisper? {
       and whisper.body is :offer(to, backlog)
       and to == plan[0]
       and backlog == (old @backlog).keys()
+      and @role is :resigning(rest)
+      and rest == plan[1..]
+  } else {
+    result is none and identical(self, old self)
   }
 
   :resigning(plan) = @role else return none

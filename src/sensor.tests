@@ -116,6 +116,17 @@ test "a collector keeps the job and the backlog until its successor accepts" {
   expect sensor.report()?.body == :report(1, readings_of(0, 2))
 }
 
+test "the offers go to the richest neighbor and then the next, whoever was heard first" {
+  var sensor = new_collector(10_000)
+  for id in each([1, 2, 3], [2, 3, 1], [3, 1, 2]) {
+    _ = sensor.hear(whisper(id, [0, 20_000, 40_000, 30_000][id], :attached(0), :report(0, [])))
+  }
+
+  expect sensor.review() == :turn_is_over
+  for to in [2, 2, 3, 3] { expect sensor.offer()?.body == :offer(to, []) }
+  expect sensor.offer() is none
+}
+
 test "a fit collector that gets no answer stays on, and waits before it tries again" {
   var sensor = collector_with_member(10_000, 20_000)
   expect sensor.review() == :turn_is_over
