@@ -5,22 +5,47 @@ import ./readings { Round, SensorId }
 // A neighbor that goes unheard for this many whole rounds is taken for dead.
 const silent_rounds = 4
 
-data Heard { status: Status, round: Round }
+pub data Heard { status: Status, round: Round }
 
-pub type Neighbors { latest: Map<SensorId, Heard> = Map() }
+pub type Neighbors { pub readonly latest: Map<SensorId, Heard> = Map() }
 
 pub fn Neighbors.new() -> Neighbors { Neighbors {} }
 
+// True if all that's new since `before` is that this status was heard in this round.
+pub spec fn Neighbors.has_noted(self, before: Neighbors, status: Status, round: Round) -> Bool {
+  @latest.get(status.id) == Heard { status, round }
+    and every id: SensorId { id == status.id or @latest.get(id) == before.latest.get(id) }
+}
+
+// True if this is `before` without just the neighbors that were silent for the last four rounds.
+pub spec fn Neighbors.has_forgotten_silent(self, before: Neighbors, round: Round) -> Bool {
+  every id: SensorId {
+    if before.latest.get(id) is some(heard) and heard.round >= round - 4 {
+      @latest.get(id) == heard
+    } else {
+      not @latest.has(id)
+    }
+  }
+}
+
 pub fn Neighbors.note(edit self, status: Status, round: Round) {
+  claim @has_noted(old self, status, round)
+
   @latest[status.id] = Heard { status, round }
 }
 
 // Call this as `round` begins.
 pub fn Neighbors.forget_silent(edit self, round: Round) {
+  claim @has_forgotten_silent(old self, round)
+
   @latest.retain((_, heard) => round - heard.round <= silent_rounds)
 }
 
-pub fn Neighbors.statuses(self) -> List<Status> { @latest.map((_, heard) => heard.status) }
+pub fn Neighbors.statuses(self) -> List<Status> {
+  claim result == @latest.values().map(heard => heard.status)
+
+  @latest.map((_, heard) => heard.status)
+}
 
 // More charge wins, and a tie goes to the sensor that's listed first.
 pub fn outranks(a: Status, b: Status) -> Bool {
@@ -111,6 +136,20 @@ fn may_succeed(me: Status, other: Status, reason: Reason, margin: Margin) -> Boo
 
 pub fn reason_to_resign(me: Status, neighbors: [Status], margin: Margin) -> Reason? {
   claim (result == :running_low) == not me.is_fit
+
+  // A fit collector resigns only for a reason that someone is eligible for, and never keeps the job
+  // when it's behind by more than the margin.
+  claim if result is some(reason) and me.is_fit {
+    any other in neighbors { is_eligible(me, other, reason, margin) }
+  }
+
+  claim if result is none {
+    every other in neighbors { not is_eligible(me, other, :turn_is_over, margin) }
+  }
+
+  claim if result == :not_needed {
+    every other in neighbors { other.standing != :attached(me.id) }
+  }
 
   if not me.is_fit { return :running_low }
   has_members = neighbors.any(other => other.standing == :attached(me.id))

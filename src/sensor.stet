@@ -77,10 +77,22 @@ pub type Sensor {
     if @role is :resigning(_) { @role == old @role }
   }
 
+  // What a sensor knows of its neighbors changes only as it hears them, or as a round begins.
+  claim every pub method except [begin_round, hear] { identical(@neighbors, old @neighbors) }
+  claim every pub method except [begin_round] {
+    @announced_charge == old @announced_charge and @round == old @round
+  }
+
 // Each offer is a whisper with the backlog and a wait for the answer, and then comes one upload.
 spec fn price_of_leaving(costs: Costs, offers: Int, readings: Int) -> Int {
   offer = costs.whisper + costs.whisper_per_item * readings + costs.listen
   offers * offer + costs.upload + costs.upload_per_reading * readings
+}
+
+// True if a sensor has the reserve for a handover, and enough besides for a round with an upload.
+spec fn Sensor.could_serve(self) -> Bool {
+  round = @costs.sense + @costs.whisper + @costs.upload + @costs.upload_per_reading * @backlog.size
+  @battery.remaining - round >= price_of_leaving(@costs, @rules.policy.offers, @backlog.size)
 }
 
 // True if the only readings that have gone from the outbox are ones that a receipt here covers.
@@ -107,6 +119,11 @@ pub fn Sensor.new(id: SensorId, charge: Energy, costs: Costs, rules: Rules) -> S
 // Takes the round's reading. A sensor that can no longer afford one is flat.
 pub fn Sensor.begin_round(edit self, round: Round) {
   require @role is not :resigning(_)  // A handover ends in the round that it began in.
+  claim if old @role is not :flat {
+    @round == round
+      and @announced_charge == old @battery.remaining
+      and @neighbors.has_forgotten_silent(old @neighbors, round)
+  }
 
   if @role is :flat { return }
   @round = round
@@ -173,7 +190,11 @@ pub fn Sensor.stand(edit self) -> Whisper? {
 
 // A collector decides whether to resign, and plans its handover if so.
 pub fn Sensor.review(edit self) -> Reason? {
-  claim if old @role is :collecting and not (old self).is_fit() { @role is :resigning(_) }
+  claim if old @role is :collecting and not (old self).could_serve() {
+    result == :running_low and @role is :resigning(_)
+  }
+
+  claim if result == :running_low { not (old self).could_serve() }
   claim if result is none { identical(self, old self) }
   claim if result is some(reason) {
     old @role is :collecting and @role is :resigning(plan) and match @rules.policy {
@@ -267,6 +288,16 @@ pub fn Sensor.hear(edit self, whisper: Whisper) -> Whisper? {
       and whisper.body is :offer(to, backlog)
       and to == @id
       and every reading in backlog { @backlog.has(reading) }
+  }
+
+  // A member that can pay to listen, or a collector that can without its reserve, notes the
+  // speaker.
+  spec reserve = price_of_leaving(old @costs, old @rules.policy.offers, old @backlog.size)
+  spec spare = old @battery.remaining - if old @role is :collecting { reserve } else { 0 }
+  claim if old @role is :member | :collecting and spare >= @costs.listen {
+    @neighbors.has_noted(old @neighbors, whisper.from, @round)
+  } else {
+    @neighbors.has_noted(old @neighbors, whisper.from, @round) or identical(self, old self)
   }
 
   if @role is :resigning(_) {
@@ -372,6 +403,10 @@ fn Sensor.say(edit self, take body: Body) -> Whisper? {
 }
 
 fn Sensor.status(self) -> Status {
+  claim result.id == @id and result.charge == @announced_charge and result.is_fit == @could_serve()
+  claim (result.standing is :collecting) == (@role is :collecting)
+  claim (result.standing is :resigning) == (@role is :resigning(_))
+
   standing: Standing = match @role {
     :collecting => :collecting
     :resigning(_) => :resigning

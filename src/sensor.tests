@@ -179,6 +179,17 @@ test "when its collector falls silent, a member stands only if sensors take turn
   }
 }
 
+test "a sensor is fit with its reserve and the price of a round with an upload, and no less" {
+  // The hello and the reading are paid for before it says whether it's fit.
+  (policy, reserve) = each((Policy.taking_turns, 4 * 13 + 1000), (Policy.fixed, 1000))
+  shortfall = each(0, 1)
+  charge = 11 + reserve + 1011 - shortfall
+  var sensor = new_sensor(charge, policy)
+  sensor.begin_round(1)
+  expect sensor.report()?.from
+    == Status { id: 0, charge, standing: :searching, is_fit: shortfall == 0 }
+}
+
 test "a fixed collector doesn't give way to a richer neighbor" {
   var sensor = new_collector(10_000, :fixed)
   _ = sensor.hear(whisper(1, 90_000, :attached(0), :report(0, [])))
