@@ -32,7 +32,13 @@ fn simulate_policy(
   finished
 }
 
-fn print_comparison(greenhouse: Greenhouse, options: Options) {
+// It reads no clock and draws no number but from the seed, so the same input gives the same report.
+fn print_comparison(greenhouse: Greenhouse, options: Options) uses Stdout {
+  // Both runs get the greenhouse, the seed and the last round that were asked for.
+  claim before outcome.run(simulated, _, seed, last_round, _) {
+    simulated == greenhouse and seed == options.seed and last_round == options.rounds
+  }
+
   io.with_stdout(print => {
     turns = simulate_policy(greenhouse, :taking_turns, options, print)
     fixed = simulate_policy(greenhouse, :fixed, options, print)

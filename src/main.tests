@@ -6,6 +6,9 @@ const pair: Str = embed "../test/data/pair.json"
 const pair_report: Str = embed "../test/data/pair-4-rounds.txt"
 
 fn with_tool(scene: fn()) {
+  lossy = pair
+    .replace(": 5}", `: 5, "whisper_loss_percent": 20, "upload_loss_percent": 30}`)
+    .replace("90000", `90000, "breaks_in_round": 25`)
   scenarios.run(
     main,
     autostart: false,
@@ -14,6 +17,7 @@ fn with_tool(scene: fn()) {
       ("pair.json", pair),
       ("empty.json", pair.replace("100000", "0").replace("90000", "0")),
       ("broken.json", pair.replace("90000", `90000, "breaks_in_round": 6`)),
+      ("lossy.json", lossy),
       ("bad.json", pair.replace("90000", "-1")),
     ],
     scene,
@@ -64,6 +68,31 @@ test "the seed alone decides which messages are lost" with scenarios {
     first = run_command("glasshouse.json --rounds 50 --seed 7")
     expect first == run_command("glasshouse.json --rounds 50 --seed 7")
     expect first != run_command("glasshouse.json --rounds 50 --seed 8")
+  })
+}
+
+// Until a collector first resigns or dies, the two policies ask the same of every sensor.
+test "until the policies part, both runs lose the same messages and have the same breakdowns"
+    with scenarios {
+  seed = each(-3, 0, 1, 7, 1_000_000_007)
+  with_tool(() => {
+    output = run_command("lossy.json --rounds 30 --seed={seed}").stdout
+    expect figures(output, "lost")[0] != "0" and figures(output, "mint")[0] == "broke"
+    for label in ["arrived", "lost", "taken", "reached the house", "listening", "remaining"] {
+      expect figures(output, label)[0] == figures(output, label)[1]
+    }
+  })
+}
+
+test "each column is the run of its policy, with the seed that was asked for" with scenarios {
+  (option, seed) = each(("", 1), ("--seed 7", 7), ("--seed=-8", -8))
+  with_tool(() => {
+    described = greenhouse.parse(glasshouse)
+    turns = outcome.run(described, :taking_turns, seed, 200, (_, _) => {})
+    fixed = outcome.run(described, :fixed, seed, 200, (_, _) => {})
+    expect turns.handovers > 0 and fixed.handovers == 0
+    expect run_command("glasshouse.json --rounds 200 {option}").stdout
+      == Comparison { greenhouse: described, turns, fixed }.report()
   })
 }
 

@@ -224,6 +224,23 @@ fn expect_first_collectors_only(events: [Event], edit has_settled: Set<Int>) {
   }
 }
 
+test "both policies start from the same world" (sketch: Sketch, seed: Int) {
+  greenhouse = sketch.greenhouse()
+  var turns = Network(greenhouse, :taking_turns, seed), fixed = Network(greenhouse, :fixed, seed)
+  expect turns.luck.next() == fixed.luck.next()
+  expect turns.radio == greenhouse.radio and fixed.radio == greenhouse.radio
+  for (policy, network) in [(Policy.taking_turns, turns), (Policy.fixed, fixed)] {
+    rules = Rules { policy, upload_every: sketch.upload_every, margin: sketch.margin }
+    for id, node in network.nodes {
+      expect node.sensor
+        == Sensor(id, 100 * sketch.seats[id].charge, greenhouse.costs_for(id), rules)
+      expect node.in_range == greenhouse.in_range_of(id)
+      expect node.breaks_at == turns.nodes[id].breaks_at
+      expect node.breaks_at.map(at => at.0) == sketch.seats[id].breaks_in_round.map(at => Round(at))
+    }
+  }
+}
+
 test "with charge to spare and no losses, every sensor that still runs is heard" (
   sketch: Sketch,
   policy: Policy,

@@ -21,6 +21,10 @@ pub fn run<E>(
   last_round: Round?,
   watch: fn(Round, Event) fails E,
 ) -> Outcome {
+  claim before Network.new(simulated, its_policy, its_seed) {
+    simulated == greenhouse and its_policy == policy and its_seed == seed
+  }
+
   var outcome = Outcome { network: Network(greenhouse, policy, seed) }
   while outcome.network.is_running() and last_round != outcome.network.round {
     for event in outcome.network.play_round() {
