@@ -138,6 +138,8 @@ fn Network.give_turn(edit self, id: SensorId, slot: Slot) -> Whisper? {
 }
 
 fn Network.broadcast(edit self, whisper: Whisper) {
+  claim before Network.arrives(_, loss) { loss == old @radio.whisper_loss_percent }
+
   for at in 0..@nodes[whisper.from.id].in_range.size {
     id = @nodes[whisper.from.id].in_range[at]
     if @nodes[id].fate is not :running or not @arrives(@radio.whisper_loss_percent) { continue }
@@ -153,6 +155,14 @@ fn Network.broadcast(edit self, whisper: Whisper) {
 
 // Returns true if the upload reached the house, whether or not the answer came back.
 fn Network.send_to_house(edit self, id: SensorId, upload: Upload) -> Bool {
+  claim before Network.arrives(_, loss) { loss == old @radio.upload_loss_percent }
+
+  // The upload and the answer each have to get through.
+  claim before House.take_in(_, _, _) { last Network.arrives returned true }
+  claim before Sensor.hear_house(_, _) {
+    Network.arrives.calls.size == 2 and last Network.arrives returned true
+  }
+
   if not @arrives(@radio.upload_loss_percent) { return false }
   for reading in upload.readings { @house.take_in(reading, @round) }
   if @arrives(@radio.upload_loss_percent) {
@@ -163,6 +173,9 @@ fn Network.send_to_house(edit self, id: SensorId, upload: Upload) -> Bool {
 }
 
 fn Network.arrives(edit self, loss: Percent) -> Bool {
+  claim if loss == 0 { result }
+  claim if loss == 100 { not result }
+
   is_lost = @luck.below(100) < loss
   if is_lost { @messages_lost += 1 } else { @messages_arrived += 1 }
   not is_lost

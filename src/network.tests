@@ -110,6 +110,66 @@ test "with a third of all messages lost, the readings still get through" {
   expect network.house.records.all(record => record.arrivals.complete_below >= 400)
 }
 
+const tries = 4000
+
+// For any chance, 3 points is more than 3.7 standard deviations of the share of 4,000 tries.
+fn expect_share(count: Int, percent: Int) {
+  if percent is 0 | 100 {
+    expect 100 * count == percent * tries
+  } else {
+    expect (100 * count - percent * tries).abs() < 3 * tries
+  }
+}
+
+fn lossy_row(whisper_loss_percent: Percent, upload_loss_percent: Percent) -> Network {
+  var greenhouse = row(List.filled(4, Charge(100_000)), 2)
+  greenhouse.radio = Radio { ..greenhouse.radio, whisper_loss_percent, upload_loss_percent }
+  Network(greenhouse, :taking_turns, 1)
+}
+
+test "each listener in range misses a whisper at the whispers' rate, whatever the others hear" {
+  (loss, upload_loss) = each((0, 100), (20, 70), (100, 0))
+  var network = lossy_row(loss, upload_loss), heard = [0; 4], heard_by_both = 0
+  fresh = copy network.nodes
+  hello = network.nodes[0].sensor.report() else panic("it has the charge")
+  for _ in 0..tries {
+    network.nodes = fresh
+    network.broadcast(hello)
+    has_heard = network.nodes.map(node => node.sensor.battery.spent_on(:listening) > 0)
+    for id in 0..4 {
+      if has_heard[id] { heard[id] += 1 }
+    }
+
+    if has_heard[1] and has_heard[2] { heard_by_both += 1 }
+  }
+
+  expect heard[0] == 0 and heard[3] == 0  // the speaker, and one that's out of range
+  expect_share(heard[1], 100 - loss)
+  expect_share(heard[2], 100 - loss)
+  expect_share(heard_by_both, (100 - loss) * (100 - loss) / 100)
+  expect network.messages_arrived == heard.sum()
+    and network.messages_lost == 2 * tries - heard.sum()
+}
+
+test "an upload is lost at the uploads' rate, and so again is the house's answer" {
+  (loss, whisper_loss) = each((0, 100), (30, 70), (100, 0))
+  var network = lossy_row(whisper_loss, loss), arrived = 0, answered = 0
+  network.nodes[0].sensor.begin_round(1)
+  fresh = copy network.nodes
+  for _ in 0..tries {
+    network.nodes = fresh
+    network.house = House(4)
+    was_heard = network.send_to_house(0, Upload { readings: fresh[0].sensor.outbox.kept })
+    expect network.delivered()[0] == if was_heard { 1 } else { 0 }
+    if was_heard { arrived += 1 }
+    if network.nodes[0].sensor.outbox.kept.is_empty() { answered += 1 }
+  }
+
+  expect_share(arrived, 100 - loss)
+  expect_share(answered, (100 - loss) * (100 - loss) / 100)
+  expect (network.messages_arrived, network.messages_lost) == (arrived + answered, tries - answered)
+}
+
 // The tests below try generated greenhouses, where radios may be perfect or useless, and any job
 // may be free or cost more than a battery holds.
 type Spot = Int where 0 <= it <= 4
