@@ -55,6 +55,12 @@ pub type Network {
   events: List<Event> = [],
 }
 
+// True if each sensor that had broken or gone flat is just as it was.
+spec fn stopped_are_untouched(before: [Node], after: [Node]) -> Bool {
+  after.size == before.size
+    and every id, node in before { node.fate is :running or identical(after[id], node) }
+}
+
 pub fn Network.new(greenhouse: Greenhouse, policy: Policy, seed: Int) -> Network {
   rules = Rules { policy, upload_every: greenhouse.upload_every, margin: greenhouse.margin_percent }
   var luck = random.new(seed), nodes = List<Node>()
@@ -72,12 +78,16 @@ pub fn Network.is_running(self) -> Bool { @nodes.any(node => node.fate is :runni
 
 // Plays one round, and returns what changed in it.
 pub fn Network.play_round(edit self) -> List<Event> {
+  claim stopped_are_untouched(old @nodes, @nodes)
+
   @round += 1
   for position in 0..schedule.size { @play_slot(position) }
   replace(edit @events, [])
 }
 
 fn Network.play_slot(edit self, position: Int) {
+  claim stopped_are_untouched(old @nodes, @nodes)
+
   var whispers = replace(edit @answers, [])
   for id in 0..@nodes.size {
     if @nodes[id].fate is not :running { continue }
@@ -97,6 +107,9 @@ fn Network.play_slot(edit self, position: Int) {
 
 // Lets a sensor act in a slot, and returns what it whispers.
 fn Network.give_turn(edit self, id: SensorId, slot: Slot) -> Whisper? {
+  proved require if id < @nodes.size { @nodes[id].fate is :running }
+  claim stopped_are_untouched(old @nodes, @nodes)
+
   edit node = @nodes[id]
   match slot {
     :sense => {
@@ -138,6 +151,9 @@ fn Network.give_turn(edit self, id: SensorId, slot: Slot) -> Whisper? {
 }
 
 fn Network.broadcast(edit self, whisper: Whisper) {
+  // Nothing is heard from a sensor that has stopped, even an answer that it had ready.
+  proved require if whisper.from.id < @nodes.size { @nodes[whisper.from.id].fate is :running }
+  claim stopped_are_untouched(old @nodes, @nodes)
   claim before Network.arrives(_, loss) { loss == old @radio.whisper_loss_percent }
 
   for at in 0..@nodes[whisper.from.id].in_range.size {

@@ -66,6 +66,64 @@ test "a backlog that's handed over reaches the house even if its owner has died"
   expect network.delivered() == [24, 24, network.nodes[2].sensor.outbox.taken]
 }
 
+// Returns a row whose collector, 0, is about to offer the job to 1 and then to 2, in this round.
+fn before_handover() -> Network {
+  var network = Network(row([100_000, 99_000, 98_900]), :taking_turns, 1)
+  loop {
+    var ahead = copy network
+    if ahead.play_round().any(event => event.change is :began_resigning(_)) {
+      expect ahead.collectors() == [1]
+      return network
+    }
+
+    network = ahead
+  }
+}
+
+fn first_slot(slot: Slot) -> Int {
+  schedule.find(slot) else panic("every slot is in the schedule")
+}
+
+test "a successor that breaks before it has answered is passed over for the next best" {
+  position = each(0..schedule.size)
+  var network = before_handover()
+  network.nodes[1].breaks_at = (network.round + 1, position)
+  successors = network.play_round().filter_map(event => {
+    if event.change is :handed_over(to, _) { to } else { none }
+  })
+
+  expect network.nodes[1].fate == :broken(network.round)
+  expect successors == [if position <= first_slot(:answer) { 2 } else { 1 }]
+
+  // By the slot for its answer, it had taken the job.
+  expect network.nodes[1].sensor.role.is_on_duty() == (position >= first_slot(:answer))
+}
+
+test "whenever in a handover either side breaks, the others' readings all get through" {
+  victim = each(0, 1)
+  var network = before_handover()
+  network.nodes[victim].breaks_at = (network.round + 1, each(0..schedule.size))
+  _ = network.play(60 - network.round)
+  expect network.collectors().size == 1
+  for id, delivered in network.delivered() {
+    if id != victim { expect delivered == 60 }
+  }
+}
+
+test "a sensor breaks in its round, and the seed may choose any slot" {
+  var greenhouse = row([100_000])
+  greenhouse.sensors[0].breaks_in_round = 3
+  var positions = Set<Int>()
+  for seed in 0..200 {
+    var network = Network(greenhouse, :taking_turns, seed)
+    if network.nodes[0].breaks_at is some((_, position)) { positions.add(position) }
+    _ = network.play(3)
+    expect network.nodes[0].fate == :broken(3) and not network.is_running()
+  }
+
+  expect positions.keys().sorted() == List.filled_by(schedule.size, position => Int(position))
+}
+
 test "when a collector breaks with a backlog, its members elect another and lose nothing" {
   var greenhouse = row([200_000, 100_000, 101_000])
   greenhouse.sensors[0].breaks_in_round = 7
@@ -244,6 +302,7 @@ fn Network.expect_orderly_exits(self, before: [Node], events: [Event]) {
     match events.first_where(event => event.sensor == id)?.change {
       some(:handed_over(to, _)) => {
         successor = @nodes[to].sensor
+        expect @nodes[to].fate is :running
         expect successor.role is :collecting and successor.backlog.has_all(backlog)
       }
       some(:had_no_successor(readings, was_heard)) => {
