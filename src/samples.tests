@@ -1,0 +1,75 @@
+// Greenhouses that several modules' tests use.
+import ./greenhouse { Charge, Greenhouse, Percent, Placement, Point, Prices, Radio }
+import ./neighbors { Margin }
+
+// Returns sensors that stand a meter apart in a row, and lose no messages.
+pub fn row(charges: [Charge], whisper_range: greenhouse.Distance = 10) -> Greenhouse {
+  Greenhouse {
+    house: Point { x: 0, y: 0 },
+    radio: Radio { whisper_range },
+    costs: Prices {
+      sense: 10,
+      whisper: 10,
+      whisper_per_item: 1,
+      listen: 2,
+      upload: 2000,
+      upload_per_square_meter: 0,
+      upload_per_reading: 10,
+    },
+    sensors: List.filled_by(charges.size, at => {
+      Placement { name: "s{at}", x: greenhouse.Meters.units(100 * at), y: 0, charge: charges[at] }
+    }),
+  }
+}
+
+pub type Spot = Int where 0 <= it <= 4
+pub type SmallCharge = Int where 0 <= it <= 100  // in hundreds
+pub type SmallCost = Int where 0 <= it <= 30
+pub type EarlyRound = Int where 1 <= it <= 30
+pub type ShortPeriod = Int where 1 <= it <= 5
+pub data Seat { x: Spot, y: Spot, charge: SmallCharge, breaks_in_round: EarlyRound? }
+
+// A greenhouse to generate, where radios may be perfect or useless, and any job may be free or cost
+// more than a battery holds.
+pub data Sketch {
+  seats: [Seat; 6],
+  range: Spot,
+  costs: [SmallCost; 7],
+  losses: [Percent; 2],
+  upload_every: ShortPeriod,
+  margin: Margin,
+}
+
+fn meters(count: Spot) -> greenhouse.Meters { greenhouse.Meters.units(100 * count) }
+
+pub fn Sketch.greenhouse(self) -> Greenhouse {
+  Greenhouse {
+    house: Point { x: -1, y: 0 },
+    radio: Radio {
+      whisper_range: meters(@range),
+      whisper_loss_percent: @losses[0],
+      upload_loss_percent: @losses[1],
+    },
+    costs: Prices {
+      sense: 1 + @costs[0],
+      whisper: @costs[1],
+      whisper_per_item: @costs[2],
+      listen: @costs[3],
+      upload: 20 * @costs[4],
+      upload_per_square_meter: @costs[5],
+      upload_per_reading: @costs[6],
+    },
+    upload_every: @upload_every,
+    margin_percent: @margin,
+    sensors: List.filled_by(@seats.size, at => {
+      seat = @seats[at]
+      Placement {
+        name: "s{at}",
+        x: meters(seat.x),
+        y: meters(seat.y),
+        charge: 100 * seat.charge,
+        breaks_in_round: seat.breaks_in_round.map(round => greenhouse.RoundNumber(round)),
+      }
+    }),
+  }
+}
