@@ -1,0 +1,222 @@
+import ./greenhouse { Charge, Prices, RoundNumber }
+import ./network { Change }
+import ./outcome
+import ./samples { Sketch, row }
+
+// Returns the cells that follow this label, in the first row that has it.
+fn cells(report: Str, label: Str) -> List<Text> {
+  line = report.lines().first_where(line => line.trim().starts_with("{label}  "))
+    else panic("no such row")
+  line.trim().trim_prefix(label).words().map(word => word.replace(",", ""))
+}
+
+fn compare(greenhouse: Greenhouse) -> Comparison {
+  Comparison {
+    greenhouse,
+    turns: outcome.run(greenhouse, :taking_turns, 1, none, (_, _) => {}),
+    fixed: outcome.run(greenhouse, :fixed, 1, none, (_, _) => {}),
+  }
+}
+
+// Returns sensors that are each alone, pay only for readings, and have the charge for this many.
+fn loners(readings: [Charge]) -> Greenhouse {
+  var greenhouse = row(readings, 0)
+  greenhouse.upload_every = 1
+  greenhouse.costs = Prices {
+    sense: 1,
+    whisper: 0,
+    whisper_per_item: 0,
+    listen: 0,
+    upload: 0,
+    upload_per_square_meter: 0,
+    upload_per_reading: 0,
+  }
+
+  greenhouse
+}
+
+test "half is rounded up, both for flat batteries and for sensors that are still heard" {
+  (count, half_flat, half_heard) =
+    each((1, 41, 40), (2, 11, 40), (3, 41, 40), (4, 21, 40), (5, 31, 30), (6, 31, 40), (7, 41, 40))
+  readings: List<Charge> = [40, 10, 70, 20, 30, 60, 50]
+  report = compare(loners(readings[..count])).report()
+  expect cells(report, "half the batteries flat") == ["{half_flat}", "{half_flat}", "1.00"]
+  expect cells(report, "half of them heard until") == ["{half_heard}", "{half_heard}", "1.00"]
+}
+
+test "a broken sensor is one of the batteries, but not one of the sensors to be heard" {
+  var greenhouse = loners([10, 20, 30, 90, 90])
+  for id in [3, 4] { greenhouse.sensors[id].breaks_in_round = 2 }
+  report = compare(greenhouse).report()
+  expect cells(report, "half the batteries flat")[0] == "31"
+  expect cells(report, "all sensors heard until")[0] == "10"
+  expect cells(report, "half of them heard until")[0] == "20"
+}
+
+// When fixed, the collector goes flat early and its member late. Taking turns, both are in between.
+test "a sensor that breaks in just one run is left out of what's heard in both" {
+  (victim, round) = each((0, 250), (1, 1000))
+  var greenhouse = row([100_000, 90_000])
+  greenhouse.sensors[victim].breaks_in_round = RoundNumber(round)
+  comparison = compare(greenhouse)
+  runs = [comparison.turns.network, comparison.fixed.network]
+  expect runs.count(run => run.nodes[victim].fate is :broken(_)) == 1
+
+  // The other sensor's figures are the only ones, so they're both the least and the middle.
+  for label in ["all sensors heard until", "half of them heard until"] {
+    expect cells(comparison.report(), label)[..2]
+      == runs.map(run => "{run.house.records[1 - victim].heard_until}")
+  }
+}
+
+// A slow and plain account of one run, from its events and from what the house holds.
+data Diary { run: Outcome, entries: List<(Round, SensorId, Change)> }
+
+const last_round = 150
+
+fn keep_diary(greenhouse: Greenhouse, policy: Policy, seed: Int) -> Diary {
+  var entries = List<(Round, SensorId, Change)>()
+  run = outcome.run(greenhouse, policy, seed, last_round, (round, event) => {
+    entries.push((round, event.sensor, event.change))
+  })
+
+  Diary { run, entries }
+}
+
+fn Diary.round_of(self, id: Int, change: Change) -> Round? {
+  @entries.first_where(entry => entry.1 == id and entry.2 == change).map(entry => entry.0)
+}
+
+fn Diary.first_round_when_flat(self, is_enough: fn(Int) -> Bool) -> Round? {
+  for round in 1..=last_round {
+    flat = @entries.count(entry => entry.0 <= round and entry.2 is :went_flat)
+    if is_enough(flat) { return round }
+  }
+
+  none
+}
+
+fn Diary.last_round_when_heard(self, ids: [Int], is_enough: fn(Int) -> Bool) -> Round? {
+  if ids.is_empty() { return none }
+  for round in reverse 0..=last_round {
+    if is_enough(ids.count(id => @run.network.house.records[id].heard_until >= round)) {
+      return round
+    }
+  }
+
+  none
+}
+
+// Returns the figure for each label. `unbroken` lists the sensors that broke in neither run.
+fn Diary.figures(self, unbroken: [Int]) -> List<(Text, Int?)> {
+  nodes = @run.network.nodes
+  var delivered = 0, waiting = 0, stranded = 0
+  for id, node in nodes {
+    has_stopped = (@round_of(id, :went_flat) else @round_of(id, :broke)) is not none
+    for number in 0..node.sensor.outbox.taken {
+      if @run.network.house.records[id].arrivals.has(number) {
+        delivered += 1
+      } else if has_stopped {
+        stranded += 1
+      } else {
+        waiting += 1
+      }
+    }
+  }
+
+  changes = @entries.map(entry => entry.2)
+  stops = @entries.filter(entry => entry.2 is :went_flat | :broke).map(entry => entry.0)
+  handed_over = changes.filter_map(change => {
+    if change is :handed_over(_, readings) { Int(readings) } else { none }
+  })
+
+  [
+    ("first battery flat", @first_round_when_flat(flat => flat > 0)),
+    ("half the batteries flat", @first_round_when_flat(flat => 2 * flat >= nodes.size)),
+    ("all sensors heard until", @last_round_when_heard(unbroken, heard => heard == unbroken.size)),
+    (
+      "half of them heard until",
+      @last_round_when_heard(unbroken, heard => 2 * heard >= unbroken.size),
+    ),
+    ("rounds run", if stops.size == nodes.size { stops.max() } else { last_round }),
+    ("taken", delivered + waiting + stranded),
+    ("reached the house", delivered),
+    ("still waiting", waiting),
+    ("stranded in dead sensors", stranded),
+    ("elected", changes.count(change => change is :stood)),
+    ("handovers", handed_over.size),
+    ("readings handed over", handed_over.sum()),
+    ("reports of no successor", changes.count(change => change is :had_no_successor(_, _))),
+    ("that reached the house", changes.count(change => change is :had_no_successor(_, true))),
+    ("arrived", @run.network.messages_arrived),
+    ("lost", @run.network.messages_lost),
+    ("sensing", nodes.sum(node => Int(node.sensor.battery.spent_on(:sensing)))),
+    ("whispering", nodes.sum(node => Int(node.sensor.battery.spent_on(:whispering)))),
+    ("listening", nodes.sum(node => Int(node.sensor.battery.spent_on(:listening)))),
+    ("uploading", nodes.sum(node => Int(node.sensor.battery.spent_on(:uploading)))),
+    ("remaining", nodes.sum(node => Int(node.sensor.battery.remaining))),
+    ("starting charge", nodes.sum(node => Int(node.sensor.battery.starting))),
+  ]
+}
+
+fn Diary.sensor_row(self, id: Int) -> Text {
+  fate: Text = match (@round_of(id, :went_flat), @round_of(id, :broke)) {
+    (some(round), _) => "flat in {round}"
+    (_, some(round)) => "broke in {round}"
+    else => "running"
+  }
+
+  node = @run.network.nodes[id]
+  battery = node.sensor.battery
+  record = @run.network.house.records[id]
+  "{fate} {node.rounds_on_duty} {record.heard_until} {node.sensor.outbox.taken} "
+    + "{record.delivered} {battery.starting - battery.remaining} {battery.remaining}"
+}
+
+// Checks that a cell is the quotient to two places, or a dash if there's none.
+fn expect_quotient(cell: Str, dividend: Int?, divisor: Int?) {
+  if (dividend, divisor) is (some(a), some(b)) and b > 0 {
+    hundredths = cell.replace(".", "").to_int() else panic("not a number")
+    expect 2 * (hundredths * b - 100 * a).abs() <= b
+  } else {
+    expect cell == "-"
+  }
+}
+
+type SensorCount = Int where 1 <= it <= 6
+
+test "every figure agrees with a plain account of the two runs" (
+  sketch: Sketch,
+  count: SensorCount,
+  seed: u8,
+) {
+  var greenhouse = sketch.greenhouse()
+  greenhouse.sensors = copy greenhouse.sensors[..count]
+  diaries = Policy.all.map(policy => keep_diary(greenhouse, policy, seed))
+  report = Comparison { greenhouse, turns: diaries[0].run, fixed: diaries[1].run }.report()
+  unbroken = List
+    .filled_by(count, id => Int(id))
+    .filter(id => diaries.all(diary => diary.round_of(id, :broke) is none))
+  figures = diaries.map(diary => diary.figures(unbroken))
+  for at, (label, turns) in figures[0] {
+    fixed = figures[1][at].1
+    found = cells(report, label)
+    expect found[..2] == [turns, fixed].map(figure => figure.map(known => "{known}") else "-")
+    if found.get(2) is some(ratio) { expect_quotient(ratio, turns, fixed) }
+  }
+
+  for column, diary in diaries {
+    records = diary.run.network.house.records
+    expect_quotient(
+      cells(report, "mean delay, in rounds")[column],
+      records.sum(record => record.total_delay),
+      records.sum(record => record.delivered),
+    )
+
+    (_, some(table)) =
+      report.cut_text("Each sensor, {Policy.all[column].title}") else panic("no such table")
+    for id in 0..count {
+      expect cells(table, "s{id}").join(" ") == diary.sensor_row(id)
+    }
+  }
+}
