@@ -12,6 +12,7 @@ pub fn Arrivals.has(self, number: Size) -> Bool {
 fn Arrivals.add(edit self, number: Size) -> Bool {
   claim result == not (old self).has(number)
   claim every other: Size { @has(other) == ((old self).has(other) or other == number) }
+  claim @complete_below >= old @complete_below
 
   if @has(number) { return false }
   @after_gap.add(number)
@@ -30,11 +31,26 @@ pub type Record {
 
 pub type House { pub readonly records: List<Record> }
 
-spec fn House.has(self, sensor: Int, number: Size) -> Bool {
+pub spec fn House.has(self, sensor: Int, number: Size) -> Bool {
   0 <= sensor < @records.size and @records[sensor].arrivals.has(number)
 }
 
+// True if all of a sensor's readings with numbers below `below` have arrived.
+pub spec fn House.has_all_below(self, sensor: Int, below: Int) -> Bool {
+  0 <= sensor < @records.size and below <= @records[sensor].arrivals.complete_below
+}
+
+pub spec fn House.backs(self, receipts: [Receipt]) -> Bool {
+  every receipt in receipts { @has_all_below(receipt.sensor, receipt.below) }
+}
+
+// True if each receipt that the house could give earlier is still good.
+pub spec fn House.honors_receipts_of(self, earlier: House) -> Bool {
+  every sensor, record in earlier.records { @has_all_below(sensor, record.arrivals.complete_below) }
+}
+
 pub fn House.new(sensor_count: Size) -> House {
+  claim result.records.size == sensor_count
   claim every sensor in 0..sensor_count {
     every number: Size { not result.has(sensor, number) }
   }
@@ -53,6 +69,8 @@ pub fn House.take_in(edit self, reading: Reading, round: Round) {
     }
   }
 
+  claim @honors_receipts_of(old self)
+
   // A repeat isn't counted again.
   claim @records[reading.sensor].delivered
     == (old @records)[reading.sensor].delivered
@@ -67,7 +85,7 @@ pub fn House.take_in(edit self, reading: Reading, round: Round) {
 
 pub fn House.receipt_for(self, sensor: SensorId) -> Receipt {
   require sensor < @records.size
-  claim result.sensor == sensor
+  claim result.sensor == sensor and @has_all_below(sensor, result.below)
   claim every number in 0..result.below { @has(sensor, number) }
 
   Receipt { sensor, below: @records[sensor].arrivals.complete_below }
@@ -75,6 +93,7 @@ pub fn House.receipt_for(self, sensor: SensorId) -> Receipt {
 
 // Returns the answer to an upload, which is a receipt for each sensor that had a reading in it.
 pub fn House.receipts_for(self, upload: [Reading]) -> List<Receipt> {
+  claim @backs(result)
   claim every receipt in result {
     every number in 0..receipt.below { @has(receipt.sensor, number) }
   }

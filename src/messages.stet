@@ -33,5 +33,10 @@ pub fn Body.item_count(self) -> Size {
   }
 }
 
+// Returns the receipts that a whisper passes on.
+pub spec fn Body.receipts(self) -> [Receipt] {
+  if self is :beacon(_, receipts) { receipts } else { [] }
+}
+
 // A costly message to the house.
 pub data Upload { readings: List<Reading>, has_no_successor: Bool = false }

@@ -54,6 +54,25 @@ pub type Network {
   answers: List<Whisper> = [],  // waiting for the next slot
   events: List<Event> = [],
 }
+  // Whatever is lost and whoever dies, the house has each reading that its sensor has let go of.
+  claim every id, node in @nodes {
+    node.sensor.id == id and @house.has_all_below(id, node.sensor.outbox.receipted)
+  }
+
+  // That's because every receipt on its way is true.
+  claim every node in @nodes { @house.backs(node.sensor.receipts) }
+  claim every answer in @answers { answer.body is :accept(_) }
+
+// Each reading that was ever taken is still in its sensor's outbox, or is at the house.
+pub proof fn no_reading_is_lost(network: Network, id: SensorId, number: Size) {
+  require id < network.nodes.size and number < network.nodes[id].sensor.outbox.taken
+
+  spec outbox = network.nodes[id].sensor.outbox
+  claim network.house.has(id, number)
+    or (outbox.kept.get(number - outbox.receipted) is some(kept)
+      and kept.sensor == id
+      and kept.number == number)
+}
 
 // True if each sensor that had broken or gone flat is just as it was.
 spec fn stopped_are_untouched(before: [Node], after: [Node]) -> Bool {
@@ -65,6 +84,10 @@ pub fn Network.new(greenhouse: Greenhouse, policy: Policy, seed: Int) -> Network
   rules = Rules { policy, upload_every: greenhouse.upload_every, margin: greenhouse.margin_percent }
   var luck = random.new(seed), nodes = List<Node>()
   for id, placement in greenhouse.sensors {
+    invariant nodes.size == id and every at, node in nodes {
+      node.sensor.id == at and node.sensor.outbox.receipted == 0 and node.sensor.receipts.is_empty()
+    }
+
     // A sensor may break at any moment of its round, even in the middle of a handover.
     breaks_at = placement.breaks_in_round.map(round => (Round(round), luck.below(schedule.size)))
     sensor = Sensor(id, placement.charge, greenhouse.costs_for(id), rules)
@@ -90,6 +113,8 @@ fn Network.play_slot(edit self, position: Int) {
 
   var whispers = replace(edit @answers, [])
   for id in 0..@nodes.size {
+    invariant every whisper in whispers { @house.backs(whisper.body.receipts()) }
+
     if @nodes[id].fate is not :running { continue }
     if @nodes[id].breaks_at == (@round, position) {
       @nodes[id].fate = :broken(@round)
@@ -109,6 +134,8 @@ fn Network.play_slot(edit self, position: Int) {
 fn Network.give_turn(edit self, id: SensorId, slot: Slot) -> Whisper? {
   proved require if id < @nodes.size { @nodes[id].fate is :running }
   claim stopped_are_untouched(old @nodes, @nodes)
+  claim if result is some(whisper) { @house.backs(whisper.body.receipts()) }
+  claim @house.honors_receipts_of(old @house)
 
   edit node = @nodes[id]
   match slot {
@@ -153,7 +180,8 @@ fn Network.give_turn(edit self, id: SensorId, slot: Slot) -> Whisper? {
 fn Network.broadcast(edit self, whisper: Whisper) {
   // Nothing is heard from a sensor that has stopped, even an answer that it had ready.
   proved require if whisper.from.id < @nodes.size { @nodes[whisper.from.id].fate is :running }
-  claim stopped_are_untouched(old @nodes, @nodes)
+  proved require @house.backs(whisper.body.receipts())
+  claim identical(@house, old @house) and stopped_are_untouched(old @nodes, @nodes)
   claim before Network.arrives(_, loss) { loss == old @radio.whisper_loss_percent }
 
   for at in 0..@nodes[whisper.from.id].in_range.size {

@@ -49,7 +49,7 @@ pub type Sensor {
   has_settled: Bool = false,  // It has been a collector, or attached to one.
   stays_until: Round = 0,  // After a failed handover, only low charge starts another before this.
   held: List<Held> = [],  // for this round's beacon
-  receipts: List<Receipt> = [],  // for this round's beacon
+  pub readonly receipts: List<Receipt> = [],  // for this round's beacon
 }
   claim @outbox.owner == @id
 
@@ -71,6 +71,9 @@ pub type Sensor {
     if old @role.is_on_duty() { @role.is_on_duty() }
   }
   claim every pub method except [hear, hear_house, conclude] { @backlog.has_all(old @backlog) }
+
+  // The receipts that a sensor has to pass on come only from the house.
+  claim every pub method except [hear_house, beacon] { @receipts == old @receipts }
 
   // Only `review` makes a plan, and only `offer` moves on through it.
   claim every pub method except [review, offer] {
