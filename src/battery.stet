@@ -30,6 +30,28 @@ pub fn Battery.spent_on(self, purpose: Purpose) -> Energy {
   }
 }
 
+// True if this amount has been spent on this purpose since `before`, and nothing on any other.
+pub spec fn Battery.has_paid(self, before: Battery, purpose: Purpose, amount: Int) -> Bool {
+  @spent_on(purpose) == before.spent_on(purpose) + amount
+    and @remaining == before.remaining - amount
+    and every other: Purpose {
+      other == purpose or @spent_on(other) == before.spent_on(other)
+    }
+}
+
+// The same, for a job that's partly whispering and partly listening.
+pub spec fn Battery.has_paid_to_talk(
+  self,
+  before: Battery,
+  whispering: Int,
+  listening: Int,
+) -> Bool {
+  @whispering == before.whispering + whispering
+    and @listening == before.listening + listening
+    and @remaining == before.remaining - whispering - listening
+    and @sensing == before.sensing
+}
+
 pub fn Battery.spent(self) -> Energy {
   claim result + @remaining == @starting
 

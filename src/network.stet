@@ -63,6 +63,9 @@ pub type Network {
   claim every node in @nodes { @house.backs(node.sensor.receipts) }
   claim every answer in @answers { answer.body is :accept(_) }
 
+  claim every method { stopped_are_untouched(old @nodes, @nodes) }
+  claim every method { nobody_is_recharged(old @nodes, @nodes) }
+
 // Each reading that was ever taken is still in its sensor's outbox, or is at the house.
 pub proof fn no_reading_is_lost(network: Network, id: SensorId, number: Size) {
   require id < network.nodes.size and number < network.nodes[id].sensor.outbox.taken
@@ -80,7 +83,19 @@ spec fn stopped_are_untouched(before: [Node], after: [Node]) -> Bool {
     and every id, node in before { node.fate is :running or identical(after[id], node) }
 }
 
+// True if each sensor has the same starting charge as before, and no more of it left.
+spec fn nobody_is_recharged(before: [Node], after: [Node]) -> Bool {
+  after.size == before.size and every id, node in before {
+    after[id].sensor.battery.starting == node.sensor.battery.starting
+      and after[id].sensor.battery.remaining <= node.sensor.battery.remaining
+  }
+}
+
 pub fn Network.new(greenhouse: Greenhouse, policy: Policy, seed: Int) -> Network {
+  claim result.nodes.size == greenhouse.sensors.size and every id, node in result.nodes {
+    node.sensor.battery.starting == greenhouse.sensors[id].charge
+  }
+
   rules = Rules { policy, upload_every: greenhouse.upload_every, margin: greenhouse.margin_percent }
   var luck = random.new(seed), nodes = List<Node>()
   for id, placement in greenhouse.sensors {
@@ -101,16 +116,12 @@ pub fn Network.is_running(self) -> Bool { @nodes.any(node => node.fate is :runni
 
 // Plays one round, and returns what changed in it.
 pub fn Network.play_round(edit self) -> List<Event> {
-  claim stopped_are_untouched(old @nodes, @nodes)
-
   @round += 1
   for position in 0..schedule.size { @play_slot(position) }
   replace(edit @events, [])
 }
 
 fn Network.play_slot(edit self, position: Int) {
-  claim stopped_are_untouched(old @nodes, @nodes)
-
   var whispers = replace(edit @answers, [])
   for id in 0..@nodes.size {
     invariant every whisper in whispers { @house.backs(whisper.body.receipts()) }
@@ -133,7 +144,6 @@ fn Network.play_slot(edit self, position: Int) {
 // Lets a sensor act in a slot, and returns what it whispers.
 fn Network.give_turn(edit self, id: SensorId, slot: Slot) -> Whisper? {
   proved require if id < @nodes.size { @nodes[id].fate is :running }
-  claim stopped_are_untouched(old @nodes, @nodes)
   claim if result is some(whisper) { @house.backs(whisper.body.receipts()) }
   claim @house.honors_receipts_of(old @house)
 
@@ -181,7 +191,7 @@ fn Network.broadcast(edit self, whisper: Whisper) {
   // Nothing is heard from a sensor that has stopped, even an answer that it had ready.
   proved require if whisper.from.id < @nodes.size { @nodes[whisper.from.id].fate is :running }
   proved require @house.backs(whisper.body.receipts())
-  claim identical(@house, old @house) and stopped_are_untouched(old @nodes, @nodes)
+  claim identical(@house, old @house)
   claim before Network.arrives(_, loss) { loss == old @radio.whisper_loss_percent }
 
   for at in 0..@nodes[whisper.from.id].in_range.size {
@@ -199,6 +209,7 @@ fn Network.broadcast(edit self, whisper: Whisper) {
 
 // Returns true if the upload reached the house, whether or not the answer came back.
 fn Network.send_to_house(edit self, id: SensorId, upload: Upload) -> Bool {
+  proved require if id < @nodes.size { @nodes[id].fate is :running }
   claim before Network.arrives(_, loss) { loss == old @radio.upload_loss_percent }
 
   // The upload and the answer each have to get through.

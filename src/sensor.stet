@@ -64,6 +64,10 @@ pub type Sensor {
   claim every pub method {
     @battery.starting == old @battery.starting and @battery.remaining <= old @battery.remaining
   }
+  claim every pub method {
+    @id == old @id and @costs == old @costs and @rules == old @rules
+  }
+  claim every pub method except [begin_round] { @outbox.taken == old @outbox.taken }
 
   // Nothing lets go of readings or of the job, apart from the methods that are named here.
   claim every pub method except [hear, hear_house] { @outbox.kept.starts_with(old @outbox.kept) }
@@ -90,6 +94,22 @@ pub type Sensor {
 spec fn price_of_leaving(costs: Costs, offers: Int, readings: Int) -> Int {
   offer = costs.whisper + costs.whisper_per_item * readings + costs.listen
   offers * offer + costs.upload + costs.upload_per_reading * readings
+}
+
+spec fn price_of_whisper(costs: Costs, sent: Whisper?) -> Int {
+  whisper = sent else return 0
+  costs.whisper
+    + costs.whisper_per_item * match whisper.body {
+      :hello | :accept(_) => 0
+      :report(_, readings) => readings.size
+      :beacon(held, receipts) => held.size + receipts.size
+      :offer(_, backlog) => backlog.size
+    }
+}
+
+spec fn price_of_upload(costs: Costs, sent: Upload?) -> Int {
+  upload = sent else return 0
+  costs.upload + costs.upload_per_reading * upload.readings.size
 }
 
 // True if a sensor has the reserve for a handover, and enough besides for a round with an upload.
@@ -122,6 +142,19 @@ pub fn Sensor.new(id: SensorId, charge: Energy, costs: Costs, rules: Rules) -> S
 // Takes the round's reading. A sensor that can no longer afford one is flat.
 pub fn Sensor.begin_round(edit self, round: Round) {
   require @role is not :resigning(_)  // A handover ends in the round that it began in.
+  claim @battery.has_paid(
+    old @battery,
+    :sensing,
+    @costs.sense * (@outbox.taken - old @outbox.taken),
+  )
+  claim if old @role is :member {
+    if old @battery.remaining < @costs.sense {
+      @role is :flat and @outbox.taken == old @outbox.taken
+    } else {
+      @role is :member and @outbox.taken == old @outbox.taken + 1
+    }
+  }
+
   claim if old @role is not :flat {
     @round == round
       and @announced_charge == old @battery.remaining
@@ -143,6 +176,8 @@ pub fn Sensor.begin_round(edit self, round: Round) {
 // A member passes its readings to a collector, or says hello if it knows of none. A collector adds
 // its own readings to its backlog.
 pub fn Sensor.report(edit self) -> Whisper? {
+  claim @battery.has_paid(old @battery, :whispering, price_of_whisper(@costs, result))
+
   if @role is :collecting {
     if @collect(copy @outbox.unpassed()) is some(held) { @outbox.note_held(held) }
   }
@@ -159,6 +194,13 @@ pub fn Sensor.report(edit self) -> Whisper? {
 }
 
 pub fn Sensor.upload(edit self) -> Upload? {
+  claim @battery.has_paid(old @battery, :uploading, price_of_upload(@costs, result))
+
+  // The house's answer clears the backlog, so none of it may be left out.
+  claim if result is some(upload) {
+    upload.readings == @backlog.keys() and not upload.has_no_successor
+  }
+
   if @role is not :collecting or @round % @rules.upload_every != 0 { return none }
   if not @try_pay(:uploading, @costs.to_upload(@backlog.size)) { return none }
   Upload { readings: @backlog.keys() }
@@ -166,6 +208,7 @@ pub fn Sensor.upload(edit self) -> Upload? {
 
 // Takes the house's answer to the upload just made, which shows that the whole backlog arrived.
 pub fn Sensor.hear_house(edit self, receipts: [Receipt]) {
+  claim @battery == old @battery
   claim only_receipted_are_gone(old @outbox, @outbox, receipts)
 
   note_receipts(edit @outbox, receipts)
@@ -176,6 +219,8 @@ pub fn Sensor.hear_house(edit self, receipts: [Receipt]) {
 
 // A collector shows that it's there, acknowledges reports and passes on the house's receipts.
 pub fn Sensor.beacon(edit self) -> Whisper? {
+  claim @battery.has_paid(old @battery, :whispering, price_of_whisper(@costs, result))
+
   if @role is not :collecting { return none }
   @say(:beacon(replace(edit @held, []), replace(edit @receipts, [])))
 }
@@ -184,6 +229,8 @@ pub fn Sensor.beacon(edit self) -> Whisper? {
 // comes after the others' beacons, so that one who missed a handover can first hear from the
 // successor.
 pub fn Sensor.stand(edit self) -> Whisper? {
+  claim @battery.has_paid(old @battery, :whispering, price_of_whisper(@costs, result))
+
   if @role is not :member or @collector is not none { return none }
   if @rules.policy is :fixed and @has_settled { return none }
   if not should_stand(@status(), @neighbors.statuses()) { return none }
@@ -193,6 +240,7 @@ pub fn Sensor.stand(edit self) -> Whisper? {
 
 // A collector decides whether to resign, and plans its handover if so.
 pub fn Sensor.review(edit self) -> Reason? {
+  claim @battery == old @battery
   claim if old @role is :collecting and not (old self).could_serve() {
     result == :running_low and @role is :resigning(_)
   }
@@ -230,6 +278,8 @@ pub fn Sensor.review(edit self) -> Reason? {
 // A collector that's resigning makes the next offer in its plan, which its reserve pays for. There
 // are `max_offers` of these slots, and after each comes a slot for the answer.
 pub fn Sensor.offer(edit self) -> Whisper? {
+  spec listening = if result is none { 0 } else { old @costs.listen }
+  claim @battery.has_paid_to_talk(old @battery, price_of_whisper(@costs, result), listening)
   claim if old @role is :resigning(plan) and not plan.is_empty() {
     result is some(whisper)
       and whisper.body is :offer(to, backlog)
@@ -252,6 +302,7 @@ pub fn Sensor.offer(edit self) -> Whisper? {
 // Ends a handover that nobody accepted. A collector that's still fit stays on. One that isn't tells
 // the house that it has no successor, and sends its backlog with the news.
 pub fn Sensor.conclude(edit self) -> Upload? {
+  claim @battery.has_paid(old @battery, :uploading, price_of_upload(@costs, result))
   claim @role is not :resigning(_)
   claim if old @role.is_on_duty() and not @role.is_on_duty() {
     result is some(upload) and upload.has_no_successor and upload.readings == (old @backlog).keys()
@@ -297,11 +348,15 @@ pub fn Sensor.hear(edit self, whisper: Whisper) -> Whisper? {
   // speaker.
   spec reserve = price_of_leaving(old @costs, old @rules.policy.offers, old @backlog.size)
   spec spare = old @battery.remaining - if old @role is :collecting { reserve } else { 0 }
-  claim if old @role is :member | :collecting and spare >= @costs.listen {
+  spec can_listen = old @role is :member | :collecting and spare >= old @costs.listen
+  claim if can_listen {
     @neighbors.has_noted(old @neighbors, whisper.from, @round)
   } else {
     @neighbors.has_noted(old @neighbors, whisper.from, @round) or identical(self, old self)
   }
+
+  spec listening = if can_listen { old @costs.listen } else { 0 }
+  claim @battery.has_paid_to_talk(old @battery, price_of_whisper(@costs, result), listening)
 
   if @role is :resigning(_) {
     // It listens only for the answer to its offer, and has already paid for that.
