@@ -3,6 +3,10 @@ import ./readings { Reading, Receipt, Round, SensorId }
 
 // Which of one sensor's readings have arrived. They may come in any order, and more than once.
 pub type Arrivals { pub readonly complete_below: Size = 0, after_gap: Set<Size> = Set() }
+  // No reading is in both parts, so a receipt goes right up to the first that's missing.
+  claim every number in @after_gap { number > @complete_below }
+
+spec fn Arrivals.count(self) -> Int { @complete_below + @after_gap.size }
 
 pub fn Arrivals.has(self, number: Size) -> Bool {
   number < @complete_below or @after_gap.has(number)
@@ -13,10 +17,18 @@ fn Arrivals.add(edit self, number: Size) -> Bool {
   claim result == not (old self).has(number)
   claim every other: Size { @has(other) == ((old self).has(other) or other == number) }
   claim @complete_below >= old @complete_below
+  claim @count() == (old self).count() + if result { 1 } else { 0 }
 
   if @has(number) { return false }
   @after_gap.add(number)
-  while @after_gap.swap_remove(@complete_below) { @complete_below += 1 }
+  while @after_gap.swap_remove(@complete_below) {
+    invariant every other: Size {
+      (other < @complete_below or @after_gap.has(other))
+        == ((old self).has(other) or other == number)
+    }
+
+    @complete_below += 1
+  }
 
   true
 }
@@ -28,6 +40,7 @@ pub type Record {
   pub readonly total_delay: Int = 0,    // in rounds, from taking each reading to its first arrival
   pub readonly heard_until: Round = 0,  // when the newest reading here was taken
 }
+  claim @delivered == @arrivals.count()
 
 pub type House { pub readonly records: List<Record> }
 
@@ -87,6 +100,7 @@ pub fn House.receipt_for(self, sensor: SensorId) -> Receipt {
   require sensor < @records.size
   claim result.sensor == sensor and @has_all_below(sensor, result.below)
   claim every number in 0..result.below { @has(sensor, number) }
+  claim not @has(sensor, result.below)
 
   Receipt { sensor, below: @records[sensor].arrivals.complete_below }
 }
