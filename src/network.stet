@@ -2,6 +2,8 @@
 // breaks them on schedule. It makes no decisions for them.
 //
 // Whispers in one slot don't collide, and each listener loses each one independently.
+part network_terms
+
 import random
 import ./greenhouse { Greenhouse, Percent, Radio }
 import ./house { House }
@@ -61,7 +63,9 @@ pub type Network {
 
   // That's because every receipt on its way is true.
   claim every node in @nodes { @house.backs(node.sensor.receipts) }
-  claim every answer in @answers { answer.body is :accept(_) }
+
+  // An acceptance that's on its way comes from a sensor that really has the job and the backlog.
+  claim every answer in @answers { is_true_acceptance(answer, @nodes) }
 
   claim every method { stopped_are_untouched(old @nodes, @nodes) }
   claim every method { nobody_is_recharged(old @nodes, @nodes) }
@@ -77,21 +81,8 @@ pub proof fn no_reading_is_lost(network: Network, id: SensorId, number: Size) {
       and kept.number == number)
 }
 
-// True if each sensor that had broken or gone flat is just as it was.
-spec fn stopped_are_untouched(before: [Node], after: [Node]) -> Bool {
-  after.size == before.size
-    and every id, node in before { node.fate is :running or identical(after[id], node) }
-}
-
-// True if each sensor has the same starting charge as before, and no more of it left.
-spec fn nobody_is_recharged(before: [Node], after: [Node]) -> Bool {
-  after.size == before.size and every id, node in before {
-    after[id].sensor.battery.starting == node.sensor.battery.starting
-      and after[id].sensor.battery.remaining <= node.sensor.battery.remaining
-  }
-}
-
 pub fn Network.new(greenhouse: Greenhouse, policy: Policy, seed: Int) -> Network {
+  claim result.is_between_rounds()
   claim result.nodes.size == greenhouse.sensors.size and every id, node in result.nodes {
     node.sensor.battery.starting == greenhouse.sensors[id].charge
   }
@@ -114,17 +105,42 @@ pub fn Network.new(greenhouse: Greenhouse, policy: Policy, seed: Int) -> Network
 
 pub fn Network.is_running(self) -> Bool { @nodes.any(node => node.fate is :running) }
 
+pub spec fn Network.is_between_rounds(self) -> Bool { @answers.is_empty() }
+
 // Plays one round, and returns what changed in it.
 pub fn Network.play_round(edit self) -> List<Event> {
+  proved require @is_between_rounds()
+  claim @is_between_rounds()
+
   @round += 1
-  for position in 0..schedule.size { @play_slot(position) }
+  for position in 0..schedule.size {
+    invariant @answers.is_empty() or (position < schedule.size and schedule[position] is :answer)
+
+    @play_slot(position)
+  }
+
   replace(edit @events, [])
 }
 
 fn Network.play_slot(edit self, position: Int) {
+  require 0 <= position < schedule.size
+  proved require @answers.is_empty() or schedule[position] is :answer
+  claim @answers.is_empty() or schedule[position] is :offer
+
+  // The only other way out is a report of no successor, which `give_turn` has the claims for.
+  claim schedule[position] is :conclude or every_job_is_held(old @nodes, @nodes)
+
   var whispers = replace(edit @answers, [])
   for id in 0..@nodes.size {
-    invariant every whisper in whispers { @house.backs(whisper.body.receipts()) }
+    invariant every whisper in whispers { suits_slot(whisper, schedule[position], @nodes) }
+    invariant schedule[position] is :answer or every whisper in whispers { whisper.from.id < id }
+    invariant schedule[position] is :conclude or every at, node in old @nodes {
+      if node.sensor.role.is_on_duty() { @nodes[at].sensor.role.is_on_duty() }
+    }
+
+    invariant if schedule[position] is :answer {
+      every at, node in old @nodes { same_duty(node.sensor, @nodes[at].sensor) }
+    }
 
     if @nodes[id].fate is not :running { continue }
     if @nodes[id].breaks_at == (@round, position) {
@@ -136,7 +152,24 @@ fn Network.play_slot(edit self, position: Int) {
   }
 
   // Everyone speaks before anyone hears, so that a sensor's place in the list gives it no edge.
+  @deliver(whispers)
+}
+
+// A slot's whispers are all acceptances, or none is, so nobody takes a job as others give theirs
+// up.
+fn Network.deliver(edit self, whispers: [Whisper]) {
+  spec are_answers = every whisper in whispers { is_true_acceptance(whisper, old @nodes) }
+  spec is_speech = every whisper in whispers { is_true_speech(whisper, old @nodes) }
+  proved require @answers.is_empty() and (are_answers or is_speech)
+  proved require every whisper in whispers { @house.backs(whisper.body.receipts()) }
+  claim if is_speech { duties_only_grow(old @nodes, @nodes) }
+  claim every_job_is_held(old @nodes, @nodes)
+  claim @answers.is_empty() or any whisper in whispers { whisper.body is :offer(_, _) }
+
   for whisper in whispers {
+    invariant if is_speech { duties_only_grow(old @nodes, @nodes) }
+    invariant if are_answers { only_replaced_leave(old @nodes, @nodes) }
+
     if @nodes[whisper.from.id].fate is :running { @broadcast(whisper) }
   }
 }
@@ -144,8 +177,24 @@ fn Network.play_slot(edit self, position: Int) {
 // Lets a sensor act in a slot, and returns what it whispers.
 fn Network.give_turn(edit self, id: SensorId, slot: Slot) -> Whisper? {
   proved require if id < @nodes.size { @nodes[id].fate is :running }
-  claim if result is some(whisper) { @house.backs(whisper.body.receipts()) }
-  claim @house.honors_receipts_of(old @house)
+  proved require @answers.is_empty()
+  claim @answers.is_empty() and @house.honors_receipts_of(old @house)
+  claim every other, node in old @nodes { other == id or identical(@nodes[other], node) }
+  claim if slot is :answer { result is none and identical(@nodes, old @nodes) }
+  claim if result is some(whisper) {
+    whisper.from.id == id
+      and suits_slot(whisper, slot, @nodes)
+      and @house.backs(whisper.body.receipts())
+  }
+
+  // A collector that leaves in its own turn has made a report, which is sent just as it was made.
+  claim if (old @nodes)[id].sensor.role.is_on_duty() and not @nodes[id].sensor.role.is_on_duty() {
+    slot is :conclude and Sensor.conclude returned some(_)
+  }
+
+  claim after Sensor.conclude(_) returned some(report) {
+    Network.send_to_house(_, _, report) called
+  }
 
   edit node = @nodes[id]
   match slot {
@@ -191,10 +240,21 @@ fn Network.broadcast(edit self, whisper: Whisper) {
   // Nothing is heard from a sensor that has stopped, even an answer that it had ready.
   proved require if whisper.from.id < @nodes.size { @nodes[whisper.from.id].fate is :running }
   proved require @house.backs(whisper.body.receipts())
+  proved require if whisper.body is :accept(_) {
+    @answers.is_empty()
+  } else {
+    is_true_speech(whisper, @nodes)
+  }
+
   claim identical(@house, old @house)
+  claim duties_follow(whisper, old @nodes, @nodes)
+  claim whisper.body is :offer(_, _) or @answers == old @answers
   claim before Network.arrives(_, loss) { loss == old @radio.whisper_loss_percent }
 
   for at in 0..@nodes[whisper.from.id].in_range.size {
+    invariant duties_follow(whisper, old @nodes, @nodes)
+    invariant whisper.body is :offer(_, _) or @answers == old @answers
+
     id = @nodes[whisper.from.id].in_range[at]
     if @nodes[id].fate is not :running or not @arrives(@radio.whisper_loss_percent) { continue }
     edit sensor = @nodes[id].sensor
@@ -210,6 +270,14 @@ fn Network.broadcast(edit self, whisper: Whisper) {
 // Returns true if the upload reached the house, whether or not the answer came back.
 fn Network.send_to_house(edit self, id: SensorId, upload: Upload) -> Bool {
   proved require if id < @nodes.size { @nodes[id].fate is :running }
+  proved require @answers.is_empty()
+  claim @answers.is_empty()
+  claim every other, node in old @nodes { other == id or identical(@nodes[other], node) }
+  claim every at, node in old @nodes { @nodes[at].sensor.role == node.sensor.role }
+  claim if result {
+    every reading in upload.readings { @house.has(reading.sensor, reading.number) }
+  }
+
   claim before Network.arrives(_, loss) { loss == old @radio.upload_loss_percent }
 
   // The upload and the answer each have to get through.

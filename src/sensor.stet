@@ -344,6 +344,16 @@ pub fn Sensor.hear(edit self, whisper: Whisper) -> Whisper? {
       and every reading in backlog { @backlog.has(reading) }
   }
 
+  claim if result is some(answer) {
+    answer.body == :accept(whisper.from.id) and answer.from.id == @id
+  }
+
+  claim if old @role is :collecting { @role is :collecting }
+  claim if whisper.body is :accept(_) or old @role is :resigning(_) {
+    (@role == old @role and identical(@backlog, old @backlog))
+      or (old @role is :resigning(_) and whisper.body == :accept(@id) and @role is :member)
+  }
+
   // A member that can pay to listen, or a collector that can without its reserve, notes the
   // speaker.
   spec reserve = price_of_leaving(old @costs, old @rules.policy.offers, old @backlog.size)

@@ -1,0 +1,104 @@
+// The terms that the network's claims are written in. None of this is built.
+part of network
+
+// True if the speaker is a collector, and holds all the backlog of the one that it answers.
+spec fn is_true_acceptance(whisper: Whisper, nodes: [Node]) -> Bool {
+  whisper.body is :accept(to)
+    and to < nodes.size
+    and whisper.from.id < nodes.size
+    and nodes[to].sensor.role is :resigning(_)
+    and has_taken_over(nodes[whisper.from.id].sensor, nodes[to].sensor)
+}
+
+spec fn has_taken_over(successor: Sensor, collector: Sensor) -> Bool {
+  successor.role is :collecting and successor.backlog.has_all(collector.backlog)
+}
+
+spec fn has_successor(collector: Sensor, nodes: [Node]) -> Bool {
+  any node in nodes {
+    node.fate is :running and has_taken_over(node.sensor, collector)
+  }
+}
+
+// True if the whisper is no acceptance, and any offer in it is all of a resigning sensor's backlog.
+spec fn is_true_speech(whisper: Whisper, nodes: [Node]) -> Bool {
+  match whisper.body {
+    :accept(_) => false
+    :offer(_, backlog) => whisper.from.id < nodes.size
+      and nodes[whisper.from.id].sensor.role is :resigning(_)
+      and every reading in nodes[whisper.from.id].sensor.backlog { backlog.has(reading) }
+    else => true
+  }
+}
+
+// Acceptances and offers each have a slot of their own.
+spec fn suits_slot(whisper: Whisper, slot: Slot, nodes: [Node]) -> Bool {
+  if slot is :answer { return is_true_acceptance(whisper, nodes) }
+  is_true_speech(whisper, nodes) and (whisper.body is not :offer(_, _) or slot is :offer)
+}
+
+// True if each collector still has the job, or a running sensor has it with the whole backlog.
+spec fn every_job_is_held(before: [Node], after: [Node]) -> Bool {
+  after.size == before.size and every id, node in before {
+    if node.sensor.role.is_on_duty() and not after[id].sensor.role.is_on_duty() {
+      has_successor(node.sensor, after)
+    }
+  }
+}
+
+spec fn same_duty(before: Sensor, after: Sensor) -> Bool {
+  after.role == before.role and identical(after.backlog, before.backlog)
+}
+
+spec fn has_left(before: Sensor, after: Sensor) -> Bool {
+  before.role is :resigning(_) and after.role is :member
+}
+
+// True if no collector has let go of anything, and those that are resigning haven't changed.
+spec fn duties_only_grow(before: [Node], after: [Node]) -> Bool {
+  after.size == before.size and every id, node in before {
+    match node.sensor.role {
+      :collecting => has_taken_over(after[id].sensor, node.sensor)
+      :resigning(_) => same_duty(node.sensor, after[id].sensor)
+      :member | :flat => true
+    }
+  }
+}
+
+// True if no duty has changed, unless it's that this sensor has stopped resigning.
+spec fn at_most_leaves(leaver: Int, before: [Node], after: [Node]) -> Bool {
+  after.size == before.size and every id, node in before {
+    after[id].fate == node.fate
+      and (same_duty(node.sensor, after[id].sensor)
+        or (id == leaver and has_left(node.sensor, after[id].sensor)))
+  }
+}
+
+// How duties may change as one whisper is heard.
+spec fn duties_follow(whisper: Whisper, before: [Node], after: [Node]) -> Bool {
+  if whisper.body is :accept(to) { return at_most_leaves(to, before, after) }
+  duties_only_grow(before, after)
+}
+
+// True if the only duties that have changed are of resigning sensors that had a running successor.
+spec fn only_replaced_leave(before: [Node], after: [Node]) -> Bool {
+  after.size == before.size and every id, node in before {
+    after[id].fate == node.fate
+      and (same_duty(node.sensor, after[id].sensor)
+        or (has_left(node.sensor, after[id].sensor) and has_successor(node.sensor, before)))
+  }
+}
+
+// True if each sensor that had broken or gone flat is just as it was.
+spec fn stopped_are_untouched(before: [Node], after: [Node]) -> Bool {
+  after.size == before.size
+    and every id, node in before { node.fate is :running or identical(after[id], node) }
+}
+
+// True if each sensor has the same starting charge as before, and no more of it left.
+spec fn nobody_is_recharged(before: [Node], after: [Node]) -> Bool {
+  after.size == before.size and every id, node in before {
+    after[id].sensor.battery.starting == node.sensor.battery.starting
+      and after[id].sensor.battery.remaining <= node.sensor.battery.remaining
+  }
+}
