@@ -18,6 +18,7 @@ test "a member chooses the collector with the most charge, or the first listed o
 test "a sensor waits only for a collector, or for a richer neighbor that may become one" {
   me = status(0, 500, :searching)
   expect should_stand(me, [])
+  expect should_stand(me, [status(1, 900, :resigning)])
   expect should_stand(me, [status(1, 499, :searching), status(2, 900, :attached(5))])
   expect should_stand(me, [Status { ..status(1, 900, :searching), is_fit: false }])
   expect not should_stand(me, [status(1, 501, :searching)])

@@ -17,6 +17,23 @@ test "a collector's word stops the repeats, but only a receipt lets a reading go
   expect numbers(outbox.kept) == [1, 2]
 }
 
+test "a collector's word that's old, someone else's or for readings never taken changes nothing" {
+  var outbox = outbox_with(3)
+  outbox.note_held(Held { sensor: 7, below: 2 })
+  outbox.note_held(
+    each(Held { sensor: 7, below: 1 }, Held { sensor: 8, below: 3 }, Held { sensor: 7, below: 4 })
+  )
+  expect numbers(outbox.unpassed()) == [2]
+}
+
+test "the wait for a receipt begins only when a reading is passed" {
+  var outbox = outbox_with(1)
+  outbox.wait_a_round(2)
+  outbox.note_held(Held { sensor: 7, below: 1 })
+  outbox.wait_a_round(2)
+  expect outbox.unpassed().is_empty()
+}
+
 test "a receipt that's old, someone else's or for readings never taken changes nothing" {
   var outbox = outbox_with(3)
   outbox.note_receipt(Receipt { sensor: 7, below: 2 })

@@ -176,6 +176,11 @@ pub fn Sensor.begin_round(edit self, round: Round) {
 // A member passes its readings to a collector, or says hello if it knows of none. A collector adds
 // its own readings to its backlog.
 pub fn Sensor.report(edit self) -> Whisper? {
+  claim if old @role is :member {
+    @collector == choose_collector((old @neighbors).statuses())?.id
+  }
+
+  claim if result?.body is some(:report(to, _)) { @collector == to }
   claim @battery.has_paid(old @battery, :whispering, price_of_whisper(@costs, result))
 
   if @role is :collecting {
@@ -195,6 +200,15 @@ pub fn Sensor.report(edit self) -> Whisper? {
 
 pub fn Sensor.upload(edit self) -> Upload? {
   claim @battery.has_paid(old @battery, :uploading, price_of_upload(@costs, result))
+
+  // A collector uploads whenever that's due and it can pay without its reserve, and only then.
+  spec readings = old @backlog.size
+  spec spare =
+    old @battery.remaining - price_of_leaving(old @costs, old @rules.policy.offers, readings)
+  claim (result is not none)
+    == (old @role is :collecting
+      and @round % @rules.upload_every == 0
+      and spare >= @costs.upload + @costs.upload_per_reading * readings)
 
   // The house's answer clears the backlog, so none of it may be left out.
   claim if result is some(upload) {
@@ -229,6 +243,10 @@ pub fn Sensor.beacon(edit self) -> Whisper? {
 // comes after the others' beacons, so that one who missed a handover can first hear from the
 // successor.
 pub fn Sensor.stand(edit self) -> Whisper? {
+  claim if @role != old @role {
+    old @role is :member and should_stand((old self).status(), (old @neighbors).statuses())
+  }
+
   claim @battery.has_paid(old @battery, :whispering, price_of_whisper(@costs, result))
 
   if @role is not :member or @collector is not none { return none }

@@ -9,8 +9,8 @@ const prices = Costs {
   upload_per_reading: 50,
 }
 
-fn new_sensor(charge: Energy, policy: Policy = :taking_turns) -> Sensor {
-  Sensor(0, charge, prices, Rules { policy, upload_every: 2, margin: 10 })
+fn new_sensor(charge: Energy, policy: Policy = :taking_turns, upload_every: Period = 2) -> Sensor {
+  Sensor(0, charge, prices, Rules { policy, upload_every, margin: 10 })
 }
 
 fn whisper(id: SensorId, charge: Energy, standing: Standing, take body: Body) -> Whisper {
@@ -22,8 +22,12 @@ fn readings_of(sensor: SensorId, count: Size) -> List<Reading> {
 }
 
 // Returns a sensor that has made itself a collector in round 1.
-fn new_collector(charge: Energy, policy: Policy = :taking_turns) -> Sensor {
-  var sensor = new_sensor(charge, policy)
+fn new_collector(
+  charge: Energy,
+  policy: Policy = :taking_turns,
+  upload_every: Period = 2,
+) -> Sensor {
+  var sensor = new_sensor(charge, policy, upload_every)
   sensor.begin_round(1)
   expect sensor.report()?.body == :hello
   expect sensor.stand()?.body == :beacon([], [])
@@ -204,4 +208,82 @@ test "a member that missed the handover hears the successor's beacon, and doesn'
   expect sensor.report()?.body == :hello
   _ = sensor.hear(whisper(2, 6000, :collecting, :beacon([], [])))
   expect sensor.stand() is none
+}
+
+test "a member passes its readings again after every three upload periods with no receipt" {
+  period = each(Period(1), 2, 7)
+  var sensor = new_sensor(100_000, upload_every: period), repeats = List<Int>()
+  for round in 1..=1 + 6 * period {
+    sensor.begin_round(round)
+    _ = sensor.hear(whisper(1, 5000, :collecting, :beacon([], [])))
+    :report(_, readings) = sensor.report()?.body else panic("it has a collector")
+    if readings[0].number == 0 { repeats.push(round) }
+    _ = sensor.hear(whisper(1, 5000, :collecting, :beacon([Held { sensor: 0, below: round }], [])))
+  }
+
+  expect repeats == [1, 1 + 3 * period, 1 + 6 * period]
+}
+
+test "a member reports to the richest collector, and says so, whoever it had before" {
+  var sensor = new_sensor(10_000)
+  for (id, charge, expected) in [(1, 5000, 1), (2, 6000, 2), (3, 5500, 2), (2, 4000, 3)] {
+    _ = sensor.hear(whisper(id, charge, :collecting, :beacon([], [])))
+    sent = sensor.report()
+    expect sent?.body == :report(expected, []) and sent?.from.standing == :attached(expected)
+  }
+}
+
+test "a member whose collector turns out to have left waits for the next round to stand" {
+  var sensor = new_sensor(10_000)
+  _ = sensor.hear(whisper(1, 5000, :collecting, :beacon([], [])))
+  _ = sensor.report()
+  _ = sensor.hear(whisper(1, 5000, :searching, :hello))
+  expect sensor.stand() is none
+  expect sensor.report()?.body == :hello and sensor.stand() is not none
+}
+
+test "a collector doesn't add its own reading to the backlog again while it waits for a receipt" {
+  var sensor = new_collector(10_000)
+  _ = sensor.report()
+  sensor.hear_house([])
+  sensor.begin_round(2)
+  _ = sensor.report()
+  expect sensor.backlog.keys() == readings_of(0, 2)[1..]
+}
+
+test "a full collector acknowledges repeats, but nothing past the first reading that it refuses" {
+  var sensor = new_collector(2110, :fixed)
+  readings = readings_of(1, 30)
+  _ = sensor.hear(whisper(1, 5000, :attached(0), :report(0, copy readings[29..])))
+  for _ in 0..2 {
+    _ = sensor.hear(whisper(1, 5000, :attached(0), :report(0, readings)))
+  }
+
+  expect sensor.backlog.size == 21
+  expect sensor.beacon()?.body == :beacon([30, 20, 20].map(below => Held { sensor: 1, below }), [])
+}
+
+test "a member takes an offer if it would be just fit with that backlog, and leaves its collector" {
+  // Two whispers are heard and one is sent before it decides. Then come the reserve and a round.
+  shortfall = each(0, 1)
+  var sensor = new_sensor(3 + 10 + 3 + (4 * 19 + 1150) + (11 + 1150) - shortfall)
+  _ = sensor.hear(whisper(1, 500, :collecting, :beacon([], [])))
+  _ = sensor.report()
+  answer = sensor.hear(whisper(1, 500, :resigning, :offer(0, readings_of(2, 3))))
+  expect (answer?.body, sensor.collector)
+    == if shortfall == 0 { (:accept(1), none) } else { (none, 1) }
+}
+
+test "the wait after a failed handover is one upload period, unless the collector runs low" {
+  period = each(Period(1), 5)
+  var sensor = new_collector(10_000, upload_every: period)
+  for round in 1..=1 + period {
+    sensor.begin_round(round)
+    _ = sensor.hear(whisper(1, 20_000, :attached(0), :report(0, [])))
+    expect (sensor.review() is not none) == (round == 1 or round == 1 + period)
+    expect sensor.conclude() is none
+  }
+
+  _ = sensor.hear(whisper(1, 20_000, :attached(0), :report(0, readings_of(1, 100))))
+  expect sensor.review() == :running_low
 }
