@@ -79,6 +79,38 @@ test "a successor that breaks before it has answered is passed over for the next
   expect network.nodes[1].sensor.role.is_on_duty() == (position >= first_slot(:answer))
 }
 
+test "a collector whose successors are dead makes all four offers, and stays on" {
+  var network = before_handover()
+  for id in [1, 2] {
+    network.nodes[id].breaks_at = (network.round + 1, first_slot(:offer))
+  }
+
+  on_duty = network.nodes[0].rounds_on_duty
+  listening = network.nodes[0].sensor.battery.spent_on(:listening)
+  expect network.play_round().map(event => event.change)
+    == [:began_resigning(:turn_is_over), :broke, :broke, :stayed_on]
+  expect network.collectors() == [0] and network.nodes[0].rounds_on_duty == on_duty + 1
+
+  // It heard two reports, and listened for four answers.
+  expect network.nodes[0].sensor.battery.spent_on(:listening) == listening + (2 + 4) * 2
+}
+
+test "after a handover the members move to the successor, whose duty counts from the next round" {
+  var network = before_handover()
+  _ = network.play_round()
+  handover_round = network.round
+  expect network.play(3)
+    == [Event { sensor: 0, change: :attached(1) }, Event { sensor: 2, change: :attached(1) }]
+  expect network.nodes.map(node => node.rounds_on_duty) == [handover_round, 3, 0]
+}
+
+test "a whisper to a sensor that has stopped counts neither as arrived nor as lost" {
+  var network = lossy_row(each(Percent(0), 100), 0)
+  network.nodes[1].fate = each(Fate.flat(1), Fate.broken(1))
+  network.broadcast(network.nodes[0].sensor.report() else panic("it has the charge"))
+  expect network.messages_arrived + network.messages_lost == 1
+}
+
 test "whenever in a handover either side breaks, the others' readings all get through" {
   victim = each(0, 1)
   var network = before_handover()
@@ -244,6 +276,13 @@ fn Network.expect_orderly_exits(self, before: [Node], events: [Event]) {
   }
 }
 
+fn Network.expect_duty_is_counted(self, before: [Node]) {
+  for id, node in @nodes {
+    served = node.fate is :running and node.sensor.role.is_on_duty()
+    expect node.rounds_on_duty == before[id].rounds_on_duty + if served { 1 } else { 0 }
+  }
+}
+
 test "the rules hold after every slot" (sketch: Sketch, policy: Policy, seed: u8) {
   greenhouse = sketch.greenhouse()
   var network = Network(greenhouse, policy, seed), has_settled = Set<Int>()
@@ -255,6 +294,7 @@ test "the rules hold after every slot" (sketch: Sketch, policy: Policy, seed: u8
       events = replace(edit network.events, [])
       network.expect_nothing_is_lost(greenhouse)
       network.expect_orderly_exits(before, events)
+      if schedule[position] is :review { network.expect_duty_is_counted(before) }
       if policy is :fixed { expect_first_collectors_only(events, edit has_settled) }
     }
 
