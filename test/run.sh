@@ -17,3 +17,11 @@ for seed in 1 2 3 4 5; do
   expect_row 'handovers' 'turns > 0 && fixed == 0'
   expect_row 'still waiting' 'turns == 0 && fixed == 0'
 done
+
+# A report that couldn't be written mustn't look like a success.
+if [ -w /dev/full ]; then
+  code=0
+  "$PROGRAM" "$project/greenhouses/glasshouse.json" --rounds 1 > /dev/full 2> error || code=$?
+  [ $code = 3 ] && grep -q 'the output is incomplete' error \
+    || { echo "expected 3 for lost output, and got $code:"; cat error; exit 1; }
+fi

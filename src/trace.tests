@@ -1,0 +1,18 @@
+import ./network { Change }
+import ./samples { row }
+
+test "each mishap has its own words" {
+  (change, words) = each(
+    (Change.stayed_on, "gets no answer, and stays on"),
+    (Change.broke, "breaks"),
+    (
+      Change.had_no_successor(1, false),
+      "reports that it has no successor, with 1 unsent reading, but the house doesn't hear",
+    ),
+    (
+      Change.began_resigning(:not_needed),
+      "wants to resign: it has no members, and a richer collector is in range",
+    ),
+  )
+  expect line(row([0, 0]), 9, Event { sensor: 1, change }) == "  round 9: s1 {words}\n"
+}
