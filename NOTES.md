@@ -31,12 +31,16 @@
 - A lost upload is tried again when the next is due.
 - A sensor passes its readings again if no new receipt has come for three upload periods.
 - After a handover that nobody accepted, a fit collector waits an upload period before it tries again.
+- If those offers have left it unfit, it reports no successor, even if a poorer neighbor is fit.
 - If an acceptance is lost, two sensors may both take the job, until one finds that it isn't needed.
+  The trace and the report count a handover only when its acceptance is heard.
 - A collector that has reported no successor drops its backlog, whose owners still have their copies,
   and goes on as a member. When sensors take turns, it may stand again if it's then fit.
 - With fixed collectors, only a sensor that has never collected or attached may stand. The reserve is
   then only for the report of no successor.
 - A sensor is flat when it can't pay for a reading. One that breaks does so at a slot of that round
   that the seed chooses, and its charge counts as remaining.
+- In the report, half is rounded up, and a broken sensor counts as a battery that isn't flat. A
+  successor's rounds on duty count from the round after the handover.
 - The report leaves a sensor out of the "heard until" summary if it broke in either run. A dash means
   that there's no such figure, as when the run ended first.

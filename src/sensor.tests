@@ -287,3 +287,11 @@ test "the wait after a failed handover is one upload period, unless the collecto
   _ = sensor.hear(whisper(1, 20_000, :attached(0), :report(0, readings_of(1, 100))))
   expect sensor.review() == :running_low
 }
+
+test "a collector that its unanswered offers leave unfit reports no successor, and asks nobody else" {
+  var sensor = collector_with_member(2420, 20_000)
+  _ = sensor.hear(whisper(2, 2400, :attached(0), :report(0, [])))
+  expect sensor.review() == :turn_is_over
+  for _ in 0..max_offers { expect sensor.offer()?.body == :offer(1, readings_of(1, 3)) }
+  expect sensor.conclude() == Upload { readings: readings_of(1, 3), has_no_successor: true }
+}
