@@ -54,22 +54,48 @@ Each sensor follows [the same rules](src/sensor.stet), and knows only what it ha
    low, tells the house that it has no successor.
 
 ## What's proved
-These hold for one sensor, or for the house, whatever messages it's given.
-- The energy that a sensor has spent and has left add up to its starting charge.
-- A collector always has the charge for all its remaining offers and a last upload, with its whole
-  backlog. So it never goes flat on duty.
-- A collector leaves the job only on hearing an acceptance that's addressed to it, or by sending a
-  report of no successor with its whole backlog. Each planned offer carries the whole backlog, and a
-  sensor answers an offer only after it has taken the job and all that was offered.
-- A sensor lets go of a reading only on hearing a receipt that covers it.
-- The house's receipts cover only readings that it has taken in, and it counts each reading once.
-- From a list of neighbors, the collector that's chosen has the most charge, and so has the first
-  successor among those who qualify. Keeping that list, and who qualifies, are only tested.
+The numbers are those of the rules in [NOTES.md](NOTES.md). These hold for the whole network, for
+any greenhouse and seed, whatever is lost and whoever dies.
+- **Energy (1).** What a sensor has spent and has left add up to the charge that the greenhouse gave
+  it, and its charge never rises.
+- **Readings (2, 3).** Each reading that was taken is still with its sensor, or is at the house. A
+  sensor lets go of one only on hearing a receipt, receipts cover only what has arrived, and the
+  house's count for a sensor is the number of different readings that it has.
+- **The reserve (4).** A collector always has the charge for all its remaining offers and a last
+  upload, with its whole backlog. So it never goes flat on duty.
+- **Handovers (5).** Unless it breaks, a collector leaves the job only when a running sensor has the
+  job and its whole backlog, or by sending a report of no successor with its whole backlog. That
+  report may be lost.
+- **Deaths.** A sensor that has broken or gone flat never changes again, and no whisper of its is
+  delivered, even an acceptance that it had ready.
+- **Losses.** Whispers are put to the whispers' chance of loss. An upload, and then its answer, are
+  each put to the uploads'. A chance of 0 loses nothing, and 100 everything.
+- **Fairness (7).** Each run is started with the greenhouse, seed and `--rounds` that were asked for.
+  The compiler also checks that the runs read no clock, no file and no other source of chance.
+
+These hold for one sensor, whatever messages it's given.
+- **The successor (6).** When sensors take turns, a resigning collector's first offer goes to the
+  eligible neighbor with the most charge, or the first listed of equals. It makes no offer only if
+  none is eligible. It judges by each neighbor's latest word that it could pay to hear, and forgets
+  one after four silent rounds. The word gives the speaker's charge at the start of that round.
+- A collector that's unfit starts to resign at its next review. A member attaches to the richest
+  collector that it knows of.
+- Each reading, whisper, listen and upload is charged exactly its price, by the sensor's own prices.
+- A collector uploads its whole backlog whenever that's due and it can pay without its reserve.
+
+The proofs say what can't go wrong in a round. They don't say that a round gets anything done.
 
 ## What's only tested
-- That the network puts those parts together properly. On generated greenhouses, the rules about
-  energy, readings and handovers are checked across all the sensors after every time slot.
-- That elections cover every sensor and readings get through, and when a collector chooses to resign.
-- That each job is charged the right amount, reading the file, and the report's figures.
+- That every sensor gets its slots, elections cover every sensor, readings get through, overdue ones
+  are passed again, and an offer that can be afforded is accepted.
+- That the later offers go to the next best, and when a fit collector chooses to resign.
+- That messages are lost at the given rates, and separately for each listener. Who is in range, and
+  when a sensor breaks.
+- That the same greenhouse and seed give both policies the same prices and breakdowns, and that each
+  column of the report is its own policy's run.
+- The report's figures, which are compared with a plain account of generated runs, and the trace.
+- Reading the file, working out each sensor's prices from it, and the exit codes.
 
-The ranges of the file's numbers are checked as it's read, and overflow is checked at run time.
+## What's checked at run time
+The ranges of the file's numbers are checked as it's read. Overflow, indexes, and that no handover
+outlasts its round are checked as the program runs, and a failure would stop it.
