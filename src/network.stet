@@ -67,6 +67,7 @@ pub type Network {
   // An acceptance that's on its way comes from a sensor that really has the job and the backlog.
   claim every answer in @answers { is_true_acceptance(answer, @nodes) }
 
+  claim every method { @radio == old @radio }
   claim every method { stopped_are_untouched(old @nodes, @nodes) }
   claim every method { nobody_is_recharged(old @nodes, @nodes) }
 
@@ -82,7 +83,7 @@ pub proof fn no_reading_is_lost(network: Network, id: SensorId, number: Size) {
 }
 
 pub fn Network.new(greenhouse: Greenhouse, policy: Policy, seed: Int) -> Network {
-  claim result.is_between_rounds()
+  claim result.is_between_rounds() and result.radio == greenhouse.radio
   claim result.nodes.size == greenhouse.sensors.size and every id, node in result.nodes {
     node.sensor.battery.starting == greenhouse.sensors[id].charge
   }
@@ -250,6 +251,7 @@ fn Network.broadcast(edit self, whisper: Whisper) {
   claim duties_follow(whisper, old @nodes, @nodes)
   claim whisper.body is :offer(_, _) or @answers == old @answers
   claim before Network.arrives(_, loss) { loss == old @radio.whisper_loss_percent }
+  claim before Sensor.hear(_, _) { last Network.arrives returned true }
 
   for at in 0..@nodes[whisper.from.id].in_range.size {
     invariant duties_follow(whisper, old @nodes, @nodes)

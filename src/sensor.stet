@@ -300,6 +300,7 @@ pub fn Sensor.offer(edit self) -> Whisper? {
   claim @battery.has_paid_to_talk(old @battery, price_of_whisper(@costs, result), listening)
   claim if old @role is :resigning(plan) and not plan.is_empty() {
     result is some(whisper)
+      and whisper.from == @status()
       and whisper.body is :offer(to, backlog)
       and to == plan[0]
       and backlog == (old @backlog).keys()
@@ -483,6 +484,7 @@ fn Sensor.try_pay(edit self, purpose: Purpose, amount: Energy) -> Bool {
 
 fn Sensor.say(edit self, take body: Body) -> Whisper? {
   proved require @role is not :resigning(_)
+  claim if result is some(whisper) { whisper.from == @status() }
 
   if not @try_pay(:whispering, @costs.to_whisper(body.item_count())) { return none }
   Whisper { from: @status(), body }
