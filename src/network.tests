@@ -46,6 +46,17 @@ test "a backlog that's handed over reaches the house even if its owner has died"
   expect network.delivered() == [24, 24, network.nodes[2].sensor.outbox.taken]
 }
 
+// Each hears only the next, so 0's readings are handed from 1 to 2, whose beacons 0 never hears.
+test "a receipt comes back for readings that were handed out of their owner's range" {
+  var network = Network(row([1_000_000, 2_000_000, 4_000_000], 1), :taking_turns, 1)
+  _ = network.play(102)
+  expect network.nodes.map(node => node.sensor.outbox.receipted) == [99, 100, 100]
+
+  // There were 25 uploads, and no reading was in two of them.
+  expect network.nodes.sum(node => Int(node.sensor.battery.spent_on(:uploading)))
+    == 25 * 2000 + (99 + 100 + 100) * 10
+}
+
 // Returns a row whose collector, 0, is about to offer the job to 1 and then to 2, in this round.
 fn before_handover() -> Network {
   var network = Network(row([100_000, 99_000, 98_900]), :taking_turns, 1)
