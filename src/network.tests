@@ -1,6 +1,6 @@
 import ./battery { Purpose }
 import ./greenhouse { Charge }
-import ./samples { Sketch, SmallCharge, row }
+import ./samples { ShortPeriod, Sketch, SmallCharge, Spot, row }
 
 fn Network.play(edit self, rounds: Int) -> List<Event> {
   var events = List<Event>()
@@ -357,6 +357,29 @@ test "with charge to spare and no losses, every sensor that still runs is heard"
     if node.fate is :running {
       expect network.house.records[id].arrivals.complete_below >= 70
     }
+  }
+}
+
+type Doublings = Int where 0 <= it <= 6
+
+// Whispers reach only the nearest sensors, and the charges stay far apart, so backlogs travel.
+test "with charge to spare and no losses, every reading soon has its receipt" (
+  seats: [(Spot, Bool, Doublings); 8],
+  upload_every: ShortPeriod,
+) {
+  var greenhouse = row(seats.map(seat => Charge(10_000_000 << seat.2)), 1)
+  greenhouse.upload_every = upload_every
+  for id, (x, is_in_back, _) in seats {
+    greenhouse.sensors[id].x = samples.meters(x)
+    greenhouse.sensors[id].y = if is_in_back { 1 } else { 0 }
+  }
+
+  // A reading waits for an election and an upload, and at worst it passes every sensor both ways.
+  longest_wait = upload_every + 3 * seats.size
+  var network = Network(greenhouse, each(Policy.all), 1)
+  for _ in 0..100 {
+    _ = network.play_round()
+    expect network.nodes.all(node => node.sensor.outbox.kept.size <= longest_wait)
   }
 }
 

@@ -40,7 +40,7 @@ pub data Sketch {
   margin: Margin,
 }
 
-fn meters(count: Spot) -> greenhouse.Meters { greenhouse.Meters.units(100 * count) }
+pub fn meters(count: Spot) -> greenhouse.Meters { greenhouse.Meters.units(100 * count) }
 
 pub fn Sketch.greenhouse(self) -> Greenhouse {
   Greenhouse {
