@@ -30,6 +30,8 @@
   as much of a report as its reserve can cover.
 - A lost upload is tried again when the next is due.
 - A sensor passes its readings again if no new receipt has come for three upload periods.
+- A backlog may be handed on out of its owners' range. So a sensor that has handed readings over keeps
+  the first receipt that it overhears for each owner's, and passes it on in its next beacon.
 - After a handover that nobody accepted, a fit collector waits an upload period before it tries again.
 - If those offers have left it unfit, it reports no successor, even if a poorer neighbor is fit.
 - If an acceptance is lost, two sensors may both take the job, until one finds that it isn't needed.

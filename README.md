@@ -11,9 +11,9 @@ sensors break and go flat.
 The first run's report begins like this, and goes on to readings, handovers, energy and each sensor.
 
     Life, in rounds             taking turns  fixed collectors  ratio
-      first battery flat               2,316               475   4.88
-      half the batteries flat          2,428            28,189   0.09
-      all sensors heard until          2,119               404   5.25
+      first battery flat               2,191               475   4.61
+      half the batteries flat          2,439            28,189   0.09
+      all sensors heard until          2,110               404   5.22
 
 With fixed collectors most batteries last longer, but only because nobody is left to upload for them.
 
@@ -86,8 +86,8 @@ These hold for one sensor, whatever messages it's given.
 The proofs say what can't go wrong in a round. They don't say that a round gets anything done.
 
 ## What's only tested
-- That every sensor gets its slots, elections cover every sensor, readings get through, overdue ones
-  are passed again, and an offer that can be afforded is accepted.
+- That every sensor gets its slots, elections cover every sensor, readings get through, receipts
+  come back, overdue readings are passed again, and an offer that can be afforded is accepted.
 - That the later offers go to the next best, and when a fit collector chooses to resign.
 - That messages are lost at the given rates, and separately for each listener. Who is in range, and
   when a sensor breaks.

@@ -49,7 +49,9 @@ pub type Sensor {
   has_settled: Bool = false,  // It has been a collector, or attached to one.
   stays_until: Round = 0,  // After a failed handover, only low charge starts another before this.
   held: List<Held> = [],  // for this round's beacon
-  pub readonly receipts: List<Receipt> = [],  // for this round's beacon
+  pub readonly receipts: List<Receipt> = [],  // for its next beacon
+  // For each sensor that it owes a receipt, the number of the first reading that it handed over.
+  owed: Map<SensorId, Size> = Map(),
 }
   claim @outbox.owner == @id
 
@@ -76,8 +78,8 @@ pub type Sensor {
   }
   claim every pub method except [hear, hear_house, conclude] { @backlog.has_all(old @backlog) }
 
-  // The receipts that a sensor has to pass on come only from the house.
-  claim every pub method except [hear_house, beacon] { @receipts == old @receipts }
+  // The receipts that a sensor has to pass on come only from the house, or from a beacon.
+  claim every pub method except [hear, hear_house, beacon] { @receipts == old @receipts }
 
   // Only `review` makes a plan, and only `offer` moves on through it.
   claim every pub method except [review, offer] {
@@ -228,7 +230,7 @@ pub fn Sensor.hear_house(edit self, receipts: [Receipt]) {
   note_receipts(edit @outbox, receipts)
   if @role is not :collecting { return }
   @backlog.clear()
-  @receipts = receipts.filter(receipt => receipt.sensor != @id)
+  @receipts += receipts.filter(receipt => receipt.sensor != @id)
 }
 
 // A collector shows that it's there, acknowledges reports and passes on the house's receipts.
@@ -350,6 +352,11 @@ pub fn Sensor.hear(edit self, whisper: Whisper) -> Whisper? {
     @outbox.kept == old @outbox.kept
   }
 
+  // It passes on no receipt that it wasn't given.
+  claim every receipt in @receipts {
+    (old @receipts).has(receipt) or whisper.body.receipts().has(receipt)
+  }
+
   // A collector lets go of the job and the backlog only when its offer is accepted.
   claim if old @role.is_on_duty() and whisper.body != :accept(@id) {
     @role.is_on_duty() and @backlog.has_all(old @backlog)
@@ -391,6 +398,7 @@ pub fn Sensor.hear(edit self, whisper: Whisper) -> Whisper? {
     // It listens only for the answer to its offer, and has already paid for that.
     if whisper.body == :accept(@id) {
       @neighbors.note(whisper.from, @round)
+      @owe_receipts_for_backlog()
       @step_down()
     }
 
@@ -407,6 +415,7 @@ pub fn Sensor.hear(edit self, whisper: Whisper) -> Whisper? {
     :beacon(all_held, receipts) => {
       for held in all_held { @outbox.note_held(held) }
       note_receipts(edit @outbox, receipts)
+      @keep_owed_receipts(receipts)
     }
     :offer(to, backlog) => if to == @id { return @consider_offer(whisper.from.id, backlog) }
   }
@@ -431,6 +440,24 @@ fn note_receipts(edit outbox: Outbox, receipts: [Receipt]) {
   claim outbox.owner == old outbox.owner and only_receipted_are_gone(old outbox, outbox, receipts)
 
   for receipt in receipts { outbox.note_receipt(receipt) }
+}
+
+// A successor may be out of range of the readings' owners, so the receipts for a backlog go back
+// the way that it came.
+fn Sensor.owe_receipts_for_backlog(edit self) {
+  for reading in @backlog {
+    if reading.sensor != @id { _ = @owed.get_or_insert(reading.sensor, reading.number) }
+  }
+}
+
+// A receipt from before the handover isn't the one that's owed, and mustn't settle the debt.
+fn Sensor.keep_owed_receipts(edit self, receipts: [Receipt]) {
+  for receipt in receipts {
+    if @owed.get(receipt.sensor) is some(number) and number < receipt.below {
+      _ = @owed.swap_remove(receipt.sensor)
+      @receipts.push(receipt)
+    }
+  }
 }
 
 // Adds one sensor's readings to the backlog, for as long as the reserve can grow to cover them.

@@ -120,6 +120,25 @@ test "a collector keeps the job and the backlog until its successor accepts" {
   expect sensor.report()?.body == :report(1, readings_of(0, 2))
 }
 
+test "a sensor that has handed readings over passes their receipt on, once, when it next collects" {
+  var sensor = collector_with_member(10_000, 20_000)
+  _ = sensor.beacon()
+  _ = sensor.review()
+  _ = sensor.hear(whisper(1, 20_000, :collecting, :accept(0)))
+
+  // The first receipt covers none of the readings, and nothing of 2's was handed over.
+  for below in [0, 2, 3] {
+    receipts = [Receipt { sensor: 1, below }, Receipt { sensor: 2, below }]
+    _ = sensor.hear(whisper(3, 30_000, :collecting, :beacon([], receipts)))
+  }
+
+  _ = sensor.hear(whisper(2, 500, :resigning, :offer(0, readings_of(4, 1))))
+  sensor.hear_house([Receipt { sensor: 4, below: 1 }])
+  expect sensor.beacon()?.body
+    == :beacon([], [Receipt { sensor: 1, below: 2 }, Receipt { sensor: 4, below: 1 }])
+  expect sensor.beacon()?.body == :beacon([], [])
+}
+
 test "the offers go to the richest neighbor and then the next, whoever was heard first" {
   var sensor = new_collector(10_000)
   for id in each([1, 2, 3], [2, 3, 1], [3, 1, 2]) {
