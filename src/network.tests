@@ -167,6 +167,18 @@ test "nobody follows a fixed collector, and its members keep their readings" {
   expect network.nodes[1].sensor.outbox.kept.size == 20
 }
 
+// The election takes seven rounds to reach 12. By then its richer neighbor, 13, has attached to 14
+// and lost it.
+test "with fixed collectors, nobody waits for a neighbor that has lost its collector" {
+  var greenhouse =
+    row(List.filled_by(13, id => Charge(900_000 - 1000 * id)) + [950_000, 1_000_000], 1)
+  greenhouse.sensors[14].breaks_in_round = 2
+  var network = Network(greenhouse, :fixed, 1)
+  _ = network.play(20)
+  expect network.collectors() == [0, 2, 4, 6, 8, 10, 12]
+  expect network.delivered()[12] == 20
+}
+
 test "a lone sensor tells the house that it has no successor before it goes flat" {
   var network = Network(row([10_000]), each(Policy.all), 1)
   expect network.play(1000).map(event => event.change)
