@@ -249,6 +249,14 @@ pub fn Sensor.stand(edit self) -> Whisper? {
     old @role is :member and should_stand((old self).status(), (old @neighbors).statuses())
   }
 
+  // Poorer neighbors wait for a sensor that says it's searching, so it mustn't then hold back.
+  spec said = (old self).status()
+  claim if old @role is :member
+      and said.standing is :searching
+      and should_stand(said, (old @neighbors).statuses()) {
+    @role is :collecting
+  }
+
   claim @battery.has_paid(old @battery, :whispering, price_of_whisper(@costs, result))
 
   if @role is not :member or @collector is not none { return none }
