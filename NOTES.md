@@ -38,8 +38,8 @@
   The trace and the report count a handover only when its acceptance is heard.
 - A collector that has reported no successor drops its backlog, whose owners still have their copies,
   and goes on as a member. When sensors take turns, it may stand again if it's then fit.
-- With fixed collectors, only a sensor that has never collected or attached may stand. The reserve is
-  then only for the report of no successor.
+- With fixed collectors, only a sensor that has never collected or attached may stand, and nobody waits
+  for one that may not. The reserve is then only for the report of no successor.
 - A sensor is flat when it can't pay for a reading. One that breaks does so at a slot of that round
   that the seed chooses, and its charge counts as remaining.
 - In the report, half is rounded up, and a broken sensor counts as a battery that isn't flat. A

@@ -47,7 +47,7 @@ Each sensor follows [the same rules](src/sensor.stet), and knows only what it ha
 1. It takes a reading, and whispers its new readings to the richest collector in range.
 2. When an upload is due, collectors send their backlogs, and the house answers with receipts.
 3. Each collector whispers a beacon, which acknowledges reports and passes the receipts on.
-4. A sensor with no collector becomes one, unless a richer neighbor is also searching.
+4. A sensor with no collector becomes one, unless a richer neighbor is also searching, and could.
 5. A collector resigns if it's running low, if it's behind a neighbor by more than the margin, or if
    it has no members and a richer collector is in range. It offers the job and its backlog twice to
    the best successor, and twice to the next best. If nobody accepts, it stays on or, if it's running

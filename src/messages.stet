@@ -2,7 +2,12 @@
 import ./battery { Energy }
 import ./readings { Held, Reading, Receipt, SensorId }
 
-pub type Standing = searching | attached(SensorId) | collecting | resigning
+pub type Standing =
+  | searching  // It has no collector, and may become one.
+  | stranded   // It has no collector, and may not become one, as the collectors are fixed.
+  | attached(SensorId)
+  | collecting
+  | resigning
 
 // What a sensor says about itself at the head of every whisper.
 pub data Status {

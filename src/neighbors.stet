@@ -93,7 +93,7 @@ pub fn should_stand(me: Status, neighbors: [Status]) -> Bool {
   me.is_fit and not neighbors.any(other => match other.standing {
     :collecting => true
     :searching => other.is_fit and outranks(other, me)
-    :attached(_) | :resigning => false
+    :stranded | :attached(_) | :resigning => false
   })
 }
 

@@ -259,8 +259,7 @@ pub fn Sensor.stand(edit self) -> Whisper? {
 
   claim @battery.has_paid(old @battery, :whispering, price_of_whisper(@costs, result))
 
-  if @role is not :member or @collector is not none { return none }
-  if @rules.policy is :fixed and @has_settled { return none }
+  if @role is not :member or @standing() is not :searching { return none }
   if not should_stand(@status(), @neighbors.statuses()) { return none }
   @become_collector()
   @say(:beacon([], []))
@@ -530,11 +529,12 @@ fn Sensor.status(self) -> Status {
   claim (result.standing is :collecting) == (@role is :collecting)
   claim (result.standing is :resigning) == (@role is :resigning(_))
 
-  standing: Standing = match @role {
-    :collecting => :collecting
-    :resigning(_) => :resigning
-    :member | :flat => if @collector is some(id) { :attached(id) } else { :searching }
-  }
+  Status { id: @id, charge: @announced_charge, standing: @standing(), is_fit: @is_fit() }
+}
 
-  Status { id: @id, charge: @announced_charge, standing, is_fit: @is_fit() }
+fn Sensor.standing(self) -> Standing {
+  if @role is :collecting { return :collecting }
+  if @role is :resigning(_) { return :resigning }
+  if @collector is some(id) { return :attached(id) }
+  if @rules.policy is :fixed and @has_settled { :stranded } else { :searching }
 }
