@@ -67,6 +67,11 @@ pub type Network {
   // An acceptance that's on its way comes from a sensor that really has the job and the backlog.
   claim every answer in @answers { is_true_acceptance(answer, @nodes) }
 
+  // Only a sensor that has left the job is stopped as flat, or the job would vanish with it.
+  claim every node in @nodes {
+    if node.fate is :flat(_) { not node.sensor.role.is_on_duty() }
+  }
+
   claim every method { @radio == old @radio }
   claim every method { stopped_are_untouched(old @nodes, @nodes) }
   claim every method { nobody_is_recharged(old @nodes, @nodes) }
