@@ -7,6 +7,20 @@
   the report gives both when batteries went flat and how long the house kept hearing the sensors.
 - **What happens when a fixed collector runs out?** Here nobody replaces it. Its members move to
   another of the first collectors if one is in range, and otherwise go unheard.
+- **Should a run end once the house can hear nobody?** Here it lasts until every sensor has stopped,
+  so the sample with 200 J batteries takes 8 s and 600 MB, and with AA cells (10 kJ) it would take
+  some 30 GB. Ending sooner would often leave "half the batteries flat" without a figure.
+- **Should "heard until" be a dash when `--rounds` cuts a run short?** Here it's the figure so far,
+  which can understate the gain. The sample's ratio is 1.22 after 500 rounds, and 5.22 in the end.
+- **Should a member collect for a neighbor that's too weak to?** Here it doesn't, so a weak sensor that
+  hears only members goes unheard until one of them has a turn, and with fixed collectors, for good.
+  Standing for it would cost more uploads.
+- **Must "no successor" mean that no neighbor is fit?** Here it means that no acceptance was heard. If
+  the offers to richer neighbors leave a collector unfit, it doesn't ask the poorer ones, which is
+  about one report in 1,000. It could instead keep the job until it's low, and then ask the best two.
+- **Is it a handover if the acceptance is lost?** Here it isn't, so the successor's turn begins with no
+  line in the trace. On the sample that leaves out about 0.4% of them, and 4% if 30% of whispers are
+  lost. The trace and the report could list these separately.
 
 ## Rules that must always hold
 1. The energy that a sensor has spent and the energy that it has left add up to its starting charge.
@@ -26,6 +40,12 @@
 - A neighbor that's unheard for four whole rounds is taken for dead.
 - A sensor is fit to collect if it has the reserve for a handover, and enough besides for a round with
   an upload. A collector that's no longer fit is running low.
+- A neighbor is eligible to succeed a collector if it last said that it's fit, and isn't resigning.
+  Unless the collector is running low, it must also be ahead by more than the margin, or be a richer
+  collector when this one has no members.
+- A collector that's resigning pays to listen once for each offer, and ignores other whispers.
+- An election spreads about two sensors a round along a row of equal or falling charges, so a row of
+  400 takes 200 rounds to cover. The readings wait until then.
 - A collector skips any job, even taking a reading, that would touch its reserve. It acknowledges only
   as much of a report as its reserve can cover.
 - A lost upload is tried again when the next is due.

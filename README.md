@@ -22,6 +22,7 @@ election, attachment, handover and death. The exit code is 2 for bad input and 3
 
 A run lasts until every sensor has stopped, and keeps unreceipted readings in memory. A thousand
 sensors like the sample's take about 25 s and 460 MB, so use `--rounds` with much larger batteries.
+"Heard until" is then only the figure so far.
 
 ## The greenhouse file
 Copy [the sample](greenhouses/glasshouse.json). Lengths are in meters, to two places and within 10 km
@@ -40,14 +41,15 @@ of the origin. Energy is in whole microjoules, up to 10^12 for a charge and 10^9
 | `costs.upload`, `upload_per_reading` | An upload with its answer, and each reading in it. |
 | `costs.upload_per_square_meter` | Added to an upload, times the squared distance to the house. Up to 10^6. |
 | `upload_every` | The rounds between uploads, up to 10^6. 4 by default. |
-| `margin_percent` | How far a collector's charge may fall behind a neighbor's. 10 by default. |
+| `margin_percent` | How far a collector's charge may fall behind a neighbor's, from 1 to 100. 10 by default. |
 
 ## A round
 Each sensor follows [the same rules](src/sensor.stet), and knows only what it has overheard.
 1. It takes a reading, and whispers its new readings to the richest collector in range.
 2. When an upload is due, collectors send their backlogs, and the house answers with receipts.
-3. Each collector whispers a beacon, which acknowledges reports and passes the receipts on.
-4. A sensor with no collector becomes one, unless a richer neighbor is also searching, and could.
+3. Each collector whispers a beacon, which acknowledges reports and passes the receipts on. Those for
+   a backlog that was handed over go back the way that it came.
+4. A sensor with no collector becomes one, unless a richer neighbor is searching too and could serve.
 5. A collector resigns if it's running low, if it's behind a neighbor by more than the margin, or if
    it has no members and a richer collector is in range. It offers the job and its backlog twice to
    the best successor, and twice to the next best. If nobody accepts, it stays on or, if it's running
@@ -65,7 +67,7 @@ any greenhouse and seed, whatever is lost and whoever dies.
   upload, with its whole backlog. So it never goes flat on duty.
 - **Handovers (5).** Unless it breaks, a collector leaves the job only when a running sensor has the
   job and its whole backlog, or by sending a report of no successor with its whole backlog. That
-  report may be lost.
+  report may be lost, and it doesn't show that no neighbor could have taken over.
 - **Deaths.** A sensor that has broken or gone flat never changes again, and no whisper of its is
   delivered, even an acceptance that it had ready.
 - **Losses.** Whispers are put to the whispers' chance of loss. An upload, and then its answer, are
@@ -78,6 +80,7 @@ These hold for one sensor, whatever messages it's given.
   eligible neighbor with the most charge, or the first listed of equals. It makes no offer only if
   none is eligible. It judges by each neighbor's latest word that it could pay to hear, and forgets
   one after four silent rounds. The word gives the speaker's charge at the start of that round.
+- A sensor that says it's searching becomes a collector if it's fit and knows of nobody to wait for.
 - A collector that's unfit starts to resign at its next review. A member attaches to the richest
   collector that it knows of.
 - Each reading, whisper, listen and upload is charged exactly its price, by the sensor's own prices.
@@ -88,7 +91,8 @@ The proofs say what can't go wrong in a round. They don't say that a round gets 
 ## What's only tested
 - That every sensor gets its slots, elections cover every sensor, readings get through, receipts
   come back, overdue readings are passed again, and an offer that can be afforded is accepted.
-- That the later offers go to the next best, and when a fit collector chooses to resign.
+- That the later offers go to the next best, when a fit collector chooses to resign, and which
+  neighbors a searching sensor waits for.
 - That messages are lost at the given rates, and separately for each listener. Who is in range, and
   when a sensor breaks.
 - That the same greenhouse and seed give both policies the same prices and breakdowns, and that each
