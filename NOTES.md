@@ -1,23 +1,11 @@
 # Notes
 
 ## Open questions
-- **Who is told that a collector has no successor?** The spec doesn't say. Here it's the house, by
-  one last upload that also carries the backlog. That upload can be lost like any other.
-- **What is "battery life"?** A sensor whose collector is gone may live long and never be heard. So
-  the report gives both when batteries went flat and how long the house kept hearing the sensors.
-- **What happens when a fixed collector runs out?** Here nobody replaces it. Its members move to
-  another of the first collectors if one is in range, and otherwise go unheard.
 - **Should a run end once the house can hear nobody?** Here it lasts until every sensor has stopped,
   so the sample with 200 J batteries takes 8 s and 600 MB, and with AA cells (10 kJ) it would take
   some 30 GB. Ending sooner would often leave "half the batteries flat" without a figure.
 - **Should "heard until" be a dash when `--rounds` cuts a run short?** Here it's the figure so far,
   which can understate the gain. The sample's ratio is 1.22 after 500 rounds, and 5.22 in the end.
-- **Should a member collect for a neighbor that's too weak to?** Here it doesn't, so a weak sensor that
-  hears only members goes unheard until one of them has a turn, and with fixed collectors, for good.
-  Standing for it would cost more uploads.
-- **Must "no successor" mean that no neighbor is fit?** Here it means that no acceptance was heard. If
-  the offers to richer neighbors leave a collector unfit, it doesn't ask the poorer ones, which is
-  about one report in 1,000. It could instead keep the job until it's low, and then ask the best two.
 - **Is it a handover if the acceptance is lost?** Here it isn't, so the successor's turn begins with no
   line in the trace. On the sample that leaves out about 0.4% of them, and 4% if 30% of whispers are
   lost. The trace and the report could list these separately.
@@ -53,15 +41,24 @@
 - A backlog may be handed on out of its owners' range. So a sensor that has handed readings over keeps
   the first receipt that it overhears for each owner's, and passes it on in its next beacon.
 - After a handover that nobody accepted, a fit collector waits an upload period before it tries again.
-- If those offers have left it unfit, it reports no successor, even if a poorer neighbor is fit.
+- "No successor" means that no acceptance was heard. If unanswered offers have left a collector unfit,
+  it reports no successor, even if a poorer neighbor is fit.
+- That report goes to the house, by one last upload that also carries the backlog. It can be lost like
+  any other.
 - If an acceptance is lost, two sensors may both take the job, until one finds that it isn't needed.
   The trace and the report count a handover only when its acceptance is heard.
 - A collector that has reported no successor drops its backlog, whose owners still have their copies,
   and goes on as a member. When sensors take turns, it may stand again if it's then fit.
+- A member doesn't collect for a neighbor that's too weak to. So a weak sensor that hears only members
+  goes unheard until one of them has a turn, and with fixed collectors, for good.
+- A fixed collector isn't replaced. Its members move to another of the first collectors if one is in
+  range, and otherwise go unheard.
 - With fixed collectors, only a sensor that has never collected or attached may stand, and nobody waits
   for one that may not. The reserve is then only for the report of no successor.
 - A sensor is flat when it can't pay for a reading. One that breaks does so at a slot of that round
   that the seed chooses, and its charge counts as remaining.
+- The report gives both measures of life: when batteries went flat, and how long the house kept hearing
+  the sensors.
 - In the report, half is rounded up, and a broken sensor counts as a battery that isn't flat. A
   successor's rounds on duty count from the round after the handover.
 - The report leaves a sensor out of the "heard until" summary if it broke in either run. A dash means
