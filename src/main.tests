@@ -4,6 +4,7 @@ import server/scenarios { CommandResult, run_command }
 const glasshouse: Str = embed "../greenhouses/glasshouse.json"
 const pair: Str = embed "../test/data/pair.json"
 const pair_report: Str = embed "../test/data/pair-4-rounds.txt"
+const orphan_report: Str = embed "../test/data/orphan-8-rounds.txt"
 
 fn with_tool(scene: fn()) {
   lossy = pair
@@ -17,6 +18,7 @@ fn with_tool(scene: fn()) {
       ("pair.json", pair),
       ("empty.json", pair.replace("100000", "0").replace("90000", "0")),
       ("broken.json", pair.replace("90000", `90000, "breaks_in_round": 6`)),
+      ("orphan.json", pair.replace("100000", `100000, "breaks_in_round": 6`)),
       ("lossy.json", lossy),
       ("bad.json", pair.replace("90000", "-1")),
     ],
@@ -60,6 +62,14 @@ test "a broken sensor counts neither as flat nor as unheard" with scenarios {
     expect figures(report, "first battery flat") == ["-", "-", "-"]
     expect figures(report, "all sensors heard until") == ["12", "12", "1.00"]
     expect figures(report, "mint")[..3] == ["broke", "in", "6"]
+  })
+}
+
+// Mint hasn't yet noticed that basil broke. It's fit, but may stand only if sensors take turns.
+test "a run that's cut short has a dash for how long sensors were heard, if it could hear more"
+    with scenarios {
+  with_tool(() => {
+    expect run_command("orphan.json --rounds 8 --trace") == CommandResult { stdout: orphan_report }
   })
 }
 

@@ -18,6 +18,12 @@ for seed in 1 2 3 4 5; do
   expect_row 'still waiting' 'turns == 0 && fixed == 0'
 done
 
+# The house could hear more in both runs, then only by taking turns, and then in neither.
+for rounds in 500 1000 2200; do
+  "$PROGRAM" "$project/greenhouses/glasshouse.json" --rounds $rounds \
+    | diff "$project/test/data/glasshouse-$rounds-rounds.txt" -
+done
+
 # A report that couldn't be written mustn't look like a success.
 if [ -w /dev/full ]; then
   code=0
