@@ -1,7 +1,7 @@
 import ./greenhouse { Charge, Prices, RoundNumber }
 import ./network { Change }
 import ./outcome
-import ./samples { Sketch, row }
+import ./samples { EarlyRound, Sketch, row }
 
 // Returns the cells that follow this label, in the first row that has it.
 fn cells(report: Str, label: Str) -> List<Text> {
@@ -10,11 +10,11 @@ fn cells(report: Str, label: Str) -> List<Text> {
   line.trim().trim_prefix(label).words().map(word => word.replace(",", ""))
 }
 
-fn compare(greenhouse: Greenhouse) -> Comparison {
+fn compare(greenhouse: Greenhouse, seed: Int = 1, rounds: Round? = none) -> Comparison {
   Comparison {
     greenhouse,
-    turns: outcome.run(greenhouse, :taking_turns, 1, none, (_, _) => {}),
-    fixed: outcome.run(greenhouse, :fixed, 1, none, (_, _) => {}),
+    turns: outcome.run(greenhouse, :taking_turns, seed, rounds, (_, _) => {}),
+    fixed: outcome.run(greenhouse, :fixed, seed, rounds, (_, _) => {}),
   }
 }
 
@@ -66,6 +66,21 @@ test "a sensor that breaks in just one run is left out of what's heard in both" 
   for label in ["all sensors heard until", "half of them heard until"] {
     expect cells(comparison.report(), label)[..2]
       == runs.map(run => "{run.house.records[1 - victim].heard_until}")
+  }
+}
+
+test "a run has a summary of what was heard only if going on would bring the house no more" (
+  sketch: Sketch,
+  seed: u8,
+  rounds: EarlyRound,
+) {
+  short = compare(sketch.greenhouse(), seed, rounds)
+  long = compare(sketch.greenhouse(), seed, rounds + 100)
+  report = short.report()
+  for column, (stopped, carried_on) in [(short.turns, long.turns), (short.fixed, long.fixed)] {
+    for label in ["all sensors heard until", "half of them heard until"] {
+      expect cells(report, label)[column] == "-" or stopped.delivered() == carried_on.delivered()
+    }
   }
 }
 
