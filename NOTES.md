@@ -4,8 +4,6 @@
 - **Should a run end once the house can hear nobody?** Here it lasts until every sensor has stopped,
   so the sample with 200 J batteries takes 8 s and 600 MB, and with AA cells (10 kJ) it would take
   some 30 GB. Ending sooner would often leave "half the batteries flat" without a figure.
-- **Should "heard until" be a dash when `--rounds` cuts a run short?** Here it's the figure so far,
-  which can understate the gain. The sample's ratio is 1.22 after 500 rounds, and 5.22 in the end.
 - **Is it a handover if the acceptance is lost?** Here it isn't, so the successor's turn begins with no
   line in the trace. On the sample that leaves out about 0.4% of them, and 4% if 30% of whispers are
   lost. The trace and the report could list these separately.
@@ -20,6 +18,8 @@
 6. The job is offered first to the eligible neighbor with the most charge, as far as is known.
 7. The comparison is fair: both runs have the same sensors, costs, breakdowns and seed, and the same
    input always gives the same report.
+8. A run shows a "heard until" summary only if running it for longer would bring the house no more
+   readings.
 
 ## Other rules
 - The sensors count rounds and slots in step. A message arrives in its slot or is lost, and whispers
@@ -63,3 +63,5 @@
   successor's rounds on duty count from the round after the handover.
 - The report leaves a sensor out of the "heard until" summary if it broke in either run. A dash means
   that there's no such figure, as when the run ended first.
+- That summary is a dash if, at the end of the run's last round, some running sensor is a collector, or
+  is fit and may stand under that run's policy. Each run is judged by itself.

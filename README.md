@@ -22,7 +22,9 @@ election, attachment, handover and death. The exit code is 2 for bad input and 3
 
 A run lasts until every sensor has stopped, and keeps unreceipted readings in memory. A thousand
 sensors like the sample's take about 25 s and 460 MB, so use `--rounds` with much larger batteries.
-"Heard until" is then only the figure so far.
+
+If a run is stopped while the house could still hear more, its "heard until" summary is a dash. The
+table of each sensor still gives the figure so far.
 
 ## The greenhouse file
 Copy [the sample](greenhouses/glasshouse.json). Lengths are in meters, to two places and within 10 km

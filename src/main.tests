@@ -60,8 +60,11 @@ test "a broken sensor counts neither as flat nor as unheard" with scenarios {
   with_tool(() => {
     report = run_command("broken.json --rounds 12").stdout
     expect figures(report, "first battery flat") == ["-", "-", "-"]
-    expect figures(report, "all sensors heard until") == ["12", "12", "1.00"]
     expect figures(report, "mint")[..3] == ["broke", "in", "6"]
+
+    // Mint was last heard in round 6, and basil goes on alone until it runs low in round 184.
+    whole = run_command("broken.json").stdout
+    expect figures(whole, "all sensors heard until") == ["184", "184", "1.00"]
   })
 }
 

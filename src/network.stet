@@ -111,6 +111,11 @@ pub fn Network.new(greenhouse: Greenhouse, policy: Policy, seed: Int) -> Network
 
 pub fn Network.is_running(self) -> Bool { @nodes.any(node => node.fate is :running) }
 
+// True if more readings could yet reach the house.
+pub fn Network.could_hear_more(self) -> Bool {
+  @nodes.any(node => node.fate is :running and node.sensor.could_collect())
+}
+
 pub spec fn Network.is_between_rounds(self) -> Bool { @answers.is_empty() }
 
 // Plays one round, and returns what changed in it.

@@ -32,13 +32,22 @@ fn Comparison.lifetime_rows(self) -> List<Row> {
     ["Life, in rounds", Policy.taking_turns.title, Policy.fixed.title, "ratio"],
     @ratio_row("first battery flat", run => run.flat_by(1)),
     @ratio_row("half the batteries flat", run => run.flat_by(half)),
-    @ratio_row("all sensors heard until", run => @silences(run).first()),
-    @ratio_row("half of them heard until", run => {
-      silences = @silences(run)
-      silences.get(silences.size / 2)
-    }),
+    @heard_row("all sensors heard until", run => @all_heard_until(run)),
+    @heard_row("half of them heard until", run => @half_heard_until(run)),
     @ratio_row("rounds run", run => run.network.round),
   ]
+}
+
+// While the house could hear more, a figure says only where the run was stopped.
+fn Comparison.heard_row(self, label: Str, so_far: fn(Outcome) -> Round?) -> Row {
+  @ratio_row(label, run => if run.network.could_hear_more() { none } else { so_far(run) })
+}
+
+fn Comparison.all_heard_until(self, run: Outcome) -> Round? { @silences(run).first() }
+
+fn Comparison.half_heard_until(self, run: Outcome) -> Round? {
+  silences = @silences(run)
+  silences.get(silences.size / 2)
 }
 
 // Returns the last round that the house heard about from each sensor, earliest first. A sensor that

@@ -69,6 +69,20 @@ test "a sensor that breaks in just one run is left out of what's heard in both" 
   }
 }
 
+test "a short run's figures so far are worked out like a whole run's, though they aren't shown" {
+  (breakdown, rounds) = each((none, 4), (some(RoundNumber(6)), 12))
+  var greenhouse = row([100_000, 90_000])
+  greenhouse.sensors[1].breaks_in_round = breakdown
+  comparison = compare(greenhouse, rounds: rounds)
+  for run in [comparison.turns, comparison.fixed] {
+    expect comparison.all_heard_until(run) == rounds and comparison.half_heard_until(run) == rounds
+  }
+
+  for label in ["all sensors heard until", "half of them heard until"] {
+    expect cells(comparison.report(), label) == ["-", "-", "-"]
+  }
+}
+
 test "a run has a summary of what was heard only if going on would bring the house no more" (
   sketch: Sketch,
   seed: u8,
@@ -85,17 +99,21 @@ test "a run has a summary of what was heard only if going on would bring the hou
 }
 
 // A slow and plain account of one run, from its events and from what the house holds.
-data Diary { run: Outcome, entries: List<(Round, SensorId, Change)> }
+data Diary {
+  greenhouse: Greenhouse,
+  policy: Policy,
+  last_round: Round,
+  run: Outcome,
+  entries: List<(Round, SensorId, Change)>,
+}
 
-const last_round = 150
-
-fn keep_diary(greenhouse: Greenhouse, policy: Policy, seed: Int) -> Diary {
+fn keep_diary(greenhouse: Greenhouse, policy: Policy, seed: Int, last_round: Round) -> Diary {
   var entries = List<(Round, SensorId, Change)>()
   run = outcome.run(greenhouse, policy, seed, last_round, (round, event) => {
     entries.push((round, event.sensor, event.change))
   })
 
-  Diary { run, entries }
+  Diary { greenhouse, policy, last_round, run, entries }
 }
 
 fn Diary.round_of(self, id: Int, change: Change) -> Round? {
@@ -103,7 +121,7 @@ fn Diary.round_of(self, id: Int, change: Change) -> Round? {
 }
 
 fn Diary.first_round_when_flat(self, is_enough: fn(Int) -> Bool) -> Round? {
-  for round in 1..=last_round {
+  for round in 1..=@last_round {
     flat = @entries.count(entry => entry.0 <= round and entry.2 is :went_flat)
     if is_enough(flat) { return round }
   }
@@ -113,13 +131,35 @@ fn Diary.first_round_when_flat(self, is_enough: fn(Int) -> Bool) -> Round? {
 
 fn Diary.last_round_when_heard(self, ids: [Int], is_enough: fn(Int) -> Bool) -> Round? {
   if ids.is_empty() { return none }
-  for round in reverse 0..=last_round {
+  for round in reverse 0..=@last_round {
     if is_enough(ids.count(id => @run.network.house.records[id].heard_until >= round)) {
       return round
     }
   }
 
   none
+}
+
+// Returns how long all of these sensors were heard so far, and how long half of them were.
+fn Diary.heard_so_far(self, ids: [Int]) -> (Round?, Round?) {
+  (
+    @last_round_when_heard(ids, heard => heard == ids.size),
+    @last_round_when_heard(ids, heard => 2 * heard >= ids.size),
+  )
+}
+
+// True if some running sensor is a collector, or is fit to collect and may stand.
+fn Diary.could_hear_more(self) -> Bool {
+  @run.network.nodes.any(node => {
+    id = node.sensor.id
+    costs = @greenhouse.costs_for(id)
+    offers = if @policy is :fixed { 0 } else { 4 }
+    reserve = offers * (costs.whisper + costs.listen) + costs.upload
+    is_fit = node.sensor.battery.remaining >= reserve + costs.sense + costs.whisper + costs.upload
+    has_settled = @entries.any(entry => entry.1 == id and entry.2 is :stood | :attached(_))
+    may_stand = @policy is :taking_turns or not has_settled
+    node.fate is :running and (node.sensor.role.is_on_duty() or (is_fit and may_stand))
+  })
 }
 
 // Returns the figure for each label. `unbroken` lists the sensors that broke in neither run.
@@ -145,15 +185,13 @@ fn Diary.figures(self, unbroken: [Int]) -> List<(Text, Int?)> {
     if change is :handed_over(_, readings) { Int(readings) } else { none }
   })
 
+  (all_heard, half_heard) = if @could_hear_more() { (none, none) } else { @heard_so_far(unbroken) }
   [
     ("first battery flat", @first_round_when_flat(flat => flat > 0)),
     ("half the batteries flat", @first_round_when_flat(flat => 2 * flat >= nodes.size)),
-    ("all sensors heard until", @last_round_when_heard(unbroken, heard => heard == unbroken.size)),
-    (
-      "half of them heard until",
-      @last_round_when_heard(unbroken, heard => 2 * heard >= unbroken.size),
-    ),
-    ("rounds run", if stops.size == nodes.size { stops.max() } else { last_round }),
+    ("all sensors heard until", all_heard),
+    ("half of them heard until", half_heard),
+    ("rounds run", if stops.size == nodes.size { stops.max() } else { @last_round }),
     ("taken", delivered + waiting + stranded),
     ("reached the house", delivered),
     ("still waiting", waiting),
@@ -204,11 +242,14 @@ test "every figure agrees with a plain account of the two runs" (
   sketch: Sketch,
   count: SensorCount,
   seed: u8,
+  early: EarlyRound,
 ) {
+  last_round = each(Round(early), 150)
   var greenhouse = sketch.greenhouse()
   greenhouse.sensors = copy greenhouse.sensors[..count]
-  diaries = Policy.all.map(policy => keep_diary(greenhouse, policy, seed))
-  report = Comparison { greenhouse, turns: diaries[0].run, fixed: diaries[1].run }.report()
+  diaries = Policy.all.map(policy => keep_diary(greenhouse, policy, seed, last_round))
+  comparison = Comparison { greenhouse, turns: diaries[0].run, fixed: diaries[1].run }
+  report = comparison.report()
   unbroken = List
     .filled_by(count, id => Int(id))
     .filter(id => diaries.all(diary => diary.round_of(id, :broke) is none))
@@ -221,6 +262,10 @@ test "every figure agrees with a plain account of the two runs" (
   }
 
   for column, diary in diaries {
+    // These are checked even where the report has dashes for them.
+    expect (comparison.all_heard_until(diary.run), comparison.half_heard_until(diary.run))
+      == diary.heard_so_far(unbroken)
+
     records = diary.run.network.house.records
     expect_quotient(
       cells(report, "mean delay, in rounds")[column],

@@ -430,6 +430,9 @@ pub fn Sensor.hear(edit self, whisper: Whisper) -> Whisper? {
   none
 }
 
+// True if it's a collector, or could make itself one. It may be attached for now.
+pub fn Sensor.could_collect(self) -> Bool { @role.is_on_duty() or (@is_fit() and @may_stand()) }
+
 // Takes the job with the whole backlog, or stays silent if that's more than it can afford. An offer
 // that's repeated because the answer was lost is accepted again.
 fn Sensor.consider_offer(edit self, from: SensorId, backlog: [Reading]) -> Whisper? {
@@ -536,5 +539,7 @@ fn Sensor.standing(self) -> Standing {
   if @role is :collecting { return :collecting }
   if @role is :resigning(_) { return :resigning }
   if @collector is some(id) { return :attached(id) }
-  if @rules.policy is :fixed and @has_settled { :stranded } else { :searching }
+  if @may_stand() { :searching } else { :stranded }
 }
+
+fn Sensor.may_stand(self) -> Bool { @rules.policy is :taking_turns or not @has_settled }

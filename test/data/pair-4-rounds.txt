@@ -1,8 +1,8 @@
 Life, in rounds             taking turns  fixed collectors  ratio
   first battery flat                   -                 -      -
   half the batteries flat              -                 -      -
-  all sensors heard until              4                 4   1.00
-  half of them heard until             4                 4   1.00
+  all sensors heard until              -                 -      -
+  half of them heard until             -                 -      -
   rounds run                           4                 4   1.00
 
 Readings
