@@ -5,11 +5,14 @@ const glasshouse: Str = embed "../greenhouses/glasshouse.json"
 const pair: Str = embed "../test/data/pair.json"
 const pair_report: Str = embed "../test/data/pair-4-rounds.txt"
 const orphan_report: Str = embed "../test/data/orphan-8-rounds.txt"
+const small_report: Str = embed "../test/data/small-12-rounds.txt"
+const small_lossy_report: Str = embed "../test/data/small-lossy-12-rounds.txt"
 
 fn with_tool(scene: fn()) {
   lossy = pair
     .replace(": 5}", `: 5, "whisper_loss_percent": 20, "upload_loss_percent": 30}`)
     .replace("90000", `90000, "breaks_in_round": 25`)
+  small = pair.replace("100000", "20000").replace("90000", "19000")
   scenarios.run(
     main,
     autostart: false,
@@ -20,6 +23,8 @@ fn with_tool(scene: fn()) {
       ("broken.json", pair.replace("90000", `90000, "breaks_in_round": 6`)),
       ("orphan.json", pair.replace("100000", `100000, "breaks_in_round": 6`)),
       ("lossy.json", lossy),
+      ("small.json", small),
+      ("small-lossy.json", small.replace(": 5}", `: 5, "whisper_loss_percent": 40}`)),
       ("bad.json", pair.replace("90000", "-1")),
     ],
     scene,
@@ -138,6 +143,14 @@ test "the trace tells each run's events before the same report" with scenarios {
       """
     report = run_command("pair.json --rounds 50").stdout
     expect run_command("pair.json --rounds 50 --trace").stdout == "{events}\n\n{report}"
+  })
+}
+
+test "the trace says when a sensor takes the job, even if its acceptance is lost" with scenarios {
+  with_tool(() => {
+    expect run_command("small.json --rounds 12 --trace") == CommandResult { stdout: small_report }
+    expect run_command("small-lossy.json --seed 7 --rounds 12 --trace")
+      == CommandResult { stdout: small_lossy_report }
   })
 }
 
