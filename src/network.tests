@@ -1,6 +1,7 @@
 import ./battery { Purpose }
 import ./greenhouse { Charge }
 import ./samples { ShortPeriod, Sketch, SmallCharge, Spot, row }
+import ./trace
 
 fn Network.play(edit self, rounds: Int) -> List<Event> {
   var events = List<Event>()
@@ -299,6 +300,19 @@ fn Network.expect_orderly_exits(self, before: [Node], events: [Event]) {
   }
 }
 
+// Checks that the trace announces each turn that began during a slot, once, and no other.
+fn Network.expect_turns_are_traced(self, greenhouse: Greenhouse, before: [Node], events: [Event]) {
+  lines = events.map(event => trace.line(greenhouse, @round, event))
+  for id, earlier in before {
+    has_begun = not earlier.sensor.role.is_on_duty() and @nodes[id].sensor.role.is_on_duty()
+    announcements = lines.count(line => {
+      line.contains(": s{id} becomes a collector") or line.contains(": s{id} takes the job from ")
+    })
+
+    expect announcements == if has_begun { 1 } else { 0 }
+  }
+}
+
 fn Network.expect_duty_is_counted(self, before: [Node]) {
   for id, node in @nodes {
     served = node.fate is :running and node.sensor.role.is_on_duty()
@@ -317,6 +331,7 @@ test "the rules hold after every slot" (sketch: Sketch, policy: Policy, seed: u8
       events = replace(edit network.events, [])
       network.expect_nothing_is_lost(greenhouse)
       network.expect_orderly_exits(before, events)
+      network.expect_turns_are_traced(greenhouse, before, events)
       if schedule[position] is :review { network.expect_duty_is_counted(before) }
       if policy is :fixed { expect_first_collectors_only(events, edit has_settled) }
     }
