@@ -4,9 +4,6 @@
 - **Should a run end once the house can hear nobody?** Here it lasts until every sensor has stopped,
   so the sample with 200 J batteries takes 8 s and 600 MB, and with AA cells (10 kJ) it would take
   some 30 GB. Ending sooner would often leave "half the batteries flat" without a figure.
-- **Is it a handover if the acceptance is lost?** Here it isn't, so the successor's turn begins with no
-  line in the trace. On the sample that leaves out about 0.4% of them, and 4% if 30% of whispers are
-  lost. The trace and the report could list these separately.
 
 ## Rules that must always hold
 1. The energy that a sensor has spent and the energy that it has left add up to its starting charge.
@@ -20,6 +17,7 @@
    input always gives the same report.
 8. A run shows a "heard until" summary only if running it for longer would bring the house no more
    readings.
+9. Every turn as a collector begins with a line in the trace that says so.
 
 ## Other rules
 - The sensors count rounds and slots in step. A message arrives in its slot or is lost, and whispers
@@ -46,7 +44,8 @@
 - That report goes to the house, by one last upload that also carries the backlog. It can be lost like
   any other.
 - If an acceptance is lost, two sensors may both take the job, until one finds that it isn't needed.
-  The trace and the report count a handover only when its acceptance is heard.
+- The trace says that a sensor "takes the job" as it accepts an offer, unless it's already a collector.
+  "Hands over to", and the report's count of handovers, are only for acceptances that are heard.
 - A collector that has reported no successor drops its backlog, whose owners still have their copies,
   and goes on as a member. When sensors take turns, it may stand again if it's then fit.
 - A member doesn't collect for a neighbor that's too weak to. So a weak sensor that hears only members

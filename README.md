@@ -18,7 +18,8 @@ The first run's report begins like this, and goes on to readings, handovers, ene
 With fixed collectors most batteries last longer, but only because nobody is left to upload for them.
 
 `--seed` chooses which messages are lost, `--rounds` stops early, and `--trace` first lists every
-election, attachment, handover and death. The exit code is 2 for bad input and 3 for lost output.
+election, attachment, taking of the job, handover and death. The exit code is 2 for bad input and 3
+for lost output.
 
 A run lasts until every sensor has stopped, and keeps unreceipted readings in memory. A thousand
 sensors like the sample's take about 25 s and 460 MB, so use `--rounds` with much larger batteries.

@@ -134,6 +134,7 @@ test "the trace tells each run's events before the same report" with scenarios {
         round 1: basil becomes a collector
         round 2: mint attaches to basil
         round 41: basil wants to resign: a neighbor has much more charge
+        round 41: mint takes the job from basil
         round 41: basil hands over to mint, with 2 unsent readings
         round 42: basil attaches to mint
 

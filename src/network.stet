@@ -26,6 +26,7 @@ pub type Change =
   | stood
   | attached(to: SensorId)
   | began_resigning(Reason)
+  | took_over(from: SensorId)  // It accepted an offer, though its answer may yet be lost.
   | handed_over(to: SensorId, readings: Size)
   | stayed_on
   | had_no_successor(readings: Size, was_heard: Bool)
@@ -275,6 +276,8 @@ fn Network.broadcast(edit self, whisper: Whisper) {
     if sensor.hear(whisper) is some(answer) { @answers.push(answer) }
     if was_on_duty and not sensor.role.is_on_duty() {
       @record(id, :handed_over(whisper.from.id, backlog_size))
+    } else if not was_on_duty and sensor.role.is_on_duty() {
+      @record(id, :took_over(whisper.from.id))
     }
   }
 }

@@ -344,7 +344,7 @@ test "the rules hold after every slot" (sketch: Sketch, policy: Policy, seed: u8
 
 fn expect_first_collectors_only(events: [Event], edit has_settled: Set<Int>) {
   for event in events {
-    expect event.change is not :handed_over(_, _)
+    expect event.change is not :took_over(_) | :handed_over(_, _)
     if event.change is :stood { expect not has_settled.has(event.sensor) }
     if event.change is :stood | :attached(_) { has_settled.add(event.sensor) }
   }

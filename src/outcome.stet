@@ -47,7 +47,7 @@ fn Outcome.count(edit self, event: Event) {
       @no_successor_reports += 1
       if was_heard { @no_successor_reports_heard += 1 }
     }
-    :attached(_) | :began_resigning(_) | :stayed_on | :went_flat | :broke => {}
+    :attached(_) | :began_resigning(_) | :took_over(_) | :stayed_on | :went_flat | :broke => {}
   }
 }
 

@@ -8,6 +8,7 @@ pub fn line(greenhouse: Greenhouse, round: Round, event: Event) -> Text {
     :stood => "becomes a collector"
     :attached(to) => "attaches to {greenhouse.sensors[to].name}"
     :began_resigning(reason) => "wants to resign: {reason.text}"
+    :took_over(from) => "takes the job from {greenhouse.sensors[from].name}"
     :handed_over(to, readings) =>
       "hands over to {greenhouse.sensors[to].name}, with {backlog(readings)}"
     :stayed_on => "gets no answer, and stays on"
