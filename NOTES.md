@@ -7,7 +7,8 @@
 
 ## Rules that must always hold
 1. The energy that a sensor has spent and the energy that it has left add up to its starting charge.
-2. A sensor keeps each of its readings until the house's receipt for it comes back.
+2. A sensor keeps each of its readings, with the round that it was taken in, until the house's receipt
+   for it comes back.
 3. The house gives no receipt for a reading that it doesn't have, and counts no reading twice.
 4. A collector can always afford its planned handover, so its battery never goes flat on duty.
 5. Unless it breaks, a collector leaves the job only when a successor has taken its whole backlog, or

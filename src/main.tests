@@ -7,6 +7,8 @@ const pair_report: Str = embed "../test/data/pair-4-rounds.txt"
 const orphan_report: Str = embed "../test/data/orphan-8-rounds.txt"
 const small_report: Str = embed "../test/data/small-12-rounds.txt"
 const small_lossy_report: Str = embed "../test/data/small-lossy-12-rounds.txt"
+const skip: Str = embed "../test/data/skip.json"
+const skip_report: Str = embed "../test/data/skip-trace.txt"
 
 fn with_tool(scene: fn()) {
   lossy = pair
@@ -25,6 +27,7 @@ fn with_tool(scene: fn()) {
       ("lossy.json", lossy),
       ("small.json", small),
       ("small-lossy.json", small.replace(": 5}", `: 5, "whisper_loss_percent": 40}`)),
+      ("skip.json", skip),
       ("bad.json", pair.replace("90000", "-1")),
     ],
     scene,
@@ -152,6 +155,13 @@ test "the trace says when a sensor takes the job, even if its acceptance is lost
     expect run_command("small.json --rounds 12 --trace") == CommandResult { stdout: small_report }
     expect run_command("small-lossy.json --seed 7 --rounds 12 --trace")
       == CommandResult { stdout: small_lossy_report }
+  })
+}
+
+// Taking turns, mint skips round 15 to keep its reserve, so its 17th reading is from round 18.
+test "a reading that's taken after a skipped one carries its true round" with scenarios {
+  with_tool(() => {
+    expect run_command("skip.json --trace") == CommandResult { stdout: skip_report }
   })
 }
 

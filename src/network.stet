@@ -204,6 +204,7 @@ fn Network.give_turn(edit self, id: SensorId, slot: Slot) -> Whisper? {
     slot is :conclude and Sensor.conclude returned some(_)
   }
 
+  claim before Sensor.begin_round(_, round) { round == old @round }
   claim after Sensor.conclude(_) returned some(report) {
     Network.send_to_house(_, _, report) called
   }

@@ -1,5 +1,5 @@
 import ./battery { Purpose }
-import ./greenhouse { Charge }
+import ./greenhouse { Charge, Prices }
 import ./samples { ShortPeriod, Sketch, SmallCharge, Spot, row }
 import ./trace
 
@@ -347,6 +347,38 @@ fn expect_first_collectors_only(events: [Event], edit has_settled: Set<Int>) {
     expect event.change is not :took_over(_) | :handed_over(_, _)
     if event.change is :stood { expect not has_settled.has(event.sensor) }
     if event.change is :stood | :attached(_) { has_settled.add(event.sensor) }
+  }
+}
+
+// Readings and listening are dear here, so a collector often has to skip one to keep its reserve.
+test "wherever a reading is, it carries the round that it was taken in" (
+  extras: [SmallCharge; 6],
+  upload_every: ShortPeriod,
+) {
+  var greenhouse = row(extras.map(extra => Charge(1000 + 10 * extra)), 1)
+  greenhouse.costs = Prices { ..greenhouse.costs, sense: 20, whisper: 1, listen: 20, upload: 50 }
+  greenhouse.upload_every = upload_every
+  var network = Network(greenhouse, :taking_turns, 1)
+  var rounds_taken = network.nodes.map(_ => List<Round>())
+  for round in 1..=60 {
+    _ = network.play_round()
+    for id, node in network.nodes {
+      if node.sensor.outbox.taken > rounds_taken[id].size { rounds_taken[id].push(round) }
+    }
+
+    for id, node in network.nodes {
+      for reading in node.sensor.outbox.kept + node.sensor.backlog.keys() {
+        expect reading.taken_in == rounds_taken[reading.sensor][reading.number]
+      }
+
+      record = network.house.records[id]
+      var heard_until = 0
+      for number, taken_in in rounds_taken[id] {
+        if record.arrivals.has(number) { heard_until = taken_in }
+      }
+
+      expect record.heard_until == heard_until
+    }
   }
 }
 

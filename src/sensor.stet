@@ -157,6 +157,14 @@ pub fn Sensor.begin_round(edit self, round: Round) {
     }
   }
 
+  // A collector may skip a round, so a reading's number doesn't tell when it was taken.
+  claim if @outbox.taken == old @outbox.taken {
+    @outbox.kept == old @outbox.kept
+  } else {
+    @outbox.kept
+      == old @outbox.kept + [Reading { sensor: @id, number: old @outbox.taken, taken_in: round }]
+  }
+
   claim if old @role is not :flat {
     @round == round
       and @announced_charge == old @battery.remaining
