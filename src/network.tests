@@ -1,3 +1,4 @@
+import sim
 import ./battery { Purpose }
 import ./greenhouse { Charge, Prices }
 import ./samples { ShortPeriod, Sketch, SmallCharge, Spot, row }
@@ -166,6 +167,23 @@ test "nobody follows a fixed collector, and its members keep their readings" {
   expect network.collectors().is_empty()
   expect network.delivered() == [4, 4, 4]
   expect network.nodes[1].sensor.outbox.kept.size == 20
+}
+
+// Returns the memory that a sensor holds, which is what a copy of it has to ask for.
+fn Network.bytes_held_by(self, id: Int) -> Int {
+  var copies = List<Node>()
+  sim.bytes_allocated(() => copies.push(copy @nodes[id]))
+}
+
+test "a member whose fixed collector is gone holds no more memory as the rounds pass" {
+  var greenhouse = row([200_000, 100_000])
+  greenhouse.sensors[0].breaks_in_round = 7
+  var network = Network(greenhouse, :fixed, 1)
+  _ = network.play(20)
+  bytes = network.bytes_held_by(1)
+  _ = network.play(2000)
+  expect network.nodes[1].sensor.outbox.taken == 2020
+  expect network.bytes_held_by(1) == bytes
 }
 
 // The election takes seven rounds to reach 12. By then its richer neighbor, 13, has attached to 14
