@@ -437,6 +437,29 @@ test "with charge to spare and no losses, every sensor that still runs is heard"
   }
 }
 
+// Uploads are so dear that the far sensors are never fit, and the near ones soon stop being so.
+test "a sensor with no collector, for any reason, holds no more memory as the rounds pass" (
+  sketch: Sketch,
+  policy: Policy,
+) {
+  var greenhouse = sketch.greenhouse()
+  greenhouse.radio.whisper_loss_percent = 0  // Then it has met all its neighbors by round 40.
+  greenhouse.costs.upload_per_square_meter = 10_000
+  for edit placement in greenhouse.sensors { placement.charge = 50_000 + 10 * placement.charge }
+  var network = Network(greenhouse, policy, 1)
+  _ = network.play(40)
+  bytes = List.filled_by(network.nodes.size, id => network.bytes_held_by(id))
+  var alone = List.filled_by(network.nodes.size, id => Int(id))
+  for _ in 0..100 {
+    _ = network.play_round()
+    alone.retain(id => {
+      network.nodes[id].sensor.role is :member and network.nodes[id].sensor.collector is none
+    })
+  }
+
+  for id in alone { expect network.bytes_held_by(id) <= bytes[id] }
+}
+
 type Doublings = Int where 0 <= it <= 6
 
 // Whispers reach only the nearest sensors, and the charges stay far apart, so backlogs travel.
