@@ -1,9 +1,7 @@
 # Notes
 
 ## Open questions
-- **Should a run end once the house can hear nobody?** Here it lasts until every sensor has stopped,
-  so the sample with 200 J batteries takes 8 s and 600 MB, and with AA cells (10 kJ) it would take
-  some 30 GB. Ending sooner would often leave "half the batteries flat" without a figure.
+None.
 
 ## Rules that must always hold
 1. The energy that a sensor has spent and the energy that it has left add up to its starting charge.
@@ -57,6 +55,7 @@
   for one that may not. The reserve is then only for the report of no successor.
 - A sensor is flat when it can't pay for a reading. One that breaks does so at a slot of that round
   that the seed chooses, and its charge counts as remaining.
+- A sensor with no collector takes no more memory as the rounds pass, and still keeps every reading.
 - The report gives both measures of life: when batteries went flat, and how long the house kept hearing
   the sensors.
 - In the report, half is rounded up, and a broken sensor counts as a battery that isn't flat. A

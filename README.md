@@ -21,8 +21,11 @@ With fixed collectors most batteries last longer, but only because nobody is lef
 election, attachment, taking of the job, handover and death. The exit code is 2 for bad input and 3
 for lost output.
 
-A run lasts until every sensor has stopped, and keeps unreceipted readings in memory. A thousand
-sensors like the sample's take about 25 s and 460 MB, so use `--rounds` with much larger batteries.
+A run lasts until every sensor has stopped. The sample with 1,000 times the charge, about a coin cell
+each, takes about 35 s and 1 MB, and the time grows with the charge. A thousand sensors like the
+sample's take about 16 s and 24 MB. A sensor with no collector takes no more memory as it waits, but a
+collector's backlog does until an upload is answered: with every upload lost, those coin cells take
+about 90 MB.
 
 If a run is stopped while the house could still hear more, its "heard until" summary is a dash. The
 table of each sensor still gives the figure so far.

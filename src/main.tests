@@ -9,6 +9,8 @@ const small_report: Str = embed "../test/data/small-12-rounds.txt"
 const small_lossy_report: Str = embed "../test/data/small-lossy-12-rounds.txt"
 const skip: Str = embed "../test/data/skip.json"
 const skip_report: Str = embed "../test/data/skip-trace.txt"
+const late: Str = embed "../test/data/late.json"
+const late_report: Str = embed "../test/data/late.txt"
 
 fn with_tool(scene: fn()) {
   lossy = pair
@@ -28,6 +30,7 @@ fn with_tool(scene: fn()) {
       ("small.json", small),
       ("small-lossy.json", small.replace(": 5}", `: 5, "whisper_loss_percent": 40}`)),
       ("skip.json", skip),
+      ("late.json", late),
       ("bad.json", pair.replace("90000", "-1")),
     ],
     scene,
@@ -162,6 +165,14 @@ test "the trace says when a sensor takes the job, even if its acceptance is lost
 test "a reading that's taken after a skipped one carries its true round" with scenarios {
   with_tool(() => {
     expect run_command("skip.json --trace") == CommandResult { stdout: skip_report }
+  })
+}
+
+// Sage is too weak to collect, and hears only mint, whose turn comes late.
+test "a sensor that was long unheard passes its readings on when a collector comes within reach"
+    with scenarios {
+  with_tool(() => {
+    expect run_command("late.json") == CommandResult { stdout: late_report }
   })
 }
 

@@ -83,7 +83,7 @@ pub proof fn no_reading_is_lost(network: Network, id: SensorId, number: Size) {
 
   spec outbox = network.nodes[id].sensor.outbox
   claim network.house.has(id, number)
-    or (outbox.kept.get(number - outbox.receipted) is some(kept)
+    or (outbox.kept().get(number - outbox.receipted) is some(kept)
       and kept.sensor == id
       and kept.number == number)
 }
@@ -234,7 +234,7 @@ fn Network.give_turn(edit self, id: SensorId, slot: Slot) -> Whisper? {
       if node.sensor.role is :collecting { node.rounds_on_duty += 1 }
       if node.sensor.review() is some(reason) { @record(id, :began_resigning(reason)) }
     }
-    :offer => return node.sensor.offer()
+    :offer => if node.sensor.role is :resigning(_) { return node.sensor.offer() }
     :answer => {}
     :conclude => if node.sensor.role is :resigning(_) {
       change: Change = match node.sensor.conclude() {

@@ -1,7 +1,7 @@
 import sim
 import ./battery { Purpose }
 import ./greenhouse { Charge, Prices }
-import ./samples { ShortPeriod, Sketch, SmallCharge, Spot, row }
+import ./samples { ShortPeriod, Sketch, SmallCharge, Spot, kept_in, row }
 import ./trace
 
 fn Network.play(edit self, rounds: Int) -> List<Event> {
@@ -26,7 +26,7 @@ test "the richest sensor collects, and every reading gets its receipt" {
     Event { sensor: 2, change: :attached(1) },
   ]
   expect network.delivered() == [4, 4, 4]
-  expect network.nodes.all(node => node.sensor.outbox.kept.is_empty())
+  expect network.nodes.all(node => kept_in(node.sensor.outbox).is_empty())
 }
 
 test "equal sensors in a long row choose collectors that cover them all" {
@@ -166,7 +166,7 @@ test "nobody follows a fixed collector, and its members keep their readings" {
   _ = network.play(24)
   expect network.collectors().is_empty()
   expect network.delivered() == [4, 4, 4]
-  expect network.nodes[1].sensor.outbox.kept.size == 20
+  expect kept_in(network.nodes[1].sensor.outbox).size == 20
 }
 
 // Returns the memory that a sensor holds, which is what a copy of it has to ask for.
@@ -210,7 +210,7 @@ test "while the house hears nothing, every reading is kept" {
   greenhouse.radio.upload_loss_percent = 100
   var network = Network(greenhouse, each(Policy.all), 1)
   _ = network.play(100)
-  expect network.nodes.all(node => node.sensor.outbox.kept.size == 100)
+  expect network.nodes.all(node => kept_in(node.sensor.outbox).size == 100)
 }
 
 test "with a third of all messages lost, the readings still get through" {
@@ -271,10 +271,10 @@ test "an upload is lost at the uploads' rate, and so again is the house's answer
   for _ in 0..tries {
     network.nodes = fresh
     network.house = House(4)
-    was_heard = network.send_to_house(0, Upload { readings: fresh[0].sensor.outbox.kept })
+    was_heard = network.send_to_house(0, Upload { readings: kept_in(fresh[0].sensor.outbox) })
     expect network.delivered()[0] == if was_heard { 1 } else { 0 }
     if was_heard { arrived += 1 }
-    if network.nodes[0].sensor.outbox.kept.is_empty() { answered += 1 }
+    if kept_in(network.nodes[0].sensor.outbox).is_empty() { answered += 1 }
   }
 
   expect_share(arrived, 100 - loss)
@@ -291,9 +291,10 @@ fn Network.expect_nothing_is_lost(self, greenhouse: Greenhouse) {
 
     outbox = node.sensor.outbox
     record = @house.records[id]
-    gone = outbox.taken - outbox.kept.size
+    gone = outbox.taken - kept_in(outbox).size
     expect gone <= record.arrivals.complete_below <= outbox.taken
-    expect record.delivered == gone + outbox.kept.count(kept => record.arrivals.has(kept.number))
+    expect record.delivered
+      == gone + kept_in(outbox).count(kept => record.arrivals.has(kept.number))
   }
 }
 
@@ -385,7 +386,7 @@ test "wherever a reading is, it carries the round that it was taken in" (
     }
 
     for id, node in network.nodes {
-      for reading in node.sensor.outbox.kept + node.sensor.backlog.keys() {
+      for reading in kept_in(node.sensor.outbox) + node.sensor.backlog.keys() {
         expect reading.taken_in == rounds_taken[reading.sensor][reading.number]
       }
 
@@ -479,7 +480,7 @@ test "with charge to spare and no losses, every reading soon has its receipt" (
   var network = Network(greenhouse, each(Policy.all), 1)
   for _ in 0..100 {
     _ = network.play_round()
-    expect network.nodes.all(node => node.sensor.outbox.kept.size <= longest_wait)
+    expect network.nodes.all(node => kept_in(node.sensor.outbox).size <= longest_wait)
   }
 }
 

@@ -1,21 +1,54 @@
 // The readings that a sensor has taken and has no receipt for.
 import ./readings { Held, Reading, Receipt, Round, SensorId }
 
+// Readings with numbers from `first` up to `below`, which were taken in consecutive rounds.
+data Stretch { first: Size, below: Size, first_round: Round }
+
+fn Stretch.round_of(self, number: Size) -> Round { @first_round + (number - @first) }
+
+// A sensor may go unheard for millions of rounds, so its readings are stored as stretches. Only a
+// skipped round begins another.
 pub type Outbox {
   pub readonly owner: SensorId,
   pub readonly taken: Size = 0,
   pub readonly receipted: Size = 0,  // Receipts have covered the numbers below this one.
-  pub readonly kept: List<Reading> = [],
+  stretches: List<Stretch> = [],
   passed: Size = 0,  // A collector has the numbers below this one, or had them.
   rounds_waited: Int = 0,
 }
   claim @receipted <= @passed <= @taken
 
-  // Every reading that no receipt has covered is still here, in order.
-  claim @kept.size == @taken - @receipted
-  claim every at, reading in @kept {
+  // Every reading that no receipt has covered is still here, in just one stretch.
+  claim every number in @receipted..@taken {
+    any stretch in @stretches { stretch.first <= number < stretch.below }
+  }
+  claim every at, stretch in @stretches {
+    stretch.first < stretch.below <= @taken
+      and every earlier in 0..at { @stretches[earlier].below <= stretch.first }
+  }
+
+  // Working out a reading's round never overflows.
+  claim every stretch in @stretches {
+    stretch.first_round + (stretch.below - 1 - stretch.first) <= Int.max_value()
+  }
+
+// The readings that the stretches stand for, in order.
+pub spec fn Outbox.kept(self) -> [Reading] {
+  claim result.size == @taken - @receipted
+  claim every at, reading in result {
     reading.sensor == @owner and reading.number == @receipted + at
   }
+
+  range_list(@receipted, @taken).map(number => {
+    stretch = @stretch_with(number)
+    Reading { sensor: @owner, number, taken_in: stretch.first_round + number - stretch.first }
+  })
+}
+
+// True if this has each reading that `before` had, just as it was.
+pub spec fn Outbox.keeps_all_of(self, before: Outbox) -> Bool {
+  @kept().size >= before.kept().size and @kept()[..before.kept().size] == before.kept()
+}
 
 pub fn Outbox.new(owner: SensorId) -> Outbox {
   claim result.owner == owner and result.taken == 0
@@ -24,14 +57,50 @@ pub fn Outbox.new(owner: SensorId) -> Outbox {
 }
 
 pub fn Outbox.add_reading(edit self, round: Round) {
-  claim @kept == old @kept + [Reading { sensor: @owner, number: old @taken, taken_in: round }]
+  claim @kept()
+    == (old self).kept() + [Reading { sensor: @owner, number: old @taken, taken_in: round }]
 
-  @kept.push(Reading { sensor: @owner, number: @taken, taken_in: round })
+  if edit @stretches.last() is some(last)
+      and last.below == @taken
+      and last.round_of(@taken) == round {
+    last.below += 1
+  } else {
+    @stretches.push(Stretch { first: @taken, below: @taken + 1, first_round: round })
+  }
+
   @taken += 1
 }
 
-// Returns the readings that should go to a collector next, oldest first.
-pub fn Outbox.unpassed(self) -> [Reading] { @kept[@passed - @receipted..] }
+// Returns `count` of the kept readings, beginning with the number `first`.
+pub fn Outbox.readings(self, first: Size, count: Size) -> List<Reading> {
+  require @receipted <= first and first + count <= @taken
+  claim result == @kept()[first - @receipted..][..count]
+
+  var readings = List<Reading>()
+  readings.reserve(count)
+  while readings.size < count {
+    next = first + readings.size
+    stretch = @stretch_with(next)
+    for number in next..min(stretch.below, first + count) {
+      readings.push(Reading { sensor: @owner, number, taken_in: stretch.round_of(number) })
+    }
+  }
+
+  readings
+}
+
+fn Outbox.stretch_with(self, number: Size) -> Stretch {
+  require @receipted <= number < @taken
+  claim never panics
+  claim @stretches.has(result) and result.first <= number < result.below
+
+  @stretches.last_where(stretch => stretch.first <= number) else panic("the reading isn't kept")
+}
+
+pub fn Outbox.unpassed_count(self) -> Size { @taken - @passed }
+
+// Returns the first `count` of the readings that should go to a collector next, oldest first.
+pub fn Outbox.unpassed(self, count: Size) -> List<Reading> { @readings(@passed, count) }
 
 pub fn Outbox.note_held(edit self, held: Held) {
   if held.sensor == @owner and @passed < held.below <= @taken { @passed = held.below }
@@ -40,10 +109,10 @@ pub fn Outbox.note_held(edit self, held: Held) {
 pub fn Outbox.note_receipt(edit self, receipt: Receipt) {
   spec is_news = receipt.sensor == old @owner and old @receipted < receipt.below <= old @taken
   claim @receipted == if is_news { receipt.below } else { old @receipted }
-  claim @kept == (old @kept)[@receipted - old @receipted..]
+  claim @kept() == (old self).kept()[@receipted - old @receipted..]
 
   if receipt.sensor != @owner or not (@receipted < receipt.below <= @taken) { return }
-  @kept.remove_range(0, receipt.below - @receipted)
+  @stretches.retain(stretch => stretch.below > receipt.below)
   @receipted = receipt.below
   @passed = max(@passed, receipt.below)
   @rounds_waited = 0

@@ -67,6 +67,11 @@ pub fn Outcome.undelivered(self, has_stopped: Bool) -> Int {
   @network.nodes.sum(node => {
     if (node.fate is :running) == has_stopped { return 0 }
     arrivals = @network.house.records[node.sensor.id].arrivals
-    node.sensor.outbox.kept.count(reading => not arrivals.has(reading.number))
+    var count = 0
+    for number in node.sensor.outbox.receipted..node.sensor.outbox.taken {
+      if not arrivals.has(number) { count += 1 }
+    }
+
+    count
   })
 }

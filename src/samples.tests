@@ -1,6 +1,13 @@
-// Greenhouses that several modules' tests use.
+// Greenhouses and helpers that several modules' tests use.
 import ./greenhouse { Charge, Greenhouse, Percent, Placement, Point, Prices, Radio }
 import ./neighbors { Margin }
+import ./outbox { Outbox }
+import ./readings { Reading }
+
+// Returns every reading that's in an outbox, oldest first.
+pub fn kept_in(outbox: Outbox) -> List<Reading> {
+  outbox.readings(outbox.receipted, outbox.taken - outbox.receipted)
+}
 
 // Returns sensors that stand a meter apart in a row, and lose no messages.
 pub fn row(charges: [Charge], whisper_range: greenhouse.Distance = 10) -> Greenhouse {

@@ -72,7 +72,7 @@ pub type Sensor {
   claim every pub method except [begin_round] { @outbox.taken == old @outbox.taken }
 
   // Nothing lets go of readings or of the job, apart from the methods that are named here.
-  claim every pub method except [hear, hear_house] { @outbox.kept.starts_with(old @outbox.kept) }
+  claim every pub method except [hear, hear_house] { @outbox.keeps_all_of(old @outbox) }
   claim every pub method except [hear, conclude] {
     if old @role.is_on_duty() { @role.is_on_duty() }
   }
@@ -124,7 +124,7 @@ spec fn Sensor.could_serve(self) -> Bool {
 spec fn only_receipted_are_gone(before: Outbox, after: Outbox, receipts: [Receipt]) -> Bool {
   after.taken == before.taken
     and before.receipted <= after.receipted
-    and after.kept == before.kept[after.receipted - before.receipted..]
+    and after.kept() == before.kept()[after.receipted - before.receipted..]
     and (after.receipted == before.receipted or any receipt in receipts {
       receipt.sensor == before.owner and receipt.below == after.receipted
     })
@@ -159,10 +159,11 @@ pub fn Sensor.begin_round(edit self, round: Round) {
 
   // A collector may skip a round, so a reading's number doesn't tell when it was taken.
   claim if @outbox.taken == old @outbox.taken {
-    @outbox.kept == old @outbox.kept
+    @outbox.kept() == (old @outbox).kept()
   } else {
-    @outbox.kept
-      == old @outbox.kept + [Reading { sensor: @id, number: old @outbox.taken, taken_in: round }]
+    @outbox.kept()
+      == (old @outbox).kept()
+        + [Reading { sensor: @id, number: old @outbox.taken, taken_in: round }]
   }
 
   claim if old @role is not :flat {
@@ -194,7 +195,8 @@ pub fn Sensor.report(edit self) -> Whisper? {
   claim @battery.has_paid(old @battery, :whispering, price_of_whisper(@costs, result))
 
   if @role is :collecting {
-    if @collect(copy @outbox.unpassed()) is some(held) { @outbox.note_held(held) }
+    readings = @outbox.unpassed(@outbox.unpassed_count())
+    if @collect(readings) is some(held) { @outbox.note_held(held) }
   }
 
   if @role is not :member { return none }
@@ -203,9 +205,9 @@ pub fn Sensor.report(edit self) -> Whisper? {
   @has_settled = true
 
   // After a long time alone, there may be more readings than the battery can send.
-  var count = @outbox.unpassed().size
+  var count = @outbox.unpassed_count()
   while count > 0 and @costs.to_whisper(count) > @battery.remaining { count /= 2 }
-  @say(:report(collector, @outbox.unpassed()[..count]))
+  @say(:report(collector, @outbox.unpassed(count)))
 }
 
 pub fn Sensor.upload(edit self) -> Upload? {
@@ -364,7 +366,7 @@ pub fn Sensor.hear(edit self, whisper: Whisper) -> Whisper? {
   claim if whisper.body is :beacon(_, receipts) {
     only_receipted_are_gone(old @outbox, @outbox, receipts)
   } else {
-    @outbox.kept == old @outbox.kept
+    @outbox.kept() == (old @outbox).kept()
   }
 
   // It passes on no receipt that it wasn't given.
@@ -484,7 +486,7 @@ fn Sensor.collect(edit self, readings: [Reading]) -> Held? {
 
   var held: Held? = none
   for reading in readings {
-    if not @backlog.has(reading) and @battery.remaining < @reserve_for(@backlog.size + 1) { break }
+    if @battery.remaining < @reserve_for(@backlog.size + 1) and not @backlog.has(reading) { break }
     @backlog.add(reading)
     held = Held { sensor: reading.sensor, below: reading.number + 1 }
   }

@@ -1,4 +1,5 @@
 // These tests play the part of one sensor's neighbors and of the house.
+import ./samples { kept_in }
 
 const prices = Costs {
   sense: 1,
@@ -47,10 +48,10 @@ test "a member repeats a reading until it's held, and keeps it until the receipt
 
   sensor.begin_round(3)
   expect sensor.report()?.body == :report(1, readings_of(0, 3)[2..])
-  expect sensor.outbox.kept == readings_of(0, 3)
+  expect kept_in(sensor.outbox) == readings_of(0, 3)
 
   _ = sensor.hear(whisper(1, 5000, :collecting, :beacon([], [Receipt { sensor: 0, below: 2 }])))
-  expect sensor.outbox.kept == readings_of(0, 3)[2..]
+  expect kept_in(sensor.outbox) == readings_of(0, 3)[2..]
   expect Purpose.all.map(purpose => sensor.battery.spent_on(purpose)) == [3, 12 + 14 + 12, 9, 0]
 }
 
@@ -66,7 +67,7 @@ test "a collector uploads on schedule, and keeps its backlog until the house ans
   expect (sensor.backlog.size, sensor.battery.spent_on(:uploading)) == (4, 1200)
 
   sensor.hear_house([Receipt { sensor: 0, below: 2 }, Receipt { sensor: 1, below: 2 }])
-  expect sensor.backlog.is_empty() and sensor.outbox.kept.is_empty()
+  expect sensor.backlog.is_empty() and kept_in(sensor.outbox).is_empty()
   expect sensor.beacon()?.body
     == :beacon([Held { sensor: 1, below: 2 }], [Receipt { sensor: 1, below: 2 }])
 }

@@ -1,5 +1,5 @@
 #!/usr/bin/env python3
-"""Runs the built program on a large greenhouse, and on the largest numbers that it accepts."""
+"""Runs the built program on large batteries, a large greenhouse and the largest numbers allowed."""
 import json
 import os
 import random
@@ -30,6 +30,12 @@ def run(greenhouse, *options):
 
 with open(SAMPLE) as file:
     greenhouse = json.load(file)
+
+for sensor in greenhouse["sensors"]:
+    sensor["charge"] *= 100
+row = run(greenhouse)
+assert row("all sensors heard until") == [214_107, 40_560]
+assert row("rounds run") == [214_613, 3_263_938]
 
 luck = random.Random(1)
 greenhouse["sensors"] = [
