@@ -66,9 +66,10 @@ The numbers are those of the rules in [NOTES.md](NOTES.md). These hold for the w
 any greenhouse and seed, whatever is lost and whoever dies.
 - **Energy (1).** What a sensor has spent and has left add up to the charge that the greenhouse gave
   it, and its charge never rises.
-- **Readings (2, 3).** Each reading that was taken is still with its sensor, or is at the house. A
-  sensor lets go of one only on hearing a receipt, receipts cover only what has arrived, and the
-  house's count for a sensor is the number of different readings that it has.
+- **Readings (2, 3).** Each reading that was taken is still with its sensor, with the round that it
+  was taken in, or is at the house. A sensor lets go of one only on hearing a receipt, receipts cover
+  only what has arrived, and the house's count for a sensor is the number of different readings that
+  it has.
 - **The reserve (4).** A collector always has the charge for all its remaining offers and a last
   upload, with its whole backlog. So it never goes flat on duty.
 - **Handovers (5).** Unless it breaks, a collector leaves the job only when a running sensor has the
@@ -80,6 +81,8 @@ any greenhouse and seed, whatever is lost and whoever dies.
   each put to the uploads'. A chance of 0 loses nothing, and 100 everything.
 - **Fairness (7).** Each run is started with the greenhouse, seed and `--rounds` that were asked for.
   The compiler also checks that the runs read no clock, no file and no other source of chance.
+- **Short runs (8).** Once no running sensor is a collector, or is fit and may stand, none ever is
+  again, and the house gets no more readings. That the report's dashes follow this is only tested.
 
 These hold for one sensor, whatever messages it's given.
 - **The successor (6).** When sensors take turns, a resigning collector's first offer goes to the
@@ -104,6 +107,8 @@ The proofs say what can't go wrong in a round. They don't say that a round gets 
 - That the same greenhouse and seed give both policies the same prices and breakdowns, and that each
   column of the report is its own policy's run.
 - The report's figures, which are compared with a plain account of generated runs, and the trace.
+- That a reading keeps its round on the way to the house, and that a sensor with no collector takes no
+  more memory. [slow/coin_cells.py](slow/coin_cells.py), which is run by hand, measures a whole run.
 - Reading the file, working out each sensor's prices from it, and the exit codes.
 
 ## What's checked at run time

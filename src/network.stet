@@ -77,6 +77,11 @@ pub type Network {
   claim every method { stopped_are_untouched(old @nodes, @nodes) }
   claim every method { nobody_is_recharged(old @nodes, @nodes) }
 
+  // Once no running sensor could collect, none ever can again, and the house gets nothing more.
+  claim every method except [send_to_house] {
+    if all_are_retired(old @nodes) { all_are_retired(@nodes) and identical(@house, old @house) }
+  }
+
 // Each reading that was ever taken is still in its sensor's outbox, or is at the house.
 pub proof fn no_reading_is_lost(network: Network, id: SensorId, number: Size) {
   require id < network.nodes.size and number < network.nodes[id].sensor.outbox.taken
@@ -114,6 +119,8 @@ pub fn Network.is_running(self) -> Bool { @nodes.any(node => node.fate is :runni
 
 // True if more readings could yet reach the house.
 pub fn Network.could_hear_more(self) -> Bool {
+  claim result == not all_are_retired(@nodes)
+
   @nodes.any(node => node.fate is :running and node.sensor.could_collect())
 }
 

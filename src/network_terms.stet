@@ -102,3 +102,7 @@ spec fn nobody_is_recharged(before: [Node], after: [Node]) -> Bool {
       and after[id].sensor.battery.remaining <= node.sensor.battery.remaining
   }
 }
+
+spec fn all_are_retired(nodes: [Node]) -> Bool {
+  every node in nodes { node.fate is not :running or node.sensor.is_retired() }
+}

@@ -78,6 +78,12 @@ pub type Sensor {
   }
   claim every pub method except [hear, hear_house, conclude] { @backlog.has_all(old @backlog) }
 
+  // A sensor that can no longer make itself a collector stays that way, unless it's offered the
+  // job.
+  claim every pub method except [hear] {
+    if (old self).is_retired() { @is_retired() }
+  }
+
   // The receipts that a sensor has to pass on come only from the house, or from a beacon.
   claim every pub method except [hear, hear_house, beacon] { @receipts == old @receipts }
 
@@ -118,6 +124,11 @@ spec fn price_of_upload(costs: Costs, sent: Upload?) -> Int {
 spec fn Sensor.could_serve(self) -> Bool {
   round = @costs.sense + @costs.whisper + @costs.upload + @costs.upload_per_reading * @backlog.size
   @battery.remaining - round >= price_of_leaving(@costs, @rules.policy.offers, @backlog.size)
+}
+
+// True if it's no collector, and is too weak to stand or has lost the right to.
+pub spec fn Sensor.is_retired(self) -> Bool {
+  not @role.is_on_duty() and (not @could_serve() or (@rules.policy is :fixed and @has_settled))
 }
 
 // True if the only readings that have gone from the outbox are ones that a receipt here covers.
@@ -392,6 +403,7 @@ pub fn Sensor.hear(edit self, whisper: Whisper) -> Whisper? {
   }
 
   claim if old @role is :collecting { @role is :collecting }
+  claim if (old self).is_retired() and whisper.body is not :offer(_, _) { @is_retired() }
   claim if whisper.body is :accept(_) or old @role is :resigning(_) {
     (@role == old @role and identical(@backlog, old @backlog))
       or (old @role is :resigning(_) and whisper.body == :accept(@id) and @role is :member)
@@ -441,7 +453,11 @@ pub fn Sensor.hear(edit self, whisper: Whisper) -> Whisper? {
 }
 
 // True if it's a collector, or could make itself one. It may be attached for now.
-pub fn Sensor.could_collect(self) -> Bool { @role.is_on_duty() or (@is_fit() and @may_stand()) }
+pub fn Sensor.could_collect(self) -> Bool {
+  claim result == not @is_retired()
+
+  @role.is_on_duty() or (@is_fit() and @may_stand())
+}
 
 // Takes the job with the whole backlog, or stays silent if that's more than it can afford. An offer
 // that's repeated because the answer was lost is accepted again.
