@@ -83,6 +83,8 @@ any greenhouse and seed, whatever is lost and whoever dies.
   The compiler also checks that the runs read no clock, no file and no other source of chance.
 - **Short runs (8).** Once no running sensor is a collector, or is fit and may stand, none ever is
   again, and the house gets no more readings. That the report's dashes follow this is only tested.
+- **Turns (9).** Whenever a sensor becomes a collector, an event records that it stood or took the
+  job. Printing the events as the trace is only tested.
 
 These hold for one sensor, whatever messages it's given.
 - **The successor (6).** When sensors take turns, a resigning collector's first offer goes to the

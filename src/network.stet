@@ -77,6 +77,12 @@ pub type Network {
   claim every method { stopped_are_untouched(old @nodes, @nodes) }
   claim every method { nobody_is_recharged(old @nodes, @nodes) }
 
+  // However a sensor gets the job, a new event says so. `play_round` hands the events on.
+  claim every method except [play_round] {
+    @events.starts_with(old @events)
+      and new_turns_are_told(old @nodes, @nodes, @events, old @events.size)
+  }
+
   // Once no running sensor could collect, none ever can again, and the house gets nothing more.
   claim every method except [send_to_house] {
     if all_are_retired(old @nodes) { all_are_retired(@nodes) and identical(@house, old @house) }
@@ -130,6 +136,7 @@ pub spec fn Network.is_between_rounds(self) -> Bool { @answers.is_empty() }
 pub fn Network.play_round(edit self) -> List<Event> {
   proved require @is_between_rounds()
   claim @is_between_rounds()
+  claim new_turns_are_told(old @nodes, @nodes, result, old @events.size)
 
   @round += 1
   for position in 0..schedule.size {
@@ -278,13 +285,22 @@ fn Network.broadcast(edit self, whisper: Whisper) {
 
     id = @nodes[whisper.from.id].in_range[at]
     if @nodes[id].fate is not :running or not @arrives(@radio.whisper_loss_percent) { continue }
+    spec nodes_before = @nodes
     edit sensor = @nodes[id].sensor
     was_on_duty = sensor.role.is_on_duty()
     backlog_size = sensor.backlog.size
-    if sensor.hear(whisper) is some(answer) { @answers.push(answer) }
-    if was_on_duty and not sensor.role.is_on_duty() {
+    reply = sensor.hear(whisper)
+    is_on_duty = sensor.role.is_on_duty()
+    prove if whisper.body is not :accept(_) { duties_only_grow(nodes_before, @nodes) }
+    prove every answer in @answers { is_true_acceptance(answer, @nodes) }
+    if reply is some(answer) {
+      prove is_true_acceptance(answer, @nodes)
+      @answers.push(answer)
+    }
+
+    if was_on_duty and not is_on_duty {
       @record(id, :handed_over(whisper.from.id, backlog_size))
-    } else if not was_on_duty and sensor.role.is_on_duty() {
+    } else if not was_on_duty and is_on_duty {
       @record(id, :took_over(whisper.from.id))
     }
   }

@@ -106,3 +106,14 @@ spec fn nobody_is_recharged(before: [Node], after: [Node]) -> Bool {
 spec fn all_are_retired(nodes: [Node]) -> Bool {
   every node in nodes { node.fate is not :running or node.sensor.is_retired() }
 }
+
+// True if each sensor that has got the job since `before` has an event for that, from `first` on.
+spec fn new_turns_are_told(before: [Node], after: [Node], events: [Event], first: Int) -> Bool {
+  after.size == before.size and every id, node in before {
+    if not node.sensor.role.is_on_duty() and after[id].sensor.role.is_on_duty() {
+      any at, event in events {
+        at >= first and event.sensor == id and event.change is :stood | :took_over(_)
+      }
+    }
+  }
+}
