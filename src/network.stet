@@ -282,10 +282,13 @@ fn Network.broadcast(edit self, whisper: Whisper) {
   for at in 0..@nodes[whisper.from.id].in_range.size {
     invariant duties_follow(whisper, old @nodes, @nodes)
     invariant whisper.body is :offer(_, _) or @answers == old @answers
+    invariant @events.starts_with(old @events)
+    invariant new_turns_are_told(old @nodes, @nodes, @events, old @events.size)
 
     id = @nodes[whisper.from.id].in_range[at]
     if @nodes[id].fate is not :running or not @arrives(@radio.whisper_loss_percent) { continue }
     spec nodes_before = @nodes
+    spec events_before = @events
     edit sensor = @nodes[id].sensor
     was_on_duty = sensor.role.is_on_duty()
     backlog_size = sensor.backlog.size
@@ -303,6 +306,16 @@ fn Network.broadcast(edit self, whisper: Whisper) {
     } else if not was_on_duty and is_on_duty {
       @record(id, :took_over(whisper.from.id))
     }
+
+    prove new_turns_are_told(nodes_before, @nodes, @events, events_before.size)
+    proof told_in_two_steps(
+      old @nodes,
+      nodes_before,
+      @nodes,
+      events_before,
+      @events,
+      old @events.size,
+    )
   }
 }
 
@@ -344,5 +357,7 @@ fn Network.arrives(edit self, loss: Percent) -> Bool {
 }
 
 fn Network.record(edit self, sensor: SensorId, change: Change) {
+  claim @events == old @events + [Event { sensor, change }]
+
   @events.push(Event { sensor, change })
 }

@@ -117,3 +117,17 @@ spec fn new_turns_are_told(before: [Node], after: [Node], events: [Event], first
     }
   }
 }
+
+proof fn told_in_two_steps(
+  before: [Node],
+  between: [Node],
+  after: [Node],
+  earlier: [Event],
+  events: [Event],
+  first: Int,
+) {
+  require first <= earlier.size <= events.size and events[..earlier.size] == earlier
+  require new_turns_are_told(before, between, earlier, first)
+  require new_turns_are_told(between, after, events, earlier.size)
+  claim new_turns_are_told(before, after, events, first)
+}
