@@ -294,6 +294,8 @@ fn Network.broadcast(edit self, whisper: Whisper) {
     backlog_size = sensor.backlog.size
     reply = sensor.hear(whisper)
     is_on_duty = sensor.role.is_on_duty()
+
+    // The acceptances that are on their way stay true, since nobody has let go of anything.
     prove if whisper.body is not :accept(_) { duties_only_grow(nodes_before, @nodes) }
     prove every answer in @answers { is_true_acceptance(answer, @nodes) }
     if reply is some(answer) {

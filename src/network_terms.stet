@@ -118,6 +118,7 @@ spec fn new_turns_are_told(before: [Node], after: [Node], events: [Event], first
   }
 }
 
+// If the new turns of two steps in a row are each told, so are those of both together.
 proof fn told_in_two_steps(
   before: [Node],
   between: [Node],
