@@ -186,6 +186,20 @@ test "a member whose fixed collector is gone holds no more memory as the rounds 
   expect network.bytes_held_by(1) == bytes
 }
 
+test "a sensor that's left alone with nothing to pass on grows for its first reading only" {
+  var greenhouse = row([91_000])
+  greenhouse.costs.upload = 10_000
+  greenhouse.upload_every = 5
+  var network = Network(greenhouse, :taking_turns, 1)
+  while network.round == 0 or network.nodes[0].sensor.role.is_on_duty() { _ = network.play_round() }
+  expect kept_in(network.nodes[0].sensor.outbox).is_empty()
+
+  _ = network.play_round()
+  bytes = network.bytes_held_by(0)
+  _ = network.play(100)
+  expect kept_in(network.nodes[0].sensor.outbox).size == 101 and network.bytes_held_by(0) == bytes
+}
+
 // The election takes seven rounds to reach 12. By then its richer neighbor, 13, has attached to 14
 // and lost it.
 test "with fixed collectors, nobody waits for a neighbor that has lost its collector" {
@@ -449,16 +463,21 @@ test "a sensor with no collector, for any reason, holds no more memory as the ro
   for edit placement in greenhouse.sensors { placement.charge = 50_000 + 10 * placement.charge }
   var network = Network(greenhouse, policy, 1)
   _ = network.play(40)
-  bytes = List.filled_by(network.nodes.size, id => network.bytes_held_by(id))
-  var alone = List.filled_by(network.nodes.size, id => Int(id))
+  var bytes = network.nodes.map(_ => 0), rounds_alone = network.nodes.map(_ => 0)
   for _ in 0..100 {
     _ = network.play_round()
-    alone.retain(id => {
-      network.nodes[id].sensor.role is :member and network.nodes[id].sensor.collector is none
-    })
+    for id, node in network.nodes {
+      is_alone = node.sensor.role is :member and node.sensor.collector is none
+      rounds_alone[id] = if is_alone { rounds_alone[id] + 1 } else { 0 }
+
+      // After one whole round alone, it holds a reading that it couldn't pass on.
+      if rounds_alone[id] == 2 { bytes[id] = network.bytes_held_by(id) }
+    }
   }
 
-  for id in alone { expect network.bytes_held_by(id) <= bytes[id] }
+  for id, rounds in rounds_alone {
+    if rounds > 2 { expect network.bytes_held_by(id) <= bytes[id] }
+  }
 }
 
 type Doublings = Int where 0 <= it <= 6
