@@ -4,7 +4,8 @@
 None.
 
 ## Rules that must always hold
-1. The energy that a sensor has spent and the energy that it has left add up to its starting charge.
+1. The energy that a sensor has spent, has left and has had thrown away adds up to its starting charge
+   and its new batteries. Its charge rises only when a visit changes its battery.
 2. A sensor keeps each of its readings, with the round that it was taken in, until the house's receipt
    for it comes back.
 3. The house gives no receipt for a reading that it doesn't have, and counts no reading twice.
@@ -12,11 +13,12 @@ None.
 5. Unless it breaks, a collector leaves the job only when a successor has taken its whole backlog, or
    by reporting that it has no successor.
 6. The job is offered first to the eligible neighbor with the most charge, as far as is known.
-7. The comparison is fair: both runs have the same sensors, costs, breakdowns and seed, and the same
-   input always gives the same report.
+7. The comparison is fair: both runs have the same sensors, costs, breakdowns, seed and visits, and the
+   same input always gives the same report.
 8. A run shows a "heard until" summary only if running it for longer would bring the house no more
    readings.
 9. Every turn as a collector begins with a line in the trace that says so.
+10. A change of battery loses no reading and no backlog, and never brings back a broken sensor.
 
 ## Other rules
 - The sensors count rounds and slots in step. A message arrives in its slot or is lost, and whispers
@@ -50,17 +52,32 @@ None.
 - A member doesn't collect for a neighbor that's too weak to. So a weak sensor that hears only members
   goes unheard until one of them has a turn, and with fixed collectors, for good.
 - A fixed collector isn't replaced. Its members move to another of the first collectors if one is in
-  range, and otherwise go unheard.
+  range, and otherwise go unheard until a visit gives it the job again.
 - With fixed collectors, only a sensor that has never collected or attached may stand, and nobody waits
   for one that may not. The reserve is then only for the report of no successor.
 - A sensor is flat when it can't pay for a reading. One that breaks does so at a slot of that round
   that the seed chooses, and its charge counts as remaining.
-- A sensor with no collector takes no more memory as the rounds pass, and still keeps every reading.
-- The report gives both measures of life: when batteries went flat, and how long the house kept hearing
-  the sensors.
+- A sensor with no collector takes no more memory as the rounds pass, and still keeps every reading. In
+  a season it takes a few bytes for each time that it was flat, to keep its readings' rounds.
+- Outside a season, the report gives both measures of life: when batteries went flat, and how long the
+  house kept hearing the sensors.
 - In the report, half is rounded up, and a broken sensor counts as a battery that isn't flat. A
   successor's rounds on duty count from the round after the handover.
 - The report leaves a sensor out of the "heard until" summary if it broke in either run. A dash means
   that there's no such figure, as when the run ended first.
 - That summary is a dash if, at the end of the run's last round, some running sensor is a collector, or
   is fit and may stand under that run's policy. Each run is judged by itself.
+- A season lasts exactly `--rounds` rounds. Visits come after rounds N, 2N and so on, but not the last.
+- A visit skips broken sensors. It changes a battery that's flat or below the given percent of the
+  file's charge, or whose sensor's report of no successor has reached the house since the last visit.
+- A sensor that's too low for its next reading isn't flat until it has tried to take it.
+- A new battery has the file's charge, and the sensor keeps everything else. A flat one runs again as a
+  member, and the rounds that it missed don't count toward its wait for a receipt.
+- With fixed collectors, a former collector takes up the job again as its battery is changed, even if
+  it has attached to another since. That's neither an election nor a handover.
+- In a season, a flat sensor still breaks at its moment, and its fate is then that it broke.
+- In a season, a sensor passes on only its oldest 16 waiting readings in a round, whether to a collector
+  or to its own backlog. Repeats count among the 16. A backlog that's handed over is still taken whole,
+  however many of the successor's own readings are in it.
+- A reading is missed in each round when a sensor takes none. A silence is a run of rounds in which no
+  new reading of a sensor's reaches the house. Both count only through the round before it breaks.
