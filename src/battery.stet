@@ -1,9 +1,22 @@
-// A battery, with an account of where its energy went.
+// A sensor's battery, with an account of where its energy went, and that of the ones before it.
 
 // An amount of energy, in microjoules.
 pub type Energy = Int where it >= 0
 
+// An amount over all of a sensor's batteries. Ten million of the largest wouldn't fit in an Int.
+pub type Total = i128
+
 pub type Purpose = sensing | whispering | listening | uploading
+
+// The batteries that have been taken out of a sensor.
+pub data Used {
+  count: Int = 0,
+  thrown_away: Total = 0,
+  sensing: Total = 0,
+  whispering: Total = 0,
+  listening: Total = 0,
+  uploading: Total = 0,
+}
 
 pub type Battery {
   pub readonly starting: Energy,
@@ -12,15 +25,19 @@ pub type Battery {
   whispering: Energy = 0,
   listening: Energy = 0,
   uploading: Energy = 0,
+  pub readonly used: Used = Used {},
 }
   claim @sensing + @whispering + @listening + @uploading + @remaining == @starting
+  claim @used.sensing + @used.whispering + @used.listening + @used.uploading + @used.thrown_away
+    == @used.count * @starting
 
 pub fn Battery.new(charge: Energy) -> Battery {
-  claim result.starting == charge and result.remaining == charge
+  claim result.starting == charge and result.remaining == charge and result.used == Used {}
 
   Battery { starting: charge, remaining: charge }
 }
 
+// This is for the present battery alone.
 pub fn Battery.spent_on(self, purpose: Purpose) -> Energy {
   match purpose {
     :sensing => @sensing
@@ -52,10 +69,32 @@ pub spec fn Battery.has_paid_to_talk(
     and @sensing == before.sensing
 }
 
-pub fn Battery.spent(self) -> Energy {
-  claim result + @remaining == @starting
+pub fn Battery.total_spent_on(self, purpose: Purpose) -> Total {
+  earlier = match purpose {
+    :sensing => @used.sensing
+    :whispering => @used.whispering
+    :listening => @used.listening
+    :uploading => @used.uploading
+  }
 
-  @sensing + @whispering + @listening + @uploading
+  earlier + @spent_on(purpose)
+}
+
+// Returns what has been spent from this battery and all those before it.
+pub fn Battery.spent(self) -> Total {
+  claim result + @remaining + @used.thrown_away == @starting + @used.count * @starting
+
+  @total_spent_on(:sensing)
+    + @total_spent_on(:whispering)
+    + @total_spent_on(:listening)
+    + @total_spent_on(:uploading)
+}
+
+// Returns the charge that came in new batteries.
+pub fn Battery.added(self) -> Total {
+  claim result == @used.count * @starting
+
+  Total(@used.count) * @starting
 }
 
 pub fn Battery.spend(edit self, purpose: Purpose, amount: Energy) {
@@ -72,6 +111,33 @@ pub fn Battery.spend(edit self, purpose: Purpose, amount: Energy) {
   }
 }
 
+// True if this is a full battery in place of `before`, whose charge was thrown away.
+pub spec fn Battery.has_replaced(self, before: Battery) -> Bool {
+  @starting == before.starting
+    and @remaining == before.starting
+    and @used.count == before.used.count + 1
+    and @used.thrown_away == before.used.thrown_away + before.remaining
+    and @used.sensing == before.used.sensing + before.sensing
+    and @used.whispering == before.used.whispering + before.whispering
+    and @used.listening == before.used.listening + before.listening
+    and @used.uploading == before.used.uploading + before.uploading
+}
+
+pub fn Battery.change(edit self) {
+  claim @has_replaced(old self)
+
+  used = Used {
+    count: @used.count + 1,
+    thrown_away: @used.thrown_away + @remaining,
+    sensing: @total_spent_on(:sensing),
+    whispering: @total_spent_on(:whispering),
+    listening: @total_spent_on(:listening),
+    uploading: @total_spent_on(:uploading),
+  }
+
+  self = Battery { starting: @starting, remaining: @starting, used }
+}
+
 test "each expense is booked to its purpose, down to the last microjoule" {
   var battery = Battery(100)
   battery.spend(:sensing, 10)
@@ -82,4 +148,28 @@ test "each expense is booked to its purpose, down to the last microjoule" {
   battery.spend(:uploading, 40)
   expect Purpose.all.map(purpose => battery.spent_on(purpose)) == [10, 20, 30, 40]
   expect battery.remaining == 0
+}
+
+test "a change throws away what's left, and the totals cover every battery" {
+  var battery = Battery(100)
+  for _ in 0..2 {
+    for at, purpose in Purpose.all { battery.spend(purpose, at + 1) }
+    battery.change()
+  }
+
+  battery.spend(:sensing, 5)
+  expect Purpose.all.map(purpose => battery.total_spent_on(purpose)) == [7, 4, 6, 8]
+  expect (battery.spent(), battery.remaining, battery.used.thrown_away) == (25, 95, 180)
+  expect (battery.starting, battery.used.count, battery.added()) == (100, 2, 200)
+}
+
+test "the totals may be too large for an Int" {
+  var battery = Battery(1 << 62)
+  for _ in 0..4 {
+    battery.spend(:uploading, 1 << 61)
+    battery.change()
+  }
+
+  expect "{battery.spent()} {battery.used.thrown_away} {battery.added()}"
+    == "9223372036854775808 9223372036854775808 18446744073709551616"
 }

@@ -1,6 +1,6 @@
 // The report that sets taking turns beside keeping the same collectors.
 import unicode
-import ./battery { Battery, Purpose }
+import ./battery { Battery, Purpose, Total }
 import ./greenhouse { Greenhouse }
 import ./outcome { Outcome }
 import ./readings { Round, SensorId }
@@ -98,7 +98,7 @@ fn Comparison.collector_rows(self) -> List<Row> {
 fn Comparison.energy_rows(self) -> List<Row> {
   var rows: List<Row> = [["Energy, in microjoules"]]
   for purpose in Purpose.all {
-    rows.push(@energy_row(purpose.name, battery => battery.spent_on(purpose)))
+    rows.push(@energy_row(purpose.name, battery => battery.total_spent_on(purpose)))
   }
 
   rows.push(@energy_row("remaining", battery => battery.remaining))
@@ -106,12 +106,12 @@ fn Comparison.energy_rows(self) -> List<Row> {
   rows
 }
 
-fn Comparison.energy_row(self, label: Str, amount: fn(Battery) -> Int) -> Row {
+fn Comparison.energy_row(self, label: Str, amount: fn(Battery) -> Total) -> Row {
   @count_row(label, run => run.network.nodes.sum(node => amount(node.sensor.battery)))
 }
 
-fn Comparison.count_row(self, label: Str, figure: fn(Outcome) -> Int) -> Row {
-  ["  {label}", figure(@turns).with_commas(), figure(@fixed).with_commas()]
+fn Comparison.count_row(self, label: Str, figure: fn(Outcome) -> Total) -> Row {
+  ["  {label}", figure(@turns).text().with_commas(), figure(@fixed).text().with_commas()]
 }
 
 fn Comparison.ratio_row(self, label: Str, figure: fn(Outcome) -> Int?) -> Row {
@@ -139,7 +139,7 @@ fn Comparison.sensor_table(self, policy: Policy, run: Outcome) -> Text {
       :broken(round) => "broke in {round.with_commas()}"
     }
 
-    figures: List<Int> = [
+    figures: List<Total> = [
       node.rounds_on_duty,
       record.heard_until,
       node.sensor.outbox.taken,
@@ -148,7 +148,7 @@ fn Comparison.sensor_table(self, policy: Policy, run: Outcome) -> Text {
       node.sensor.battery.remaining,
     ]
     labels: Row = ["  {@greenhouse.sensors[id].name}", fate]
-    rows.push(labels + figures.map(figure => figure.with_commas()))
+    rows.push(labels + figures.map(figure => figure.text().with_commas()))
   }
 
   columns =
