@@ -47,6 +47,7 @@ pub type Sensor {
   round: Round = 0,
   announced_charge: Energy,
   has_settled: Bool = false,  // It has been a collector, or attached to one.
+  has_collected: Bool = false,
   stays_until: Round = 0,  // After a failed handover, only low charge starts another before this.
   held: List<Held> = [],  // for this round's beacon
   pub readonly receipts: List<Receipt> = [],  // for its next beacon
@@ -63,8 +64,15 @@ pub type Sensor {
     @battery.remaining >= price_of_leaving(@costs, plan.size, @backlog.size)
   }
 
-  claim every pub method {
-    @battery.starting == old @battery.starting and @battery.remaining <= old @battery.remaining
+  // A battery that once covered the reserve would cover it again when new.
+  claim if @role.is_on_duty() { @has_collected }
+  claim if @has_collected {
+    @battery.starting >= price_of_leaving(@costs, @rules.policy.offers, @backlog.size)
+  }
+
+  claim every pub method { @battery.starting == old @battery.starting }
+  claim every pub method except [change_battery] {
+    @battery.remaining <= old @battery.remaining and @battery.used == old @battery.used
   }
   claim every pub method {
     @id == old @id and @costs == old @costs and @rules == old @rules
@@ -78,9 +86,9 @@ pub type Sensor {
   }
   claim every pub method except [hear, hear_house, conclude] { @backlog.has_all(old @backlog) }
 
-  // A sensor that can no longer make itself a collector stays that way, unless it's offered the
-  // job.
-  claim every pub method except [hear] {
+  // A sensor that can no longer make itself a collector stays that way, unless it's offered the job
+  // or gets a new battery.
+  claim every pub method except [hear, change_battery] {
     if (old self).is_retired() { @is_retired() }
   }
 
@@ -452,6 +460,23 @@ pub fn Sensor.hear(edit self, whisper: Whisper) -> Whisper? {
   none
 }
 
+// This comes between rounds. A fixed collector that has left the job takes it up again.
+pub fn Sensor.change_battery(edit self) {
+  claim @battery.has_replaced(old @battery)
+  claim identical(@outbox, old @outbox) and identical(@backlog, old @backlog)
+  claim if old @role.is_on_duty() {
+    identical(self, Sensor { ..old self, battery: @battery })
+  } else if @rules.policy is :fixed and old @has_collected {
+    @role is :collecting
+  } else {
+    identical(self, Sensor { ..old self, battery: @battery, role: :member })
+  }
+
+  @battery.change()
+  if @role.is_on_duty() { return }
+  if @rules.policy is :fixed and @has_collected { @become_collector() } else { @role = :member }
+}
+
 // True if it's a collector, or could make itself one. It may be attached for now.
 pub fn Sensor.could_collect(self) -> Bool {
   claim result == not @is_retired()
@@ -516,6 +541,7 @@ fn Sensor.become_collector(edit self) {
   @role = :collecting
   @collector = none
   @has_settled = true
+  @has_collected = true
 }
 
 fn Sensor.step_down(edit self) {

@@ -315,3 +315,62 @@ test "a collector that its unanswered offers leave unfit reports no successor, a
   for _ in 0..max_offers { expect sensor.offer()?.body == :offer(1, readings_of(1, 3)) }
   expect sensor.conclude() == Upload { readings: readings_of(1, 3), has_no_successor: true }
 }
+
+test "a collector keeps its job and its backlog through a change of battery" {
+  var sensor = new_collector(10_000, each(Policy.all))
+  _ = sensor.hear(whisper(1, 5000, :attached(0), :report(0, readings_of(1, 3))))
+  sensor.change_battery()
+  expect sensor.role is :collecting and sensor.backlog.keys() == readings_of(1, 3)
+  expect sensor.battery.remaining == 10_000 and kept_in(sensor.outbox) == readings_of(0, 1)
+}
+
+// Uses up the battery on listening to collector 1, and goes flat as this round begins.
+fn Sensor.go_flat_in(edit self, round: Round) {
+  while @battery.remaining >= prices.listen {
+    _ = @hear(whisper(1, 5000, :collecting, :beacon([], [])))
+  }
+
+  @battery.spend(:listening, @battery.remaining)
+  @begin_round(round)
+  expect @role is :flat
+}
+
+test "a flat sensor runs again as a member, and remembers a neighbor for as long as usual" {
+  (round, body) = each(
+    (5, Body.report(1, readings_of(0, 1) + [Reading { sensor: 0, number: 1, taken_in: 5 }])),
+    (6, Body.hello),
+  )
+  var sensor = new_sensor(100, each(Policy.all))
+  sensor.begin_round(1)
+  sensor.go_flat_in(2)
+  sensor.change_battery()
+  sensor.begin_round(round)
+  expect sensor.role is :member and sensor.report()?.body == body
+}
+
+// The wait is six rounds. Round 2, in which it goes flat, is the first of them.
+test "the wait for a receipt goes on from where it stopped" {
+  var sensor = new_sensor(100)
+  sensor.begin_round(1)
+  _ = sensor.hear(whisper(1, 5000, :collecting, :beacon([Held { sensor: 0, below: 1 }], [])))
+  sensor.go_flat_in(2)
+  sensor.change_battery()
+  for round in 51..=55 {
+    sensor.begin_round(round)
+    expect sensor.outbox.unpassed(1)[0].number == if round < 55 { 1 } else { 0 }
+  }
+}
+
+test "only a fixed collector takes up the job again, whether it's flat or has attached elsewhere" {
+  policy = each(Policy.all)
+  var sensor = new_collector(2110, policy)
+  _ = sensor.hear(whisper(1, 5000, :attached(0), :report(0, readings_of(1, 100))))
+  expect sensor.review() == :running_low and sensor.conclude() is not none
+  _ = sensor.hear(whisper(1, 5000, :collecting, :beacon([], [])))
+  _ = sensor.report()
+  if each(false, true) { sensor.go_flat_in(2) }
+
+  sensor.change_battery()
+  expect (sensor.role, sensor.collector)
+    == if policy is :fixed { (:collecting, none) } else { (:member, 1) }
+}
