@@ -15,6 +15,9 @@ import ./readings { Held, Reading, Receipt, Round, SensorId }
 // A sensor passes its readings again if this many uploads have brought no receipt.
 const uploads_before_retry = 3
 
+// After a long silence, the waiting readings would swamp a new collector if they all came at once.
+const readings_per_round_in_season = 16
+
 pub type Period = Int where 1 <= it <= 1_000_000  // in rounds
 
 // With `fixed`, the first collectors keep the job for as long as they can, and nobody follows them.
@@ -24,7 +27,7 @@ pub table Policy | title: Str         | offers: Size {
 }
 
 // The settings that all the sensors share.
-pub data Rules { policy: Policy, upload_every: Period, margin: Margin }
+pub data Rules { policy: Policy, upload_every: Period, margin: Margin, is_season: Bool = false }
 
 pub type Role =
   | member
@@ -212,9 +215,13 @@ pub fn Sensor.report(edit self) -> Whisper? {
 
   claim if result?.body is some(:report(to, _)) { @collector == to }
   claim @battery.has_paid(old @battery, :whispering, price_of_whisper(@costs, result))
+  claim if @rules.is_season {
+    @backlog.size <= old @backlog.size + 16
+      and if result?.body is some(:report(_, readings)) { readings.size <= 16 }
+  }
 
   if @role is :collecting {
-    readings = @outbox.unpassed(@outbox.unpassed_count())
+    readings = @outbox.unpassed(@count_to_pass())
     if @collect(readings) is some(held) { @outbox.note_held(held) }
   }
 
@@ -224,7 +231,7 @@ pub fn Sensor.report(edit self) -> Whisper? {
   @has_settled = true
 
   // After a long time alone, there may be more readings than the battery can send.
-  var count = @outbox.unpassed_count()
+  var count = @count_to_pass()
   while count > 0 and @costs.to_whisper(count) > @battery.remaining { count /= 2 }
   @say(:report(collector, @outbox.unpassed(count)))
 }
@@ -519,6 +526,11 @@ fn Sensor.keep_owed_receipts(edit self, receipts: [Receipt]) {
       @receipts.push(receipt)
     }
   }
+}
+
+fn Sensor.count_to_pass(self) -> Size {
+  waiting = @outbox.unpassed_count()
+  if @rules.is_season { min(waiting, readings_per_round_in_season) } else { waiting }
 }
 
 // Adds one sensor's readings to the backlog, for as long as the reserve can grow to cover them.

@@ -374,3 +374,34 @@ test "only a fixed collector takes up the job again, whether it's flat or has at
   expect (sensor.role, sensor.collector)
     == if policy is :fixed { (:collecting, none) } else { (:member, 1) }
 }
+
+// Returns a sensor that has been alone for 40 rounds, and has this much charge left.
+fn long_unheard(charge: Energy, is_season: Bool) -> Sensor {
+  rules = Rules { policy: :taking_turns, upload_every: 2, margin: 10, is_season }
+  var sensor = Sensor(0, 40 + charge, prices, rules)
+  for round in 1..=40 { sensor.begin_round(round) }
+  sensor
+}
+
+test "in a season, a member reports its oldest 16 readings, and halves that if it can't pay" {
+  (is_season, spare, count) = each((true, 1000, 16), (true, 42, 16), (true, 41, 8), (false, 90, 40))
+  var sensor = long_unheard(prices.listen + spare, is_season)
+  _ = sensor.hear(whisper(1, 5000, :collecting, :beacon([], [])))
+  expect sensor.report()?.body == :report(1, readings_of(0, count))
+}
+
+test "in a season, a collector adds 16 of its own readings to its backlog in a round" {
+  (is_season, sizes) = each((true, [16, 32, 40]), (false, [40, 40, 40]))
+  var sensor = long_unheard(10_000, is_season)
+  expect sensor.stand() is not none
+  for size in sizes {
+    _ = sensor.report()
+    expect sensor.backlog.keys() == readings_of(0, size)
+  }
+}
+
+test "in a season, a successor still takes a whole backlog, even of its own readings" {
+  var sensor = long_unheard(10_000, true)
+  expect sensor.hear(whisper(1, 500, :resigning, :offer(0, readings_of(0, 40)))) is not none
+  expect sensor.backlog.size == 40
+}
