@@ -52,6 +52,7 @@ pub type Network {
   pub readonly round: Round = 0,
   pub readonly messages_arrived: Int = 0,  // A whisper counts once for each sensor in range.
   pub readonly messages_lost: Int = 0,
+  pub readonly is_season: Bool,
   radio: Radio,
   luck: random.Rng,
   answers: List<Whisper> = [],  // waiting for the next slot
@@ -73,8 +74,8 @@ pub type Network {
     if node.fate is :flat(_) { not node.sensor.role.is_on_duty() }
   }
 
-  claim every method { @radio == old @radio }
-  claim every method { stopped_are_untouched(old @nodes, @nodes) }
+  claim every method { @radio == old @radio and @is_season == old @is_season }
+  claim every method { stopped_are_untouched(old @nodes, @nodes, @is_season) }
   claim every method { nobody_is_recharged(old @nodes, @nodes) }
 
   // However a sensor gets the job, a new event says so. `play_round` hands the events on.
@@ -99,13 +100,25 @@ pub proof fn no_reading_is_lost(network: Network, id: SensorId, number: Size) {
       and kept.number == number)
 }
 
-pub fn Network.new(greenhouse: Greenhouse, policy: Policy, seed: Int) -> Network {
+pub fn Network.new(
+  greenhouse: Greenhouse,
+  policy: Policy,
+  seed: Int,
+  is_season: Bool = false,
+) -> Network {
   claim result.is_between_rounds() and result.radio == greenhouse.radio
+  claim result.is_season == is_season
   claim result.nodes.size == greenhouse.sensors.size and every id, node in result.nodes {
     node.sensor.battery.starting == greenhouse.sensors[id].charge
   }
 
-  rules = Rules { policy, upload_every: greenhouse.upload_every, margin: greenhouse.margin_percent }
+  rules = Rules {
+    policy,
+    upload_every: greenhouse.upload_every,
+    margin: greenhouse.margin_percent,
+    is_season,
+  }
+
   var luck = random.new(seed), nodes = List<Node>()
   for id, placement in greenhouse.sensors {
     invariant nodes.size == id and every at, node in nodes {
@@ -118,7 +131,7 @@ pub fn Network.new(greenhouse: Greenhouse, policy: Policy, seed: Int) -> Network
     nodes.push(Node { sensor, in_range: greenhouse.in_range_of(id), breaks_at })
   }
 
-  Network { nodes, house: House(greenhouse.sensors.size), radio: greenhouse.radio, luck }
+  Network { nodes, house: House(greenhouse.sensors.size), is_season, radio: greenhouse.radio, luck }
 }
 
 pub fn Network.is_running(self) -> Bool { @nodes.any(node => node.fate is :running) }
@@ -168,11 +181,12 @@ fn Network.play_slot(edit self, position: Int) {
       every at, node in old @nodes { same_duty(node.sensor, @nodes[at].sensor) }
     }
 
-    if @nodes[id].fate is not :running { continue }
-    if @nodes[id].breaks_at == (@round, position) {
+    is_running = @nodes[id].fate is :running
+    may_break = is_running or (@is_season and @nodes[id].fate is :flat(_))
+    if may_break and @nodes[id].breaks_at == (@round, position) {
       @nodes[id].fate = :broken(@round)
       @record(id, :broke)
-    } else if @give_turn(id, schedule[position]) is some(whisper) {
+    } else if is_running and @give_turn(id, schedule[position]) is some(whisper) {
       whispers.push(whisper)
     }
   }

@@ -149,6 +149,22 @@ test "a sensor breaks in its round, and the seed may choose any slot" {
   expect positions.keys().sorted() == List.filled_by(schedule.size, position => Int(position))
 }
 
+test "a sensor that's flat breaks in its slot all the same, but only in a season" {
+  is_season = each(false, true)
+  breaks_at = each(0..schedule.size)
+  var network = Network(row([0]), :taking_turns, 1, is_season)
+  network.nodes[0].breaks_at = (3, breaks_at)
+  _ = network.play(2)
+  network.round = 3
+  for position in 0..schedule.size {
+    network.play_slot(position)
+    expect network.nodes[0].fate
+      == if is_season and position >= breaks_at { :broken(3) } else { :flat(1) }
+  }
+
+  expect network.events.map(event => event.change) == if is_season { [:broke] } else { [] }
+}
+
 test "when a collector breaks with a backlog, its members elect another and lose nothing" {
   var greenhouse = row([200_000, 100_000, 101_000])
   greenhouse.sensors[0].breaks_in_round = 7

@@ -89,10 +89,20 @@ spec fn only_replaced_leave(before: [Node], after: [Node]) -> Bool {
   }
 }
 
-// True if each sensor that had broken or gone flat is just as it was.
-spec fn stopped_are_untouched(before: [Node], after: [Node]) -> Bool {
-  after.size == before.size
-    and every id, node in before { node.fate is :running or identical(after[id], node) }
+// True if each sensor that had broken or gone flat is just as it was, except that in a season a
+// flat one may have broken.
+spec fn stopped_are_untouched(before: [Node], after: [Node], is_season: Bool) -> Bool {
+  after.size == before.size and every id, node in before {
+    node.fate is :running
+      or identical(after[id], node)
+      or (is_season and has_broken_while_flat(node, after[id]))
+  }
+}
+
+spec fn has_broken_while_flat(before: Node, after: Node) -> Bool {
+  before.fate is :flat(_)
+    and after.fate is :broken(_)
+    and identical(after, Node { ..before, fate: after.fate })
 }
 
 // True if each sensor has the same starting charge as before, and no more of it left.
