@@ -1,10 +1,11 @@
-// The simulated world. It gives the sensors their time slots, carries or loses their messages and
-// breaks them on schedule. It makes no decisions for them.
+// The simulated world. It gives the sensors their time slots, carries or loses their messages,
+// breaks them on schedule and changes their batteries. It makes no decisions for them.
 //
 // Whispers in one slot don't collide, and each listener loses each one independently.
 part network_terms
 
 import random
+import ./battery { Energy }
 import ./greenhouse { Greenhouse, Percent, Radio }
 import ./house { House }
 import ./messages { Upload, Whisper }
@@ -32,6 +33,8 @@ pub type Change =
   | had_no_successor(readings: Size, was_heard: Bool)
   | went_flat
   | broke
+  | got_battery(left_in_old: Energy)
+  | resumed  // It's a fixed collector, and took up the job again with its new battery.
 
 pub data Event { sensor: SensorId, change: Change }
 
@@ -42,6 +45,8 @@ pub type Node {
   pub readonly sensor: Sensor,
   pub readonly fate: Fate = :running,
   pub readonly rounds_on_duty: Int = 0,
+  // The house has heard that it has no successor, since the last visit.
+  has_reported: Bool = false,
   in_range: List<SensorId>,
   breaks_at: (Round, Int)?,  // the round, and the position in its schedule
 }
@@ -75,17 +80,20 @@ pub type Network {
   }
 
   claim every method { @radio == old @radio and @is_season == old @is_season }
-  claim every method { stopped_are_untouched(old @nodes, @nodes, @is_season) }
-  claim every method { nobody_is_recharged(old @nodes, @nodes) }
+  claim every method except [visit, visit_sensor] {
+    stopped_are_untouched(old @nodes, @nodes, @is_season)
+  }
+  claim every method except [visit, visit_sensor] { nobody_is_recharged(old @nodes, @nodes) }
 
-  // However a sensor gets the job, a new event says so. `play_round` hands the events on.
-  claim every method except [play_round] {
+  // However a sensor gets the job, a new event says so. `play_round` and `visit` hand the events
+  // on.
+  claim every method except [play_round, visit] {
     @events.starts_with(old @events)
       and new_turns_are_told(old @nodes, @nodes, @events, old @events.size)
   }
 
-  // Once no running sensor could collect, none ever can again, and the house gets nothing more.
-  claim every method except [send_to_house] {
+  // Once no running sensor could collect, none can until a visit, and the house gets nothing more.
+  claim every method except [send_to_house, visit, visit_sensor] {
     if all_are_retired(old @nodes) { all_are_retired(@nodes) and identical(@house, old @house) }
   }
 
@@ -159,6 +167,46 @@ pub fn Network.play_round(edit self) -> List<Event> {
   }
 
   replace(edit @events, [])
+}
+
+// The gardener goes through the sensors between two rounds. Returns what that changed.
+pub fn Network.visit(edit self, change_below: Percent) -> List<Event> {
+  proved require @is_season and @is_between_rounds()
+  claim @is_between_rounds() and @round == old @round and identical(@house, old @house)
+  claim @nodes.size == old @nodes.size
+    and every id, node in old @nodes { was_visited(node, @nodes[id], change_below) }
+  claim new_turns_are_told(old @nodes, @nodes, result, old @events.size)
+
+  for id in 0..@nodes.size { @visit_sensor(id, change_below) }
+  replace(edit @events, [])
+}
+
+fn Network.visit_sensor(edit self, id: SensorId, change_below: Percent) {
+  proved require id < @nodes.size and @is_season and @is_between_rounds()
+  claim @is_between_rounds() and @round == old @round and identical(@house, old @house)
+  claim @nodes.size == old @nodes.size
+    and every other, node in old @nodes { other == id or identical(@nodes[other], node) }
+  claim was_visited((old @nodes)[id], @nodes[id], change_below)
+
+  edit node = @nodes[id]
+  if not node.needs_battery(change_below) { return }
+  left_in_old = node.sensor.battery.remaining
+  was_on_duty = node.sensor.role.is_on_duty()
+  node.sensor.change_battery()
+  node.fate = :running
+  node.has_reported = false
+  has_resumed = not was_on_duty and node.sensor.role.is_on_duty()
+  @record(id, :got_battery(left_in_old))
+  if has_resumed { @record(id, :resumed) }
+}
+
+fn Node.needs_battery(self, change_below: Percent) -> Bool {
+  battery = @sensor.battery
+  match @fate {
+    :broken(_) => false
+    :flat(_) => true
+    :running => @has_reported or 100 * battery.remaining < change_below * battery.starting
+  }
 }
 
 fn Network.play_slot(edit self, position: Int) {
@@ -356,6 +404,7 @@ fn Network.send_to_house(edit self, id: SensorId, upload: Upload) -> Bool {
 
   if not @arrives(@radio.upload_loss_percent) { return false }
   for reading in upload.readings { @house.take_in(reading, @round) }
+  if upload.has_no_successor { @nodes[id].has_reported = true }
   if @arrives(@radio.upload_loss_percent) {
     @nodes[id].sensor.hear_house(@house.receipts_for(upload.readings))
   }

@@ -1,7 +1,7 @@
 import sim
 import ./battery { Purpose }
-import ./greenhouse { Charge, Prices }
-import ./samples { ShortPeriod, Sketch, SmallCharge, Spot, kept_in, row }
+import ./greenhouse { Charge, Prices, RoundNumber }
+import ./samples { EarlyRound, ShortPeriod, Sketch, SmallCharge, Spot, kept_in, row }
 import ./trace
 
 fn Network.play(edit self, rounds: Int) -> List<Event> {
@@ -252,6 +252,45 @@ test "with a third of all messages lost, the readings still get through" {
   expect network.house.records.all(record => record.arrivals.complete_below >= 400)
 }
 
+// Each is alone. The first two spend 20 on a reading and a hello, and the last 10 more on a beacon.
+test "a visit changes the batteries that are flat or below the percent, in the order listed" {
+  var network = Network(row([2000, 1999, 9, 100_000], 0), :taking_turns, 1, true)
+  _ = network.play_round()
+  expect network.visit(99) == [
+    Event { sensor: 1, change: :got_battery(1979) },
+    Event { sensor: 2, change: :got_battery(9) },
+  ]
+  expect network.nodes.map(node => node.sensor.battery.remaining) == [1980, 1999, 9, 99_970]
+  expect network.nodes.all(node => node.fate is :running)
+}
+
+test "a visit leaves a broken sensor alone, even one that had gone flat or reported no successor" {
+  var greenhouse = row([10_000])
+  greenhouse.sensors[0].breaks_in_round = each(RoundNumber(2), 20, 500)
+  var network = Network(greenhouse, each(Policy.all), 1, true)
+  _ = network.play(500)
+  before = copy network.nodes
+  expect network.visit(100).is_empty() and network.nodes == before
+}
+
+test "a report of no successor earns one new battery, if the house heard it" {
+  (policy, loss) = (each(Policy.all), each(Percent(0), 100))
+  var greenhouse = row([10_000])
+  greenhouse.radio.upload_loss_percent = loss
+  var network = Network(greenhouse, policy, 1, true)
+  while not network.play_round().any(event => event.change is :had_no_successor(_, _)) {}
+
+  var expected = List<Change>()
+  if loss == 0 {
+    expected.push(:got_battery(network.nodes[0].sensor.battery.remaining))
+  }
+
+  if loss == 0 and policy is :fixed { expected.push(:resumed) }
+  expect network.visit(0).map(event => event.change) == expected
+  _ = network.play_round()
+  expect network.visit(0).is_empty()
+}
+
 const tries = 4000
 
 // For any chance, 3 points is more than 3.7 standard deviations of the share of 4,000 tries.
@@ -316,8 +355,9 @@ test "an upload is lost at the uploads' rate, and so again is the house's answer
 fn Network.expect_nothing_is_lost(self, greenhouse: Greenhouse) {
   for id, node in @nodes {
     battery = node.sensor.battery
-    spent = Purpose.all.sum(purpose => Int(battery.spent_on(purpose)))
-    expect spent + battery.remaining == greenhouse.sensors[id].charge
+    spent = Purpose.all.sum(purpose => battery.total_spent_on(purpose))
+    expect spent + battery.remaining + battery.used.thrown_away
+      == (1 + battery.used.count) * greenhouse.sensors[id].charge
 
     outbox = node.sensor.outbox
     record = @house.records[id]
@@ -355,7 +395,9 @@ fn Network.expect_turns_are_traced(self, greenhouse: Greenhouse, before: [Node],
   for id, earlier in before {
     has_begun = not earlier.sensor.role.is_on_duty() and @nodes[id].sensor.role.is_on_duty()
     announcements = lines.count(line => {
-      line.contains(": s{id} becomes a collector") or line.contains(": s{id} takes the job from ")
+      line.contains(": s{id} becomes a collector")
+        or line.contains(": s{id} takes the job from ")
+        or line.contains(": s{id} takes up the job again")
     })
 
     expect announcements == if has_begun { 1 } else { 0 }
@@ -369,25 +411,87 @@ fn Network.expect_duty_is_counted(self, before: [Node]) {
   }
 }
 
+// Plays a round, checks the rules after every slot, and returns the events.
+fn Network.play_checked_round(edit self, greenhouse: Greenhouse) -> List<Event> {
+  var all_events = List<Event>()
+  @round += 1
+  for position in 0..schedule.size {
+    before = copy @nodes
+    @play_slot(position)
+    events = replace(edit @events, [])
+    @expect_nothing_is_lost(greenhouse)
+    @expect_orderly_exits(before, events)
+    @expect_turns_are_traced(greenhouse, before, events)
+    if schedule[position] is :review { @expect_duty_is_counted(before) }
+    all_events += events
+  }
+
+  expect @nodes.all(node => node.fate is :broken(_) or node.sensor.role is not :resigning(_))
+  all_events
+}
+
 test "the rules hold after every slot" (sketch: Sketch, policy: Policy, seed: u8) {
   greenhouse = sketch.greenhouse()
   var network = Network(greenhouse, policy, seed), has_settled = Set<Int>()
-  for round in 1..=60 {
-    network.round = round
-    for position in 0..schedule.size {
-      before = copy network.nodes
-      network.play_slot(position)
-      events = replace(edit network.events, [])
-      network.expect_nothing_is_lost(greenhouse)
-      network.expect_orderly_exits(before, events)
-      network.expect_turns_are_traced(greenhouse, before, events)
-      if schedule[position] is :review { network.expect_duty_is_counted(before) }
-      if policy is :fixed { expect_first_collectors_only(events, edit has_settled) }
-    }
+  for _ in 1..=60 {
+    events = network.play_checked_round(greenhouse)
+    if policy is :fixed { expect_first_collectors_only(events, edit has_settled) }
+  }
 
-    expect network.nodes.all(
-      node => node.fate is :broken(_) or node.sensor.role is not :resigning(_)
-    )
+  expect network.nodes.all(node => node.sensor.battery.used.count == 0)
+}
+
+// Returns what a visit should do, from the events so far. Those from `since` on follow the last
+// one.
+fn Network.due_at_visit(
+  self,
+  policy: Policy,
+  below: Int,
+  past: [Event],
+  since: Int,
+) -> List<Event> {
+  var due = List<Event>()
+  for sensor, node in @nodes {
+    if past.has(Event { sensor, change: :broke }) { continue }
+    battery = node.sensor.battery
+    is_in_trouble = past[since..].any(event => {
+      event.sensor == sensor and event.change is :went_flat | :had_no_successor(_, true)
+    })
+
+    if not is_in_trouble and 100 * battery.remaining >= below * battery.starting { continue }
+    due.push(Event { sensor, change: :got_battery(battery.remaining) })
+    has_left = past.has(Event { sensor, change: :stood }) and not node.sensor.role.is_on_duty()
+    if policy is :fixed and has_left { due.push(Event { sensor, change: :resumed }) }
+  }
+
+  due
+}
+
+test "in a season, the rules hold after every slot and every visit" (
+  sketch: Sketch,
+  policy: Policy,
+  seed: u8,
+  period: EarlyRound,
+  change_below: Percent,
+) {
+  greenhouse = sketch.greenhouse()
+  var network = Network(greenhouse, policy, seed, true), past = List<Event>(), since = 0
+  for round in 1..=60 {
+    past += network.play_checked_round(greenhouse)
+    if round % period != 0 { continue }
+    before = copy network.nodes
+    due = network.due_at_visit(policy, change_below, past, since)
+    expect network.visit(change_below) == due
+    network.expect_nothing_is_lost(greenhouse)
+    network.expect_orderly_exits(before, due)
+    network.expect_turns_are_traced(greenhouse, before, due)
+    since = past.size
+  }
+
+  var has_settled = Set<Int>()
+  if policy is :fixed { expect_first_collectors_only(past, edit has_settled) }
+  for id, node in network.nodes {
+    expect (node.fate is :broken(_)) == (sketch.seats[id].breaks_in_round is not none)
   }
 }
 

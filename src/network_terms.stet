@@ -105,12 +105,27 @@ spec fn has_broken_while_flat(before: Node, after: Node) -> Bool {
     and identical(after, Node { ..before, fate: after.fate })
 }
 
-// True if each sensor has the same starting charge as before, and no more of it left.
+// True if each sensor has the same starting charge and battery as before, and no more left in it.
 spec fn nobody_is_recharged(before: [Node], after: [Node]) -> Bool {
   after.size == before.size and every id, node in before {
     after[id].sensor.battery.starting == node.sensor.battery.starting
+      and after[id].sensor.battery.used == node.sensor.battery.used
       and after[id].sensor.battery.remaining <= node.sensor.battery.remaining
   }
+}
+
+// True if the sensor got a new battery and kept all that it held, or was rightly left just as it
+// was.
+spec fn was_visited(before: Node, after: Node, change_below: Int) -> Bool {
+  battery = before.sensor.battery
+  is_low = battery.remaining * 100 < battery.starting * change_below
+  is_due = before.fate is :flat(_) or is_low or before.has_reported
+  if before.fate is :broken(_) or not is_due { return identical(after, before) }
+  identical(after, Node { ..before, sensor: after.sensor, fate: :running, has_reported: false })
+    and after.sensor.battery.has_replaced(battery)
+    and identical(after.sensor.outbox, before.sensor.outbox)
+    and identical(after.sensor.backlog, before.sensor.backlog)
+    and if before.sensor.role.is_on_duty() { after.sensor.role == before.sensor.role }
 }
 
 spec fn all_are_retired(nodes: [Node]) -> Bool {
@@ -122,7 +137,7 @@ spec fn new_turns_are_told(before: [Node], after: [Node], events: [Event], first
   after.size == before.size and every id, node in before {
     if not node.sensor.role.is_on_duty() and after[id].sensor.role.is_on_duty() {
       any at, event in events {
-        at >= first and event.sensor == id and event.change is :stood | :took_over(_)
+        at >= first and event.sensor == id and event.change is :stood | :took_over(_) | :resumed
       }
     }
   }

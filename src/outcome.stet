@@ -48,6 +48,7 @@ fn Outcome.count(edit self, event: Event) {
       if was_heard { @no_successor_reports_heard += 1 }
     }
     :attached(_) | :began_resigning(_) | :took_over(_) | :stayed_on | :went_flat | :broke => {}
+    :got_battery(_) | :resumed => {}
   }
 }
 

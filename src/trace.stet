@@ -18,6 +18,8 @@ pub fn line(greenhouse: Greenhouse, round: Round, event: Event) -> Text {
     }
     :went_flat => "goes flat"
     :broke => "breaks"
+    :got_battery(left) => "gets a new battery, with {left.with_commas()} left in the old one"
+    :resumed => "takes up the job again"
   }
 
   "  round {round}: {greenhouse.sensors[event.sensor].name} {what}\n"

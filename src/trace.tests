@@ -16,3 +16,11 @@ test "each mishap has its own words" {
   )
   expect line(row([0, 0]), 9, Event { sensor: 1, change }) == "  round 9: s1 {words}\n"
 }
+
+test "a visit's events have their own words" {
+  (change, words) = each(
+    (Change.got_battery(1234), "gets a new battery, with 1,234 left in the old one"),
+    (Change.resumed, "takes up the job again"),
+  )
+  expect line(row([0]), 1000, Event { sensor: 0, change }) == "  round 1000: s0 {words}\n"
+}
