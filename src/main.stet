@@ -24,7 +24,7 @@ fn simulate_policy(
   print: fn([u8]) fails io.Error,
 ) -> Outcome {
   if options.trace { print("Events, {policy.title}\n") }
-  finished = outcome.run(greenhouse, policy, options.seed, options.rounds, (round, event) => {
+  finished = outcome.run(greenhouse, policy, options.seed, options.rounds, none, (round, event) => {
     if options.trace { print(trace.line(greenhouse, round, event)) }
   })
 
@@ -35,7 +35,7 @@ fn simulate_policy(
 // It reads no clock and draws no number but from the seed, so the same input gives the same report.
 fn print_comparison(greenhouse: Greenhouse, options: Options) uses Stdout {
   // Both runs get the greenhouse, the seed and the last round that were asked for.
-  claim before outcome.run(simulated, _, seed, last_round, _) {
+  claim before outcome.run(simulated, _, seed, last_round, _, _) {
     simulated == greenhouse and seed == options.seed and last_round == options.rounds
   }
 

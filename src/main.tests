@@ -112,8 +112,8 @@ test "each column is the run of its policy, with the seed that was asked for" wi
   (option, seed) = each(("", 1), ("--seed 7", 7), ("--seed=-8", -8))
   with_tool(() => {
     described = greenhouse.parse(glasshouse)
-    turns = outcome.run(described, :taking_turns, seed, 200, (_, _) => {})
-    fixed = outcome.run(described, :fixed, seed, 200, (_, _) => {})
+    turns = outcome.run(described, :taking_turns, seed, 200, none, (_, _) => {})
+    fixed = outcome.run(described, :fixed, seed, 200, none, (_, _) => {})
     expect turns.handovers > 0 and fixed.handovers == 0
     expect run_command("glasshouse.json --rounds 200 {option}").stdout
       == Comparison { greenhouse: described, turns, fixed }.report()

@@ -2,6 +2,7 @@
 import ./greenhouse { Greenhouse }
 import ./network { Event, Network }
 import ./readings { Round }
+import ./season { Gaps, Visits }
 import ./sensor { Policy }
 
 pub type Outcome {
@@ -11,29 +12,65 @@ pub type Outcome {
   pub readonly readings_handed_over: Int = 0,
   pub readonly no_successor_reports: Int = 0,
   pub readonly no_successor_reports_heard: Int = 0,
+  pub readonly times_flat: Int = 0,
+  pub readonly visits: Int = 0,
+  pub readonly gaps: List<Gaps> = [],  // for each sensor, in a season
 }
 
-// Runs until every sensor has stopped, or to the end of `last_round`.
+// Runs until every sensor has stopped, or to the end of `last_round`. With visits it's a season,
+// which always runs to that end.
 pub fn run<E>(
   greenhouse: Greenhouse,
   policy: Policy,
   seed: Int,
   last_round: Round?,
+  visits: Visits?,
   watch: fn(Round, Event) fails E,
 ) -> Outcome {
-  claim before Network.new(simulated, its_policy, its_seed) {
-    simulated == greenhouse and its_policy == policy and its_seed == seed
+  require visits is none or last_round is not none
+  claim before Network.new(simulated, its_policy, its_seed, as_season) {
+    simulated == greenhouse
+      and its_policy == policy
+      and its_seed == seed
+      and as_season == (visits is not none)
   }
 
-  var outcome = Outcome { network: Network(greenhouse, policy, seed) }
-  while outcome.network.is_running() and last_round != outcome.network.round {
-    for event in outcome.network.play_round() {
+  claim if succeeds and visits is not none { last_round == result.network.round }
+  claim before Network.visit(visited, change_below) {
+    visits is some(asked)
+      and change_below == asked.change_below
+      and visited.round % asked.period == 0
+      and last_round != visited.round
+  }
+
+  is_season = visits is not none
+  var outcome = Outcome { network: Network(greenhouse, policy, seed, is_season) }
+  if is_season { outcome.gaps = List.filled(greenhouse.sensors.size, Gaps()) }
+  while (is_season or outcome.network.is_running()) and last_round != outcome.network.round {
+    var events = outcome.network.play_round()
+    if visits is some(planned) {
+      outcome.note_gaps()
+      if planned.is_due_after(outcome.network.round, last_round) {
+        outcome.visits += 1
+        events += outcome.network.visit(planned.change_below)
+      }
+    }
+
+    for event in events {
       outcome.count(event)
       watch(outcome.network.round, event)
     }
   }
 
   outcome
+}
+
+// A sensor that breaks counts only through the round before.
+fn Outcome.note_gaps(edit self) {
+  for id, node in @network.nodes {
+    if node.fate is :broken(_) { continue }
+    @gaps[id].note(@network.round, node.sensor.outbox.taken, @network.house.records[id].delivered)
+  }
 }
 
 fn Outcome.count(edit self, event: Event) {
@@ -47,7 +84,8 @@ fn Outcome.count(edit self, event: Event) {
       @no_successor_reports += 1
       if was_heard { @no_successor_reports_heard += 1 }
     }
-    :attached(_) | :began_resigning(_) | :took_over(_) | :stayed_on | :went_flat | :broke => {}
+    :went_flat => @times_flat += 1
+    :attached(_) | :began_resigning(_) | :took_over(_) | :stayed_on | :broke => {}
     :got_battery(_) | :resumed => {}
   }
 }

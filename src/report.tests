@@ -13,8 +13,8 @@ fn cells(report: Str, label: Str) -> List<Text> {
 fn compare(greenhouse: Greenhouse, seed: Int = 1, rounds: Round? = none) -> Comparison {
   Comparison {
     greenhouse,
-    turns: outcome.run(greenhouse, :taking_turns, seed, rounds, (_, _) => {}),
-    fixed: outcome.run(greenhouse, :fixed, seed, rounds, (_, _) => {}),
+    turns: outcome.run(greenhouse, :taking_turns, seed, rounds, none, (_, _) => {}),
+    fixed: outcome.run(greenhouse, :fixed, seed, rounds, none, (_, _) => {}),
   }
 }
 
@@ -109,7 +109,7 @@ data Diary {
 
 fn keep_diary(greenhouse: Greenhouse, policy: Policy, seed: Int, last_round: Round) -> Diary {
   var entries = List<(Round, SensorId, Change)>()
-  run = outcome.run(greenhouse, policy, seed, last_round, (round, event) => {
+  run = outcome.run(greenhouse, policy, seed, last_round, none, (round, event) => {
     entries.push((round, event.sensor, event.change))
   })
 

@@ -1,0 +1,59 @@
+import ./greenhouse { Percent }
+import ./samples { EarlyRound, Sketch, row }
+
+test "a season goes on when every sensor has stopped, with no visit after its last round" {
+  (rounds, expected) = each((10, []), (30, [10, 20]), (31, [10, 20, 30]))
+  var greenhouse = row([0, 0]), changed_in = List<Round>()
+  greenhouse.sensors[1].breaks_in_round = 5
+  visits = Visits { period: 10, change_below: 25 }
+  season = run(greenhouse, each(Policy.all), 1, rounds, visits, (round, event) => {
+    if event.change is :got_battery(_) { changed_in.push(round) }
+  })
+
+  expect changed_in == expected and season.network.round == rounds
+  expect (season.visits, season.times_flat) == (expected.size, 2 + expected.size)
+  expect season.gaps.map(gaps => (gaps.missed, gaps.longest_silence)) == [(rounds, rounds), (4, 4)]
+}
+
+// The member's readings wait in the collector until the upload in round 10.
+test "a silence ends with the round before a sensor breaks, whatever arrives later" {
+  var greenhouse = row([900_000, 100_000])
+  greenhouse.upload_every = 10
+  greenhouse.sensors[1].breaks_in_round = 6
+  season = run(greenhouse, :fixed, 1, 30, Visits { period: 10, change_below: 25 }, (_, _) => {})
+  expect season.network.house.records[1].delivered > 0
+  expect season.gaps.map(gaps => (gaps.missed, gaps.longest_silence)) == [(0, 9), (0, 5)]
+}
+
+test "the gaps agree with a plain list of what happened in each round" (
+  sketch: Sketch,
+  policy: Policy,
+  seed: u8,
+  period: EarlyRound,
+  change_below: Percent,
+) {
+  greenhouse = sketch.greenhouse()
+  var network = Network(greenhouse, policy, seed, true), history: List<Network> = [network]
+  for round in 1..=50 {
+    _ = network.play_round()
+    history.push(network)
+    if round % period == 0 and round < 50 { _ = network.visit(change_below) }
+  }
+
+  season = run(greenhouse, policy, seed, 50, Visits { period, change_below }, (_, _) => {})
+  expect season.network.nodes == network.nodes
+  for id, gaps in season.gaps {
+    end = sketch.seats[id].breaks_in_round else 51
+    var missed = 0, rounds_heard: List<Int> = [0]
+    for round in 1..end {
+      (before, after) = (history[round - 1], history[round])
+      if after.nodes[id].sensor.outbox.taken == before.nodes[id].sensor.outbox.taken { missed += 1 }
+      if after.house.records[id] != before.house.records[id] { rounds_heard.push(round) }
+    }
+
+    rounds_heard.push(end)
+    silences =
+      List.filled_by(rounds_heard.size - 1, at => rounds_heard[at + 1] - rounds_heard[at] - 1)
+    expect gaps.missed == missed and gaps.longest_silence == silences.max()
+  }
+}
