@@ -96,6 +96,10 @@ pub fn Outcome.flat_by(self, count: Int) -> Round? {
   rounds.sorted().get(count - 1)
 }
 
+pub fn Outcome.batteries_changed(self) -> Int {
+  @network.nodes.sum(node => node.sensor.battery.used.count)
+}
+
 pub fn Outcome.taken(self) -> Int { @network.nodes.sum(node => Int(node.sensor.outbox.taken)) }
 
 pub fn Outcome.delivered(self) -> Int { @network.house.records.sum(record => record.delivered) }

@@ -16,14 +16,35 @@ const how_to_read = """
 
   """
 
+const how_to_read_a_season = """
+  A reading is missed in each round when a sensor takes none. "Longest silence" is the most rounds in
+  a row with no new reading from one sensor. A sensor that breaks counts only until then.
+
+  """
+
 pub fn Comparison.report(self) -> Text {
-  summary = [@lifetime_rows(), @reading_rows(), @collector_rows(), @energy_rows()].join([[]])
+  headline = if @is_season() { @season_rows() } else { @lifetime_rows() }
+  summary = [headline, @reading_rows(), @collector_rows(), @energy_rows()].join([[]])
   [
     unicode.format_table(summary, [:left, :right, :right, :right]),
-    how_to_read,
+    if @is_season() { how_to_read_a_season } else { how_to_read },
     @sensor_table(:taking_turns, @turns),
     @sensor_table(:fixed, @fixed),
   ].join("\n")
+}
+
+fn Comparison.is_season(self) -> Bool { @turns.network.is_season }
+
+fn Comparison.season_rows(self) -> List<Row> {
+  [
+    ["Season", Policy.taking_turns.title, Policy.fixed.title, "ratio"],
+    @count_row("rounds run", run => run.network.round),
+    @count_row("visits", run => run.visits),
+    @ratio_row("batteries changed", run => run.batteries_changed()),
+    @count_row("times a sensor went flat", run => run.times_flat),
+    @count_row("readings missed", run => run.gaps.sum(gaps => gaps.missed)),
+    @ratio_row("longest silence", run => run.gaps.map(gaps => gaps.longest_silence).max()),
+  ]
 }
 
 fn Comparison.lifetime_rows(self) -> List<Row> {
@@ -102,7 +123,15 @@ fn Comparison.energy_rows(self) -> List<Row> {
   }
 
   rows.push(@energy_row("remaining", battery => battery.remaining))
+  if @is_season() {
+    rows.push(@energy_row("thrown away", battery => battery.used.thrown_away))
+  }
+
   rows.push(@energy_row("starting charge", battery => battery.starting))
+  if @is_season() {
+    rows.push(@energy_row("new batteries", battery => battery.added()))
+  }
+
   rows
 }
 
@@ -131,6 +160,7 @@ fn Comparison.sensor_table(self, policy: Policy, run: Outcome) -> Text {
   var rows: List<Row> = [
     ["  sensor", "fate", "on duty", "heard until", "taken", "delivered", "spent", "remaining"],
   ]
+  if @is_season() { rows[0] += ["changes", "longest silence"] }
   for id, node in run.network.nodes {
     record = run.network.house.records[id]
     fate: Text = match node.fate {
@@ -139,7 +169,7 @@ fn Comparison.sensor_table(self, policy: Policy, run: Outcome) -> Text {
       :broken(round) => "broke in {round.with_commas()}"
     }
 
-    figures: List<Total> = [
+    var figures: List<Total> = [
       node.rounds_on_duty,
       record.heard_until,
       node.sensor.outbox.taken,
@@ -147,11 +177,19 @@ fn Comparison.sensor_table(self, policy: Policy, run: Outcome) -> Text {
       node.sensor.battery.spent(),
       node.sensor.battery.remaining,
     ]
+    if @is_season() {
+      figures += [node.sensor.battery.used.count, run.gaps[id].longest_silence]
+    }
+
     labels: Row = ["  {@greenhouse.sensors[id].name}", fate]
     rows.push(labels + figures.map(figure => figure.text().with_commas()))
   }
 
-  columns =
-    unicode.format_table(rows, [:left, :left, :right, :right, :right, :right, :right, :right])
+  columns = unicode.format_table(rows, List.filled_by(rows[0].size, at => if at < 2 {
+    :left
+  } else {
+    :right
+  }))
+
   "Each sensor, {policy.title}\n{columns}"
 }

@@ -1,7 +1,8 @@
-import ./greenhouse { Charge, Prices, RoundNumber }
+import ./greenhouse { Charge, Percent, Prices, RoundNumber }
 import ./network { Change }
 import ./outcome
 import ./samples { EarlyRound, Sketch, row }
+import ./season { Visits }
 
 // Returns the cells that follow this label, in the first row that has it.
 fn cells(report: Str, label: Str) -> List<Text> {
@@ -107,9 +108,15 @@ data Diary {
   entries: List<(Round, SensorId, Change)>,
 }
 
-fn keep_diary(greenhouse: Greenhouse, policy: Policy, seed: Int, last_round: Round) -> Diary {
+fn keep_diary(
+  greenhouse: Greenhouse,
+  policy: Policy,
+  seed: Int,
+  last_round: Round,
+  visits: Visits? = none,
+) -> Diary {
   var entries = List<(Round, SensorId, Change)>()
-  run = outcome.run(greenhouse, policy, seed, last_round, none, (round, event) => {
+  run = outcome.run(greenhouse, policy, seed, last_round, visits, (round, event) => {
     entries.push((round, event.sensor, event.change))
   })
 
@@ -277,6 +284,80 @@ test "every figure agrees with a plain account of the two runs" (
       report.cut_text("Each sensor, {Policy.all[column].title}") else panic("no such table")
     for id in 0..count {
       expect cells(table, "s{id}").join(" ") == diary.sensor_row(id)
+    }
+  }
+}
+
+// Returns what was left in each battery that was taken out of this sensor.
+fn Diary.leftovers(self, id: Int) -> List<Int> {
+  @entries.filter_map(entry => {
+    if entry.1 == id and entry.2 is :got_battery(left) { Int(left) } else { none }
+  })
+}
+
+fn Diary.season_figures(self) -> List<(Text, Int)> {
+  ids = List.filled_by(@greenhouse.sensors.size, id => Int(id))
+  [
+    ("rounds run", @last_round),
+    ("batteries changed", ids.sum(id => Int(@leftovers(id).size))),
+    ("times a sensor went flat", @entries.count(entry => entry.2 is :went_flat)),
+    ("readings missed", ids.sum(id => @run.gaps[id].missed)),
+    ("longest silence", ids.map(id => @run.gaps[id].longest_silence).sorted()[ids.size - 1]),
+    ("elected", @entries.count(entry => entry.2 is :stood)),
+    ("handovers", @entries.count(entry => entry.2 is :handed_over(_, _))),
+    ("thrown away", ids.sum(id => @leftovers(id).sum())),
+    ("new batteries", ids.sum(id => @leftovers(id).size * @greenhouse.sensors[id].charge)),
+  ]
+}
+
+fn Diary.season_row(self, id: Int) -> Text {
+  last_turn_of_fate = @entries.last_where(entry => {
+    entry.1 == id and entry.2 is :went_flat | :broke | :got_battery(_)
+  })
+
+  fate: Text = match last_turn_of_fate {
+    some((round, _, :went_flat)) => "flat in {round}"
+    some((round, _, :broke)) => "broke in {round}"
+    else => "running"
+  }
+
+  node = @run.network.nodes[id]
+  record = @run.network.house.records[id]
+  changes = @leftovers(id).size
+  remaining = node.sensor.battery.remaining
+  spent = (1 + changes) * @greenhouse.sensors[id].charge - @leftovers(id).sum() - remaining
+  "{fate} {node.rounds_on_duty} {record.heard_until} {node.sensor.outbox.taken} "
+    + "{record.delivered} {spent} {remaining} {changes} {@run.gaps[id].longest_silence}"
+}
+
+fn total(report: Str, column: Int, labels: [Str]) -> Int {
+  labels.sum(label => cells(report, label)[column].to_int() else panic("not a number"))
+}
+
+test "a season's figures agree with a plain account of the two runs" (
+  sketch: Sketch,
+  seed: u8,
+  period: EarlyRound,
+  change_below: Percent,
+) {
+  greenhouse = sketch.greenhouse()
+  visits = Visits { period, change_below }
+  diaries = Policy.all.map(policy => keep_diary(greenhouse, policy, seed, 60, visits))
+  report = Comparison { greenhouse, turns: diaries[0].run, fixed: diaries[1].run }.report()
+  for column, diary in diaries {
+    for (label, figure) in diary.season_figures() {
+      expect cells(report, label)[column] == "{figure}"
+    }
+
+    expect cells(report, "visits")[column] == "{59 / period}"
+    expect total(report, column, [
+      "sensing", "whispering", "listening", "uploading", "remaining", "thrown away",
+    ]) == total(report, column, ["starting charge", "new batteries"])
+
+    (_, some(table)) =
+      report.cut_text("Each sensor, {Policy.all[column].title}") else panic("no such table")
+    for id in 0..greenhouse.sensors.size {
+      expect cells(table, "s{id}").join(" ") == diary.season_row(id)
     }
   }
 }
