@@ -1,21 +1,32 @@
 // uplink FILE: simulates a greenhouse twice, with collectors that take turns and with fixed ones.
 import cli
 import io
-import ./greenhouse { Greenhouse, RoundNumber }
+import ./greenhouse { Greenhouse, Percent, RoundNumber }
 import ./outcome { Outcome }
 import ./report { Comparison }
+import ./season { Visits }
 import ./sensor { Policy }
 import ./trace
 
 // Simulates greenhouse sensors that take turns to upload, and compares that with fixed collectors.
 data Options {
-  file: cli.File,        // the greenhouse, in JSON
-  seed: Int = 1,         // chooses which messages are lost
-  rounds: RoundNumber?,  // stop after N rounds, even if some sensors are still running
-  trace: Bool,           // first list each election, handover and death
+  file: cli.File,             // the greenhouse, in JSON
+  seed: Int = 1,              // chooses which messages are lost
+  rounds: RoundNumber?,       // stop after N rounds, even if some sensors are still running
+  trace: Bool,                // first list each election, handover and death
+  visit_every: RoundNumber?,  // run a season of --rounds, with a visit to change batteries every N
+  change_below: Percent?,     // change a battery that has less than N percent left, 25 by default
 }
+  where visit_every is none or rounds is not none, "--visit-every needs --rounds",
+    change_below is none or visit_every is not none, "--change-below needs --visit-every"
 
 Options is cli.Cli { file as "FILE" }
+
+fn Options.visits(self) -> Visits? {
+  claim result?.period == @visit_every
+
+  Visits { period: try @visit_every, change_below: @change_below else 25 }
+}
 
 fn simulate_policy(
   greenhouse: Greenhouse,
@@ -24,9 +35,16 @@ fn simulate_policy(
   print: fn([u8]) fails io.Error,
 ) -> Outcome {
   if options.trace { print("Events, {policy.title}\n") }
-  finished = outcome.run(greenhouse, policy, options.seed, options.rounds, none, (round, event) => {
-    if options.trace { print(trace.line(greenhouse, round, event)) }
-  })
+  finished = outcome.run(
+    greenhouse,
+    policy,
+    options.seed,
+    options.rounds,
+    options.visits(),
+    (round, event) => {
+      if options.trace { print(trace.line(greenhouse, round, event)) }
+    },
+  )
 
   if options.trace { print("\n") }
   finished
@@ -34,9 +52,12 @@ fn simulate_policy(
 
 // It reads no clock and draws no number but from the seed, so the same input gives the same report.
 fn print_comparison(greenhouse: Greenhouse, options: Options) uses Stdout {
-  // Both runs get the greenhouse, the seed and the last round that were asked for.
-  claim before outcome.run(simulated, _, seed, last_round, _, _) {
-    simulated == greenhouse and seed == options.seed and last_round == options.rounds
+  // Both runs get the greenhouse, the seed, the last round and the visits that were asked for.
+  claim before outcome.run(simulated, _, seed, last_round, visits, _) {
+    simulated == greenhouse
+      and seed == options.seed
+      and last_round == options.rounds
+      and visits == options.visits()
   }
 
   io.with_stdout(print => {

@@ -11,6 +11,7 @@ const skip: Str = embed "../test/data/skip.json"
 const skip_report: Str = embed "../test/data/skip-trace.txt"
 const late: Str = embed "../test/data/late.json"
 const late_report: Str = embed "../test/data/late.txt"
+const seasons = embed "../test/data/seasons/"
 
 fn with_tool(scene: fn()) {
   lossy = pair
@@ -191,5 +192,59 @@ test "with fixed collectors, the house hears nothing after the report of no succ
     expect figures(output, "first battery flat")[1] == "190"
     expect figures(output, "stranded in dead sensors")[1] == "{(189 - 180) + (4472 - 180)}"
     expect figures(output, "reports of no successor") == ["1", "1"]
+  })
+}
+
+// Runs one of the greenhouses in test/data/seasons, and compares the output with the file beside
+// it.
+fn expect_season(name: Str, options: Str) {
+  scenarios.run(
+    main,
+    autostart: false,
+    files: [("season.json", season_file("{name}.json"))],
+    () => {
+      expect run_command("season.json {options} --trace")
+        == CommandResult { stdout: season_file("{name}.txt") }
+    },
+  )
+}
+
+fn season_file(name: Str) -> Text {
+  (_, bytes) = seasons.first_where(file => file.0 == name) else panic("no such file")
+  bytes.utf8_lossy()
+}
+
+test "a battery is changed when it's below the percent, and not when it's just at it"
+    with scenarios {
+  expect_season("apart", "--rounds 18 --visit-every 6 --change-below 75")
+}
+
+test "flat sensors run again after a visit, and their waiting readings get through" with scenarios {
+  expect_season("revived", "--rounds 40 --visit-every 30")
+}
+
+test "a sensor that breaks while it's flat gets no new battery" with scenarios {
+  expect_season("breaks-flat", "--rounds 45 --visit-every 35")
+}
+
+test "a report of no successor brings a new battery, whatever the percent" with scenarios {
+  expect_season("reported", "--rounds 24 --visit-every 14 --change-below 0")
+}
+
+test "a season's options are refused without the ones that they need, or out of range"
+    with scenarios {
+  (options, complaint) = each(
+    ("--visit-every 10", "--visit-every needs --rounds"),
+    ("--visit-every 10 --change-below 50", "--visit-every needs --rounds"),
+    ("--rounds 40 --change-below 50", "--change-below needs --visit-every"),
+    ("--rounds 40 --change-below 25", "--change-below needs --visit-every"),
+    ("--rounds 40 --visit-every 0", "--visit-every"),
+    ("--rounds 40 --visit-every 10 --change-below 101", "--change-below"),
+    ("--rounds 40 --visit-every 10 --change-below=-1", "--change-below"),
+    ("--rounds 40 --visit-every 10 --change-below 2.5", "--change-below"),
+  )
+  with_tool(() => {
+    result = run_command("pair.json {options}")
+    expect (result.exit_code, result.stdout) == (2, "") and result.stderr.contains(complaint)
   })
 }

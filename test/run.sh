@@ -24,6 +24,12 @@ for rounds in 500 1000 2200; do
     | diff "$project/test/data/glasshouse-$rounds-rounds.txt" -
 done
 
+# Taking turns, no sensor goes flat between visits that are 1,000 rounds apart. With 3,000, all do.
+for period in 1000 3000; do
+  "$PROGRAM" "$project/greenhouses/glasshouse.json" --rounds 12000 --visit-every $period \
+    | diff "$project/test/data/glasshouse-visit-every-$period.txt" -
+done
+
 # A report that couldn't be written mustn't look like a success.
 if [ -w /dev/full ]; then
   code=0
