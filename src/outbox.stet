@@ -7,12 +7,13 @@ data Stretch { first: Size, below: Size, first_round: Round }
 fn Stretch.round_of(self, number: Size) -> Round { @first_round + (number - @first) }
 
 // A sensor may go unheard for millions of rounds, so its readings are stored as stretches. Only a
-// skipped round begins another.
+// skipped round begins another. In a season that can happen between any two visits, so nothing here
+// goes through them all.
 pub type Outbox {
   pub readonly owner: SensorId,
   pub readonly taken: Size = 0,
   pub readonly receipted: Size = 0,  // Receipts have covered the numbers below this one.
-  stretches: List<Stretch> = [],
+  stretches: Deque<Stretch> = Deque(),
   passed: Size = 0,  // A collector has the numbers below this one, or had them.
   rounds_waited: Int = 0,
 }
@@ -65,7 +66,7 @@ pub fn Outbox.add_reading(edit self, round: Round) {
       and last.round_of(@taken) == round {
     last.below += 1
   } else {
-    @stretches.push(Stretch { first: @taken, below: @taken + 1, first_round: round })
+    @stretches.push_back(Stretch { first: @taken, below: @taken + 1, first_round: round })
   }
 
   @taken += 1
@@ -94,7 +95,7 @@ fn Outbox.stretch_with(self, number: Size) -> Stretch {
   claim never panics
   claim @stretches.has(result) and result.first <= number < result.below
 
-  @stretches.last_where(stretch => stretch.first <= number) else panic("the reading isn't kept")
+  @stretches[@stretches.size.partition_point(at => @stretches[at].below <= number)]
 }
 
 pub fn Outbox.unpassed_count(self) -> Size { @taken - @passed }
@@ -112,7 +113,10 @@ pub fn Outbox.note_receipt(edit self, receipt: Receipt) {
   claim @kept() == (old self).kept()[@receipted - old @receipted..]
 
   if receipt.sensor != @owner or not (@receipted < receipt.below <= @taken) { return }
-  @stretches.retain(stretch => stretch.below > receipt.below)
+  while @stretches.first() is some(oldest) and oldest.below <= receipt.below {
+    @stretches.pop_front()
+  }
+
   @receipted = receipt.below
   @passed = max(@passed, receipt.below)
   @rounds_waited = 0

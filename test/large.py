@@ -1,9 +1,10 @@
 #!/usr/bin/env python3
-"""Runs the built program on large batteries, a large greenhouse and the largest numbers allowed."""
+"""Runs the built program on large batteries, greenhouses and seasons, and the largest numbers allowed."""
 import json
 import os
 import random
 import subprocess
+import time
 
 SAMPLE = os.path.join(os.path.dirname(__file__), "..", "greenhouses", "glasshouse.json")
 
@@ -23,7 +24,11 @@ def run(greenhouse, *options):
 
     charge = sum(sensor["charge"] for sensor in greenhouse["sensors"])
     assert row("starting charge") == [charge, charge]
-    assert total("sensing", "whispering", "listening", "uploading", "remaining") == [charge, charge]
+    went_to = ["sensing", "whispering", "listening", "uploading", "remaining"]
+    if "--visit-every" in options:
+        assert total(*went_to, "thrown away") == total("starting charge", "new batteries")
+    else:
+        assert total(*went_to) == [charge, charge]
     assert total("reached the house", "still waiting", "stranded in dead sensors") == row("taken")
     return row
 
@@ -60,3 +65,27 @@ greenhouse["sensors"] = [
 ]
 greenhouse["costs"]["upload_per_square_meter"] = 10**6
 assert min(run(greenhouse, "--seed", str(-(2**63)))("reached the house")) > 0
+
+# The weak sensor is flat at every visit, and takes readings faster than it can send them. This takes
+# a second or two, but would take minutes if each report went through all its stretches.
+free = {job: 0 for job in greenhouse["costs"]}
+greenhouse = {
+    "house": {"x": 0, "y": 0},
+    "radio": {"whisper_range": 5},
+    "costs": {**free, "sense": 10, "whisper": 1, "whisper_per_item": 5, "upload": 100},
+    "sensors": [
+        {"name": "strong", "x": 0, "y": 0, "charge": 10**6},
+        {"name": "weak", "x": 1, "y": 0, "charge": 38},
+    ],
+}
+start = time.monotonic()
+row = run(greenhouse, "--rounds", "2000000", "--visit-every", "4")
+assert row("times a sensor went flat") == [500_000, 500_000]
+assert time.monotonic() - start < 60
+
+# The new batteries add up to more than an Int can hold.
+greenhouse["costs"] = {**free, "sense": 1}
+greenhouse["sensors"] = [{"name": "lone", "x": 0, "y": 0, "charge": 10**12}]
+row = run(greenhouse, "--rounds", "10000001", "--visit-every", "1", "--change-below", "100")
+assert row("new batteries") == [10**19, 10**19]
+assert row("thrown away") == [10**19 - 10**7, 10**19 - 10**7]
