@@ -24,6 +24,7 @@ Options is cli.Cli { file as "FILE" }
 
 fn Options.visits(self) -> Visits? {
   claim result?.period == @visit_every
+  claim if @change_below is not none { result?.change_below == @change_below }
 
   Visits { period: try @visit_every, change_below: @change_below else 25 }
 }

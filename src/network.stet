@@ -118,6 +118,7 @@ pub fn Network.new(
   claim result.is_season == is_season
   claim result.nodes.size == greenhouse.sensors.size and every id, node in result.nodes {
     node.sensor.battery.starting == greenhouse.sensors[id].charge
+      and node.sensor.battery.used.count == 0
   }
 
   rules = Rules {

@@ -41,9 +41,19 @@ pub spec fn Outbox.kept(self) -> [Reading] {
   }
 
   range_list(@receipted, @taken).map(number => {
-    stretch = @stretch_with(number)
+    stretch = @stretch_holding(number)
     Reading { sensor: @owner, number, taken_in: stretch.first_round + number - stretch.first }
   })
+}
+
+spec fn Outbox.stretch_holding(self, number: Int) -> Stretch {
+  require @receipted <= number < @taken
+  claim @stretches.has(result) and result.first <= number < result.below
+  claim every stretch in @stretches {
+    if stretch.first <= number < stretch.below { stretch == result }
+  }
+
+  @stretches.into_list().filter(stretch => stretch.first <= number < stretch.below)[0]
 }
 
 // True if this has each reading that `before` had, just as it was.
@@ -70,6 +80,12 @@ pub fn Outbox.add_reading(edit self, round: Round) {
   }
 
   @taken += 1
+  prove every number in @receipted..old @taken {
+    @stretch_holding(number).first == (old self).stretch_holding(number).first
+      and @stretch_holding(number).first_round == (old self).stretch_holding(number).first_round
+  }
+
+  prove @stretch_holding(old @taken) == @stretches[@stretches.size - 1]
 }
 
 // Returns `count` of the kept readings, beginning with the number `first`.
@@ -80,9 +96,16 @@ pub fn Outbox.readings(self, first: Size, count: Size) -> List<Reading> {
   var readings = List<Reading>()
   readings.reserve(count)
   while readings.size < count {
+    invariant readings.size <= count
+      and every at, reading in readings { reading == @kept()[first - @receipted + at] }
+
     next = first + readings.size
     stretch = @stretch_with(next)
     for number in next..min(stretch.below, first + count) {
+      invariant readings.size == number - first
+        and every at, reading in readings { reading == @kept()[first - @receipted + at] }
+
+      prove @stretch_holding(number) == stretch
       readings.push(Reading { sensor: @owner, number, taken_in: stretch.round_of(number) })
     }
   }
@@ -94,6 +117,7 @@ fn Outbox.stretch_with(self, number: Size) -> Stretch {
   require @receipted <= number < @taken
   claim never panics
   claim @stretches.has(result) and result.first <= number < result.below
+  claim result == @stretch_holding(number)
 
   @stretches[@stretches.size.partition_point(at => @stretches[at].below <= number)]
 }
@@ -114,12 +138,24 @@ pub fn Outbox.note_receipt(edit self, receipt: Receipt) {
 
   if receipt.sensor != @owner or not (@receipted < receipt.below <= @taken) { return }
   while @stretches.first() is some(oldest) and oldest.below <= receipt.below {
+    invariant @stretches.size <= (old @stretches).size and every at, stretch in @stretches {
+      stretch == (old @stretches)[at + (old @stretches).size - @stretches.size]
+    }
+
+    invariant every at in 0..(old @stretches).size - @stretches.size {
+      (old @stretches)[at].below <= receipt.below
+    }
+
     @stretches.pop_front()
   }
 
   @receipted = receipt.below
   @passed = max(@passed, receipt.below)
   @rounds_waited = 0
+  prove every stretch in @stretches { (old @stretches).has(stretch) }
+  prove every number in @receipted..@taken {
+    @stretch_holding(number) == (old self).stretch_holding(number)
+  }
 }
 
 // Counts a round. If passed readings go `patience` rounds with no receipt, their collector may have
