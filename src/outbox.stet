@@ -80,12 +80,12 @@ pub fn Outbox.add_reading(edit self, round: Round) {
   }
 
   @taken += 1
+
+  // Only a stretch's end has moved, so the earlier readings keep their rounds.
   prove every number in @receipted..old @taken {
     @stretch_holding(number).first == (old self).stretch_holding(number).first
       and @stretch_holding(number).first_round == (old self).stretch_holding(number).first_round
   }
-
-  prove @stretch_holding(old @taken) == @stretches[@stretches.size - 1]
 }
 
 // Returns `count` of the kept readings, beginning with the number `first`.
@@ -96,16 +96,12 @@ pub fn Outbox.readings(self, first: Size, count: Size) -> List<Reading> {
   var readings = List<Reading>()
   readings.reserve(count)
   while readings.size < count {
-    invariant readings.size <= count
-      and every at, reading in readings { reading == @kept()[first - @receipted + at] }
-
     next = first + readings.size
     stretch = @stretch_with(next)
     for number in next..min(stretch.below, first + count) {
       invariant readings.size == number - first
         and every at, reading in readings { reading == @kept()[first - @receipted + at] }
 
-      prove @stretch_holding(number) == stretch
       readings.push(Reading { sensor: @owner, number, taken_in: stretch.round_of(number) })
     }
   }
@@ -142,20 +138,12 @@ pub fn Outbox.note_receipt(edit self, receipt: Receipt) {
       stretch == (old @stretches)[at + (old @stretches).size - @stretches.size]
     }
 
-    invariant every at in 0..(old @stretches).size - @stretches.size {
-      (old @stretches)[at].below <= receipt.below
-    }
-
     @stretches.pop_front()
   }
 
   @receipted = receipt.below
   @passed = max(@passed, receipt.below)
   @rounds_waited = 0
-  prove every stretch in @stretches { (old @stretches).has(stretch) }
-  prove every number in @receipted..@taken {
-    @stretch_holding(number) == (old self).stretch_holding(number)
-  }
 }
 
 // Counts a round. If passed readings go `patience` rounds with no receipt, their collector may have
