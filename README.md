@@ -18,17 +18,48 @@ The first run's report begins like this, and goes on to readings, handovers, ene
 With fixed collectors most batteries last longer, but only because nobody is left to upload for them.
 
 `--seed` chooses which messages are lost, `--rounds` stops early, and `--trace` first lists every
-election, attachment, taking of the job, handover and death. The exit code is 2 for bad input and 3
-for lost output.
+election, attachment, taking of the job, handover, death and change of battery. The exit code is 2 for
+bad input and 3 for lost output.
 
-A run lasts until every sensor has stopped. The sample with 1,000 times the charge, about a coin cell
-each, takes about 35 s and 1 MB, and the time grows with the charge. A thousand sensors like the
-sample's take about 16 s and 24 MB. A sensor with no collector takes no more memory as it waits, but a
-collector's backlog does until an upload is answered: with every upload lost, those coin cells take
-about 90 MB.
+Outside a season, a run lasts until every sensor has stopped. The sample with 1,000 times the charge,
+about a coin cell each, takes about 35 s and 1 MB, and the time grows with the charge. A thousand
+sensors like the sample's take about 16 s and 24 MB. A sensor with no collector takes no more memory
+as it waits, but a collector's backlog does until an upload is answered: with every upload lost, those
+coin cells take about 90 MB.
 
 If a run is stopped while the house could still hear more, its "heard until" summary is a dash. The
 table of each sensor still gives the figure so far.
+
+## A season
+To find how often to visit and how many batteries to buy, add `--visit-every` to `--rounds`. Both runs
+then last exactly that many rounds, even if every sensor stops.
+
+    tmp/uplink greenhouses/glasshouse.json --rounds 12000 --visit-every 1000
+
+    Season                      taking turns  fixed collectors  ratio
+      rounds run                      12,000            12,000
+      visits                              11                11
+      batteries changed                   55                22   2.50
+      times a sensor went flat             0                24
+      readings missed                      0            10,513
+      longest silence                     15               711   0.02
+
+Taking turns uses more batteries here, but no sensor goes unheard for more than 15 rounds. With
+`--visit-every 3000` it uses 33, and the longest silence is 943 rounds.
+
+A visit comes after rounds 1,000, 2,000 and so on, but not after the last. It skips broken sensors, and
+changes a battery if the sensor is flat, if it has less than `--change-below` percent of the file's
+charge (0 to 100, and 25 by default), or if the house has heard its report of no successor since the
+last visit. What's left in the old battery is thrown away. The sensor keeps everything else, and a fixed
+collector that had left the job takes it up again.
+
+In a season, a flat sensor can still break, and a sensor passes on at most 16 of its waiting readings in
+a round. A reading is missed in each round when a sensor takes none, and a silence is a run of rounds in
+which no new reading of a sensor's reaches the house. The report also gives the energy that was thrown
+away and that came in new batteries, and each sensor's changes and longest silence.
+
+A season's time grows with its rounds: a million of the sample's take about 5 s and 2 MB. A sensor
+whose readings are waiting takes a few more bytes for each time that it was flat.
 
 ## The greenhouse file
 Copy [the sample](greenhouses/glasshouse.json). Lengths are in meters, to two places and within 10 km
@@ -63,9 +94,10 @@ Each sensor follows [the same rules](src/sensor.stet), and knows only what it ha
 
 ## What's proved
 The numbers are those of the rules in [NOTES.md](NOTES.md). These hold for the whole network, for
-any greenhouse and seed, whatever is lost and whoever dies.
-- **Energy (1).** What a sensor has spent and has left add up to the charge that the greenhouse gave
-  it, and its charge never rises.
+any greenhouse and seed, in a season or not, whatever is lost and whoever dies.
+- **Energy (1).** What a sensor has spent, has left and has had thrown away adds up to the charge that
+  the greenhouse gave it, and as much again for each new battery. Its charge rises only when a visit
+  changes its battery.
 - **Readings (2, 3).** Each reading that was taken is still with its sensor, with the round that it
   was taken in, or is at the house. A sensor lets go of one only on hearing a receipt, receipts cover
   only what has arrived, and the house's count for a sensor is the number of different readings that
@@ -75,16 +107,24 @@ any greenhouse and seed, whatever is lost and whoever dies.
 - **Handovers (5).** Unless it breaks, a collector leaves the job only when a running sensor has the
   job and its whole backlog, or by sending a report of no successor with its whole backlog. That
   report may be lost, and it doesn't show that no neighbor could have taken over.
-- **Deaths.** A sensor that has broken or gone flat never changes again, and no whisper of its is
-  delivered, even an acceptance that it had ready.
+- **Deaths.** A sensor that has broken never changes again. Nor does one that's flat, unless in a season
+  it breaks or gets a new battery. No whisper of a stopped sensor's is delivered, even an acceptance
+  that it had ready.
+- **Visits (10).** A visit changes the battery of just those unbroken sensors that are flat, below the
+  percent, or marked as having reported no successor. Marking them is only tested. The change leaves a
+  sensor's readings and backlog as they were, and a collector in its job. A season ends at its last
+  round, and has no visit but after rounds N, 2N and so on before that. That none of those is left out
+  is only tested.
 - **Losses.** Whispers are put to the whispers' chance of loss. An upload, and then its answer, are
   each put to the uploads'. A chance of 0 loses nothing, and 100 everything.
-- **Fairness (7).** Each run is started with the greenhouse, seed and `--rounds` that were asked for.
-  The compiler also checks that the runs read no clock, no file and no other source of chance.
-- **Short runs (8).** Once no running sensor is a collector, or is fit and may stand, none ever is
-  again, and the house gets no more readings. That the report's dashes follow this is only tested.
-- **Turns (9).** Whenever a sensor becomes a collector, an event records that it stood or took the
-  job. Printing the events as the trace is only tested.
+- **Fairness (7).** Each run is started with the greenhouse, seed, `--rounds` and visits that were
+  asked for. The compiler also checks that the runs read no clock, no file and no other source of
+  chance.
+- **Short runs (8).** Once no running sensor is a collector, or is fit and may stand, then unless
+  there's a visit none ever is again, and the house gets no more readings. That the report's dashes
+  follow this is only tested.
+- **Turns (9).** Whenever a sensor becomes a collector, an event records that it stood, took the job
+  or took it up again. Printing the events as the trace is only tested.
 
 These hold for one sensor, whatever messages it's given.
 - **The successor (6).** When sensors take turns, a resigning collector's first offer goes to the
@@ -96,6 +136,10 @@ These hold for one sensor, whatever messages it's given.
   collector that it knows of.
 - Each reading, whisper, listen and upload is charged exactly its price, by the sensor's own prices.
 - A collector uploads its whole backlog whenever that's due and it can pay without its reserve.
+- With a new battery, a fixed collector that had left the job takes it up again. Any other sensor keeps
+  all that it knew, and runs as a member unless it has the job.
+- Under a season's rules, it reports at most 16 readings at a time, and adds at most 16 of its own to
+  its backlog in that slot.
 
 The proofs say what can't go wrong in a round. They don't say that a round gets anything done.
 
@@ -109,6 +153,8 @@ The proofs say what can't go wrong in a round. They don't say that a round gets 
 - That the same greenhouse and seed give both policies the same prices and breakdowns, and that each
   column of the report is its own policy's run.
 - The report's figures, which are compared with a plain account of generated runs, and the trace.
+- That a season's sensors are given its rules and send their oldest readings first, that a flat one
+  breaks on time, and the counts of missed readings and silences.
 - That a reading keeps its round on the way to the house, and that a sensor with no collector takes no
   more memory. [slow/coin_cells.py](slow/coin_cells.py), which is run by hand, measures a whole run.
 - Reading the file, working out each sensor's prices from it, and the exit codes.
