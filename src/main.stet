@@ -17,14 +17,12 @@ data Options {
   visit_every: RoundNumber?,  // run a season of --rounds, with a visit to change batteries every N
   change_below: Percent?,     // change a battery that has less than N percent left, 25 by default
 }
-  where visit_every is none or rounds is not none, "--visit-every needs --rounds",
-    change_below is none or visit_every is not none, "--change-below needs --visit-every"
 
 Options is cli.Cli { file as "FILE" }
 
 fn Options.visits(self) -> Visits? {
   claim result?.period == @visit_every
-  claim if @change_below is not none { result?.change_below == @change_below }
+  claim if result is some(visits) and @change_below is some(asked) { visits.change_below == asked }
 
   Visits { period: try @visit_every, change_below: @change_below else 25 }
 }
@@ -70,6 +68,14 @@ fn print_comparison(greenhouse: Greenhouse, options: Options) uses Stdout {
 
 fn main() -> u8 {
   options = cli.read<Options>("uplink") catch e { return cli.report(e) }
+  if options.visit_every is not none and options.rounds is none {
+    return cli.report(cli.invalid("uplink", "--visit-every needs --rounds"))
+  }
+
+  if options.change_below is not none and options.visit_every is none {
+    return cli.report(cli.invalid("uplink", "--change-below needs --visit-every"))
+  }
+
   described = greenhouse.parse(io.read(options.file.path())) catch e {
     return io.report(2, "uplink: {e}")
   }
