@@ -1,7 +1,11 @@
 # Notes
 
 ## Open questions
-None.
+- What should a visit do when a spare is too small for a collector's reserve? The ticket for
+  `--spare-charge` doesn't say, and putting it in would break rule 4, or rules 5 and 10 if the collector
+  just dropped the job. For now a collector keeps its old battery, and a former fixed collector gets the
+  spare but not the job. The report and the trace keep their form, so neither points this out, and such
+  a season may use fewer batteries than its signs called for.
 
 ## Rules that must always hold
 1. The energy that a sensor has spent, has left and has had thrown away adds up to its starting charge
@@ -13,8 +17,8 @@ None.
 5. Unless it breaks, a collector leaves the job only when a successor has taken its whole backlog, or
    by reporting that it has no successor.
 6. The job is offered first to the eligible neighbor with the most charge, as far as is known.
-7. The comparison is fair: both runs have the same sensors, costs, breakdowns, seed and visits, and the
-   same input always gives the same report.
+7. The comparison is fair: both runs have the same sensors, costs, breakdowns, seed, visits and size of
+   spare, and the same input always gives the same report.
 8. A run shows a "heard until" summary only if running it for longer would bring the house no more
    readings.
 9. Every turn as a collector begins with a line in the trace that says so.
@@ -68,13 +72,18 @@ None.
 - That summary is a dash if, at the end of the run's last round, some running sensor is a collector, or
   is fit and may stand under that run's policy. Each run is judged by itself.
 - A season lasts exactly `--rounds` rounds. Visits come after rounds N, 2N and so on, but not the last.
-- A visit skips broken sensors. It changes a battery that's flat or below the given percent of the
-  file's charge, or whose sensor's report of no successor has reached the house since the last visit.
+- A visit skips broken sensors. It changes a battery that's flat or below the given percent of what it
+  held when it went in, or whose sensor's report of no successor has reached the house since the last
+  visit.
+- But a collector keeps its battery if a spare holds less than its reserve, for the backlog that it has
+  then. The next visit judges it afresh, and doesn't count a report from before this one.
 - A sensor that's too low for its next reading isn't flat until it has tried to take it.
-- A new battery has the file's charge, and the sensor keeps everything else. A flat one runs again as a
-  member, and the rounds that it missed don't count toward its wait for a receipt.
+- A new battery has `--spare-charge`, even if the old one had more left, or without that option the
+  file's charge. The sensor keeps everything else. A flat one runs again as a member, and the rounds
+  that it missed don't count toward its wait for a receipt.
 - With fixed collectors, a former collector takes up the job again as its battery is changed, even if
-  it has attached to another since. That's neither an election nor a handover.
+  it has attached to another since. That's neither an election nor a handover. If the spare can't pay
+  for a report of no successor, it goes on as a member.
 - In a season, a flat sensor still breaks at its moment, and its fate is then that it broke.
 - In a season, a sensor passes on only its oldest 16 waiting readings in a round, whether to a collector
   or to its own backlog. Repeats count among the 16. A backlog that's handed over is still taken whole,
