@@ -19,7 +19,8 @@ pub data Used {
 }
 
 pub type Battery {
-  pub readonly starting: Energy,
+  pub readonly starting: Energy,  // in the sensor's first battery
+  pub readonly spare: Energy,     // in each later one
   pub readonly remaining: Energy,
   sensing: Energy = 0,
   whispering: Energy = 0,
@@ -27,14 +28,23 @@ pub type Battery {
   uploading: Energy = 0,
   pub readonly used: Used = Used {},
 }
-  claim @sensing + @whispering + @listening + @uploading + @remaining == @starting
+  claim @sensing + @whispering + @listening + @uploading + @remaining
+    == if @used.count == 0 { @starting } else { @spare }
+  claim @used.count >= 0
   claim @used.sensing + @used.whispering + @used.listening + @used.uploading + @used.thrown_away
-    == @used.count * @starting
+    == if @used.count == 0 { 0 } else { @starting + (@used.count - 1) * @spare }
 
-pub fn Battery.new(charge: Energy) -> Battery {
+// Unless a size is given for the spares, they're like the first battery.
+pub fn Battery.new(charge: Energy, spare: Energy? = none) -> Battery {
   claim result.starting == charge and result.remaining == charge and result.used == Used {}
+  claim result.spare == (spare else charge)
 
-  Battery { starting: charge, remaining: charge }
+  Battery { starting: charge, spare: spare else charge, remaining: charge }
+}
+
+// Returns what the present battery held when it went in.
+pub fn Battery.when_new(self) -> Energy {
+  if @used.count == 0 { @starting } else { @spare }
 }
 
 // This is for the present battery alone.
@@ -82,7 +92,7 @@ pub fn Battery.total_spent_on(self, purpose: Purpose) -> Total {
 
 // Returns what has been spent from this battery and all those before it.
 pub fn Battery.spent(self) -> Total {
-  claim result + @remaining + @used.thrown_away == @starting + @used.count * @starting
+  claim result + @remaining + @used.thrown_away == @starting + @used.count * @spare
 
   @total_spent_on(:sensing)
     + @total_spent_on(:whispering)
@@ -92,9 +102,9 @@ pub fn Battery.spent(self) -> Total {
 
 // Returns the charge that came in new batteries.
 pub fn Battery.added(self) -> Total {
-  claim result == @used.count * @starting
+  claim result == @used.count * @spare
 
-  Total(@used.count) * @starting
+  Total(@used.count) * @spare
 }
 
 pub fn Battery.spend(edit self, purpose: Purpose, amount: Energy) {
@@ -111,10 +121,11 @@ pub fn Battery.spend(edit self, purpose: Purpose, amount: Energy) {
   }
 }
 
-// True if this is a full battery in place of `before`, whose charge was thrown away.
+// True if this is a full spare in place of `before`, whose charge was thrown away.
 pub spec fn Battery.has_replaced(self, before: Battery) -> Bool {
   @starting == before.starting
-    and @remaining == before.starting
+    and @spare == before.spare
+    and @remaining == before.spare
     and @used.count == before.used.count + 1
     and @used.thrown_away == before.used.thrown_away + before.remaining
     and @used.sensing == before.used.sensing + before.sensing
@@ -135,7 +146,7 @@ pub fn Battery.change(edit self) {
     uploading: @total_spent_on(:uploading),
   }
 
-  self = Battery { starting: @starting, remaining: @starting, used }
+  self = Battery { starting: @starting, spare: @spare, remaining: @spare, used }
 }
 
 test "each expense is booked to its purpose, down to the last microjoule" {
@@ -161,6 +172,21 @@ test "a change throws away what's left, and the totals cover every battery" {
   expect Purpose.all.map(purpose => battery.total_spent_on(purpose)) == [7, 4, 6, 8]
   expect (battery.spent(), battery.remaining, battery.used.thrown_away) == (25, 95, 180)
   expect (battery.starting, battery.used.count, battery.added()) == (100, 2, 200)
+}
+
+test "every battery but the first is a spare, which may be smaller or larger" {
+  (charge, spare) = each((100, 30), (100, 500), (0, 30))
+  var battery = Battery(charge, spare)
+  expect (battery.when_new(), battery.remaining, battery.added()) == (charge, charge, 0)
+
+  for _ in 0..2 {
+    battery.change()
+    battery.spend(:sensing, 10)
+    expect (battery.when_new(), battery.remaining) == (spare, spare - 10)
+  }
+
+  expect (battery.spent(), battery.used.thrown_away) == (20, charge + spare - 10)
+  expect (battery.starting, battery.added()) == (charge, 2 * spare)
 }
 
 test "the totals may be too large for an Int" {
