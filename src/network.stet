@@ -113,11 +113,13 @@ pub fn Network.new(
   policy: Policy,
   seed: Int,
   is_season: Bool = false,
+  spare_charge: Energy? = none,
 ) -> Network {
   claim result.is_between_rounds() and result.radio == greenhouse.radio
   claim result.is_season == is_season
   claim result.nodes.size == greenhouse.sensors.size and every id, node in result.nodes {
     node.sensor.battery.starting == greenhouse.sensors[id].charge
+      and node.sensor.battery.spare == (spare_charge else greenhouse.sensors[id].charge)
       and node.sensor.battery.used.count == 0
   }
 
@@ -136,7 +138,7 @@ pub fn Network.new(
 
     // A sensor may break at any moment of its round, even in the middle of a handover.
     breaks_at = placement.breaks_in_round.map(round => (Round(round), luck.below(schedule.size)))
-    sensor = Sensor(id, placement.charge, greenhouse.costs_for(id), rules)
+    sensor = Sensor(id, placement.charge, greenhouse.costs_for(id), rules, spare_charge)
     nodes.push(Node { sensor, in_range: greenhouse.in_range_of(id), breaks_at })
   }
 
@@ -191,11 +193,12 @@ fn Network.visit_sensor(edit self, id: SensorId, change_below: Percent) {
 
   edit node = @nodes[id]
   if not node.needs_battery(change_below) { return }
+  node.has_reported = false
+  if not node.sensor.can_take_spare() { return }
   left_in_old = node.sensor.battery.remaining
   was_on_duty = node.sensor.role.is_on_duty()
   node.sensor.change_battery()
   node.fate = :running
-  node.has_reported = false
   has_resumed = not was_on_duty and node.sensor.role.is_on_duty()
   @record(id, :got_battery(left_in_old))
   if has_resumed { @record(id, :resumed) }
@@ -206,7 +209,7 @@ fn Node.needs_battery(self, change_below: Percent) -> Bool {
   match @fate {
     :broken(_) => false
     :flat(_) => true
-    :running => @has_reported or 100 * battery.remaining < change_below * battery.starting
+    :running => @has_reported or 100 * battery.remaining < change_below * battery.when_new()
   }
 }
 

@@ -1,7 +1,7 @@
 import sim
 import ./battery { Purpose }
 import ./greenhouse { Charge, Prices, RoundNumber }
-import ./samples { EarlyRound, ShortPeriod, Sketch, SmallCharge, Spot, kept_in, row }
+import ./samples { EarlyRound, ShortPeriod, Sketch, SmallCharge, SmallSpare, Spot, kept_in, row }
 import ./trace
 
 fn Network.play(edit self, rounds: Int) -> List<Event> {
@@ -291,6 +291,40 @@ test "a report of no successor earns one new battery, if the house heard it" {
   expect network.visit(0).is_empty()
 }
 
+// It's too weak to collect, and spends 20 a round.
+test "the percent is of the file's charge until the first change, and then of a spare's" {
+  (spare, rounds, expected) = each((Energy(160), 20, [6, 11, 16]), (Energy(400), 30, [6, 17, 28]))
+  var network = Network(row([200]), each(Policy.all), 1, true, spare), changed_in = List<Int>()
+  for round in 1..=rounds {
+    _ = network.play_round()
+    if not network.visit(50).is_empty() { changed_in.push(round) }
+  }
+
+  expect changed_in == expected
+}
+
+test "a collector keeps its battery while a spare wouldn't cover its reserve, but a member doesn't" {
+  var network = Network(row([100_000, 95_000]), each(Policy.all), 1, true, 2055)
+  _ = network.play(3)
+  collector = copy network.nodes[0]
+  expect collector.sensor.backlog.size == 6
+  expect network.visit(100).map(event => event.sensor) == [1] and network.nodes[0] == collector
+
+  // The upload empties the backlog, and so the reserve shrinks.
+  _ = network.play_round()
+  expect network.visit(100).map(event => event.sensor) == [0, 1] and network.collectors() == [0]
+}
+
+test "a report of no successor isn't held over when a collector has to keep its battery" {
+  var network = Network(row([100_000]), :taking_turns, 1, true, 2055)
+  _ = network.play(3)
+  network.nodes[0].has_reported = true
+  expect network.visit(0).is_empty()
+
+  _ = network.play_round()
+  expect network.nodes[0].sensor.can_take_spare() and network.visit(0).is_empty()
+}
+
 const tries = 4000
 
 // For any chance, 3 points is more than 3.7 standard deviations of the share of 4,000 tries.
@@ -352,12 +386,13 @@ test "an upload is lost at the uploads' rate, and so again is the house's answer
 }
 
 // The tests below try generated greenhouses.
-fn Network.expect_nothing_is_lost(self, greenhouse: Greenhouse) {
+fn Network.expect_nothing_is_lost(self, greenhouse: Greenhouse, spare: Energy?) {
   for id, node in @nodes {
     battery = node.sensor.battery
     spent = Purpose.all.sum(purpose => battery.total_spent_on(purpose))
+    charge = greenhouse.sensors[id].charge
     expect spent + battery.remaining + battery.used.thrown_away
-      == (1 + battery.used.count) * greenhouse.sensors[id].charge
+      == charge + battery.used.count * (spare else charge)
 
     outbox = node.sensor.outbox
     record = @house.records[id]
@@ -412,14 +447,18 @@ fn Network.expect_duty_is_counted(self, before: [Node]) {
 }
 
 // Plays a round, checks the rules after every slot, and returns the events.
-fn Network.play_checked_round(edit self, greenhouse: Greenhouse) -> List<Event> {
+fn Network.play_checked_round(
+  edit self,
+  greenhouse: Greenhouse,
+  spare: Energy? = none,
+) -> List<Event> {
   var all_events = List<Event>()
   @round += 1
   for position in 0..schedule.size {
     before = copy @nodes
     @play_slot(position)
     events = replace(edit @events, [])
-    @expect_nothing_is_lost(greenhouse)
+    @expect_nothing_is_lost(greenhouse, spare)
     @expect_orderly_exits(before, events)
     @expect_turns_are_traced(greenhouse, before, events)
     if schedule[position] is :review { @expect_duty_is_counted(before) }
@@ -445,8 +484,10 @@ test "the rules hold after every slot" (sketch: Sketch, policy: Policy, seed: u8
 // one.
 fn Network.due_at_visit(
   self,
+  greenhouse: Greenhouse,
   policy: Policy,
   below: Int,
+  spare: Energy?,
   past: [Event],
   since: Int,
 ) -> List<Event> {
@@ -458,10 +499,18 @@ fn Network.due_at_visit(
       event.sensor == sensor and event.change is :went_flat | :had_no_successor(_, true)
     })
 
-    if not is_in_trouble and 100 * battery.remaining >= below * battery.starting { continue }
+    charge = greenhouse.sensors[sensor].charge
+    was_changed = past.any(event => event.sensor == sensor and event.change is :got_battery(_))
+    went_in_with = if was_changed { spare else charge } else { charge }
+    if not is_in_trouble and 100 * battery.remaining >= below * went_in_with { continue }
+    reserve = greenhouse.costs_for(sensor).to_hand_over(policy.offers, node.sensor.backlog.size)
+    is_too_small = spare is some(size) and size < reserve
+    if is_too_small and node.sensor.role.is_on_duty() { continue }
     due.push(Event { sensor, change: :got_battery(battery.remaining) })
     has_left = past.has(Event { sensor, change: :stood }) and not node.sensor.role.is_on_duty()
-    if policy is :fixed and has_left { due.push(Event { sensor, change: :resumed }) }
+    if policy is :fixed and has_left and not is_too_small {
+      due.push(Event { sensor, change: :resumed })
+    }
   }
 
   due
@@ -473,18 +522,21 @@ test "in a season, the rules hold after every slot and every visit" (
   seed: u8,
   period: EarlyRound,
   change_below: Percent,
+  small: SmallSpare,
 ) {
+  spare: Energy? = each(none, Energy(small), Energy(20 * small))
   greenhouse = sketch.greenhouse()
-  var network = Network(greenhouse, policy, seed, true), past = List<Event>(), since = 0
+  var network = Network(greenhouse, policy, seed, true, spare), past = List<Event>(), since = 0
   for round in 1..=60 {
-    past += network.play_checked_round(greenhouse)
+    past += network.play_checked_round(greenhouse, spare)
     if round % period != 0 { continue }
     before = copy network.nodes
-    due = network.due_at_visit(policy, change_below, past, since)
+    due = network.due_at_visit(greenhouse, policy, change_below, spare, past, since)
     expect network.visit(change_below) == due
-    network.expect_nothing_is_lost(greenhouse)
+    network.expect_nothing_is_lost(greenhouse, spare)
     network.expect_orderly_exits(before, due)
     network.expect_turns_are_traced(greenhouse, before, due)
+    past += due
     since = past.size
   }
 

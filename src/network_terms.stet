@@ -105,22 +105,29 @@ spec fn has_broken_while_flat(before: Node, after: Node) -> Bool {
     and identical(after, Node { ..before, fate: after.fate })
 }
 
-// True if each sensor has the same starting charge and battery as before, and no more left in it.
+// True if each sensor has the same starting charge, spares and battery as before, and no more left
+// in it.
 spec fn nobody_is_recharged(before: [Node], after: [Node]) -> Bool {
   after.size == before.size and every id, node in before {
     after[id].sensor.battery.starting == node.sensor.battery.starting
+      and after[id].sensor.battery.spare == node.sensor.battery.spare
       and after[id].sensor.battery.used == node.sensor.battery.used
       and after[id].sensor.battery.remaining <= node.sensor.battery.remaining
   }
 }
 
 // True if the sensor got a new battery and kept all that it held, or was rightly left just as it
-// was.
+// was. Either way, an unbroken one's report counts for this visit only.
 spec fn was_visited(before: Node, after: Node, change_below: Int) -> Bool {
   battery = before.sensor.battery
-  is_low = battery.remaining * 100 < battery.starting * change_below
+  went_in_with = if battery.used.count == 0 { battery.starting } else { battery.spare }
+  is_low = battery.remaining * 100 < went_in_with * change_below
   is_due = before.fate is :flat(_) or is_low or before.has_reported
   if before.fate is :broken(_) or not is_due { return identical(after, before) }
+  if before.sensor.role.is_on_duty() and before.sensor.is_spare_too_small() {
+    return identical(after, Node { ..before, has_reported: false })
+  }
+
   identical(after, Node { ..before, sensor: after.sensor, fate: :running, has_reported: false })
     and after.sensor.battery.has_replaced(battery)
     and identical(after.sensor.outbox, before.sensor.outbox)

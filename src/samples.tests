@@ -31,6 +31,7 @@ pub fn row(charges: [Charge], whisper_range: greenhouse.Distance = 10) -> Greenh
 
 pub type Spot = Int where 0 <= it <= 4
 pub type SmallCharge = Int where 0 <= it <= 100  // in hundreds
+pub type SmallSpare = Int where 1 <= it <= 3000  // Many are too small for a collector's reserve.
 pub type SmallCost = Int where 0 <= it <= 30
 pub type EarlyRound = Int where 1 <= it <= 30
 pub type ShortPeriod = Int where 1 <= it <= 5

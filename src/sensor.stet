@@ -67,13 +67,17 @@ pub type Sensor {
     @battery.remaining >= price_of_leaving(@costs, plan.size, @backlog.size)
   }
 
-  // A battery that once covered the reserve would cover it again when new.
+  // A battery that once covered the reserve would cover it again when new, though a smaller may
+  // not.
   claim if @role.is_on_duty() { @has_collected }
   claim if @has_collected {
-    @battery.starting >= price_of_leaving(@costs, @rules.policy.offers, @backlog.size)
+    max(@battery.starting, @battery.spare)
+      >= price_of_leaving(@costs, @rules.policy.offers, @backlog.size)
   }
 
-  claim every pub method { @battery.starting == old @battery.starting }
+  claim every pub method {
+    @battery.starting == old @battery.starting and @battery.spare == old @battery.spare
+  }
   claim every pub method except [change_battery] {
     @battery.remaining <= old @battery.remaining and @battery.used == old @battery.used
   }
@@ -137,6 +141,11 @@ spec fn Sensor.could_serve(self) -> Bool {
   @battery.remaining - round >= price_of_leaving(@costs, @rules.policy.offers, @backlog.size)
 }
 
+// True if a spare couldn't pay for leaving the job with the present backlog.
+pub spec fn Sensor.is_spare_too_small(self) -> Bool {
+  @battery.spare < price_of_leaving(@costs, @rules.policy.offers, @backlog.size)
+}
+
 // True if it's no collector, and is too weak to stand or has lost the right to.
 pub spec fn Sensor.is_retired(self) -> Bool {
   not @role.is_on_duty() and (not @could_serve() or (@rules.policy is :fixed and @has_settled))
@@ -152,10 +161,16 @@ spec fn only_receipted_are_gone(before: Outbox, after: Outbox, receipts: [Receip
     })
 }
 
-pub fn Sensor.new(id: SensorId, charge: Energy, costs: Costs, rules: Rules) -> Sensor {
+pub fn Sensor.new(
+  id: SensorId,
+  charge: Energy,
+  costs: Costs,
+  rules: Rules,
+  spare: Energy? = none,
+) -> Sensor {
   Sensor {
     id,
-    battery: Battery(charge),
+    battery: Battery(charge, spare),
     outbox: Outbox(id),
     costs,
     rules,
@@ -467,13 +482,22 @@ pub fn Sensor.hear(edit self, whisper: Whisper) -> Whisper? {
   none
 }
 
-// This comes between rounds. A fixed collector that has left the job takes it up again.
+// A collector has to keep its battery if a spare would leave it without its reserve.
+pub fn Sensor.can_take_spare(self) -> Bool {
+  claim result == not (@role.is_on_duty() and @is_spare_too_small())
+
+  not @role.is_on_duty() or @battery.spare >= @reserve_for(@backlog.size)
+}
+
+// This comes between rounds. A fixed collector that has left the job takes it up again, if the
+// spare covers its reserve.
 pub fn Sensor.change_battery(edit self) {
+  proved require @can_take_spare()
   claim @battery.has_replaced(old @battery)
   claim identical(@outbox, old @outbox) and identical(@backlog, old @backlog)
   claim if old @role.is_on_duty() {
     identical(self, Sensor { ..old self, battery: @battery })
-  } else if @rules.policy is :fixed and old @has_collected {
+  } else if @rules.policy is :fixed and old @has_collected and not (old self).is_spare_too_small() {
     @role is :collecting
   } else {
     identical(self, Sensor { ..old self, battery: @battery, role: :member })
@@ -481,7 +505,19 @@ pub fn Sensor.change_battery(edit self) {
 
   @battery.change()
   if @role.is_on_duty() { return }
-  if @rules.policy is :fixed and @has_collected { @become_collector() } else { @role = :member }
+  has_reserve = @battery.remaining >= @reserve_for(@backlog.size)
+  if @rules.policy is :fixed and @has_collected and has_reserve {
+    @become_collector()
+  } else {
+    @role = :member
+  }
+}
+
+// Spares that are as large as the first battery always do for a sensor that has had the job.
+pub proof fn only_a_smaller_spare_is_too_small(sensor: Sensor) {
+  require sensor.battery.spare >= sensor.battery.starting
+  claim sensor.can_take_spare()
+  claim if sensor.has_collected { not sensor.is_spare_too_small() }
 }
 
 // True if it's a collector, or could make itself one. It may be attached for now.

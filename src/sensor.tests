@@ -375,6 +375,41 @@ test "only a fixed collector takes up the job again, whether it's flat or has at
     == if policy is :fixed { (:collecting, none) } else { (:member, 1) }
 }
 
+// Returns a collector whose spares have this size, with three of a member's readings.
+fn collector_with_spares(spare: Energy, policy: Policy) -> Sensor {
+  var sensor = Sensor(0, 10_000, prices, Rules { policy, upload_every: 2, margin: 10 }, spare)
+  sensor.begin_round(1)
+  expect sensor.stand() is not none
+  _ = sensor.hear(whisper(1, 5000, :attached(0), :report(0, readings_of(1, 3))))
+  sensor
+}
+
+test "a collector can take a spare that just covers its reserve, and can then still leave the job" {
+  (policy, reserve) = each((Policy.taking_turns, 4 * 19 + 1150), (Policy.fixed, 1150))
+  expect not collector_with_spares(reserve - 1, policy).can_take_spare()
+
+  var sensor = collector_with_spares(reserve, policy)
+  expect sensor.can_take_spare()
+  sensor.change_battery()
+  sensor.begin_round(2)
+  expect sensor.review() == :running_low
+  for _ in 0..policy.offers { expect sensor.offer()?.body == :offer(1, readings_of(1, 3)) }
+  expect sensor.conclude() == Upload { readings: readings_of(1, 3), has_no_successor: true }
+  expect sensor.battery.remaining == 0
+}
+
+test "a former fixed collector takes any spare, but the job only if it could report no successor" {
+  (spare, role) = each((1, Role.member), (999, Role.member), (1000, Role.collecting))
+  var sensor = collector_with_spares(spare, :fixed)
+  _ = sensor.hear(whisper(1, 5000, :attached(0), :report(0, readings_of(1, 200))))
+  expect sensor.review() == :running_low and sensor.conclude() is not none
+  if each(false, true) { sensor.go_flat_in(2) }
+
+  expect sensor.can_take_spare()
+  sensor.change_battery()
+  expect sensor.role == role and sensor.battery.remaining == spare
+}
+
 // Returns a sensor that has been alone for 40 rounds, and has this much charge left.
 fn long_unheard(charge: Energy, is_season: Bool) -> Sensor {
   rules = Rules { policy: :taking_turns, upload_every: 2, margin: 10, is_season }
