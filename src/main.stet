@@ -4,18 +4,19 @@ import io
 import ./greenhouse { Greenhouse, Percent, RoundNumber }
 import ./outcome { Outcome }
 import ./report { Comparison }
-import ./season { Visits }
+import ./season { SpareCharge, Visits }
 import ./sensor { Policy }
 import ./trace
 
 // Simulates greenhouse sensors that take turns to upload, and compares that with fixed collectors.
 data Options {
-  file: cli.File,             // the greenhouse, in JSON
-  seed: Int = 1,              // chooses which messages are lost
-  rounds: RoundNumber?,       // stop after N rounds, even if some sensors are still running
-  trace: Bool,                // first list each election, handover and death
-  visit_every: RoundNumber?,  // run a season of --rounds, with a visit to change batteries every N
-  change_below: Percent?,     // change a battery that has less than N percent left, 25 by default
+  file: cli.File,              // the greenhouse, in JSON
+  seed: Int = 1,               // chooses which messages are lost
+  rounds: RoundNumber?,        // stop after N rounds, even if some sensors are still running
+  trace: Bool,                 // first list each election, handover and death
+  visit_every: RoundNumber?,   // run a season of --rounds, with a visit to change batteries every N
+  change_below: Percent?,      // change a battery that has less than N percent left, 25 by default
+  spare_charge: SpareCharge?,  // give new batteries N microjoules, and not the file's charge
 }
 
 Options is cli.Cli { file as "FILE" }
@@ -23,8 +24,13 @@ Options is cli.Cli { file as "FILE" }
 fn Options.visits(self) -> Visits? {
   claim result?.period == @visit_every
   claim if result is some(visits) and @change_below is some(asked) { visits.change_below == asked }
+  claim if result is some(visits) { visits.spare_charge == @spare_charge }
 
-  Visits { period: try @visit_every, change_below: @change_below else 25 }
+  Visits {
+    period: try @visit_every,
+    change_below: @change_below else 25,
+    spare_charge: @spare_charge,
+  }
 }
 
 fn simulate_policy(
@@ -74,6 +80,10 @@ fn main() -> u8 {
 
   if options.change_below is not none and options.visit_every is none {
     return cli.report(cli.invalid("uplink", "--change-below needs --visit-every"))
+  }
+
+  if options.spare_charge is not none and options.visit_every is none {
+    return cli.report(cli.invalid("uplink", "--spare-charge needs --visit-every"))
   }
 
   described = greenhouse.parse(io.read(options.file.path())) catch e {

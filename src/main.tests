@@ -231,6 +231,35 @@ test "a report of no successor brings a new battery, whatever the percent" with 
   expect_season("reported", "--rounds 24 --visit-every 14 --change-below 0")
 }
 
+test "after its first change, a battery is low by the spare's size" with scenarios {
+  expect_season("larger-spare", "--rounds 22 --visit-every 2 --change-below 50 --spare-charge 2000")
+}
+
+test "both runs get spares that are smaller than the file's charges" with scenarios {
+  expect_season("smaller-spare", "--rounds 100 --visit-every 40 --spare-charge 800")
+}
+
+test "a sensor that starts with no charge gets the largest spare" with scenarios {
+  expect_season("largest-spare", "--rounds 12 --visit-every 8 --spare-charge 1000000000000")
+}
+
+test "the smallest spare goes to the member, and the collector keeps its battery" with scenarios {
+  with_tool(() => {
+    output = run_command(
+      "pair.json --rounds 4 --visit-every 2 --change-below 100 --spare-charge 1 --trace"
+    ).stdout
+    expect output.count("round 2: mint gets a new battery") == 2
+    expect figures(output, "batteries changed") == ["1", "1", "1.00"]
+    expect figures(output, "new batteries") == ["1", "1"]
+  })
+}
+
+test "the help lists the spares' option" with scenarios {
+  with_tool(() => {
+    expect run_command("--help").stdout.contains("--spare-charge N")
+  })
+}
+
 test "a season's options are refused without the ones that they need, or out of range"
     with scenarios {
   (options, complaint) = each(
@@ -242,6 +271,13 @@ test "a season's options are refused without the ones that they need, or out of 
     ("--rounds 40 --visit-every 10 --change-below 101", "--change-below"),
     ("--rounds 40 --visit-every 10 --change-below=-1", "--change-below"),
     ("--rounds 40 --visit-every 10 --change-below 2.5", "--change-below"),
+    ("--rounds 40 --spare-charge 800", "--spare-charge needs --visit-every"),
+    ("--spare-charge 800", "--spare-charge needs --visit-every"),
+    ("--rounds 40 --visit-every 10 --spare-charge 0", "--spare-charge"),
+    ("--rounds 40 --visit-every 10 --spare-charge 1000000000001", "--spare-charge"),
+    ("--rounds 40 --visit-every 10 --spare-charge -1", "--spare-charge"),
+    ("--rounds 40 --visit-every 10 --spare-charge 2.5", "--spare-charge"),
+    ("--rounds 40 --visit-every 10 --spare-charge 99999999999999999999", "--spare-charge"),
   )
   with_tool(() => {
     result = run_command("pair.json {options}")

@@ -28,11 +28,21 @@ pub fn run<E>(
   watch: fn(Round, Event) fails E,
 ) -> Outcome {
   require visits is none or last_round is not none
-  claim before Network.new(simulated, its_policy, its_seed, as_season) {
+  claim before Network.new(simulated, its_policy, its_seed, as_season, _) {
     simulated == greenhouse
       and its_policy == policy
       and its_seed == seed
       and as_season == (visits is not none)
+  }
+
+  // Each sensor began with the greenhouse's charge, and its spares were of the size that was asked
+  // for.
+  claim if succeeds {
+    result.network.nodes.size == greenhouse.sensors.size
+      and every id, node in result.network.nodes {
+        node.sensor.battery.starting == greenhouse.sensors[id].charge
+          and node.sensor.battery.spare == (visits?.spare_charge else greenhouse.sensors[id].charge)
+      }
   }
 
   claim if succeeds and visits is not none { last_round == result.network.round }
@@ -44,7 +54,10 @@ pub fn run<E>(
   }
 
   is_season = visits is not none
-  var outcome = Outcome { network: Network(greenhouse, policy, seed, is_season) }
+  var outcome = Outcome {
+    network: Network(greenhouse, policy, seed, is_season, visits?.spare_charge),
+  }
+
   if is_season { outcome.gaps = List.filled(greenhouse.sensors.size, Gaps()) }
   while (is_season or outcome.network.is_running()) and last_round != outcome.network.round {
     var events = outcome.network.play_round()

@@ -1,8 +1,8 @@
 import ./greenhouse { Charge, Percent, Prices, RoundNumber }
 import ./network { Change }
 import ./outcome
-import ./samples { EarlyRound, Sketch, row }
-import ./season { Visits }
+import ./samples { EarlyRound, Sketch, SmallSpare, row }
+import ./season { SpareCharge, Visits }
 
 // Returns the cells that follow this label, in the first row that has it.
 fn cells(report: Str, label: Str) -> List<Text> {
@@ -104,6 +104,7 @@ data Diary {
   greenhouse: Greenhouse,
   policy: Policy,
   last_round: Round,
+  visits: Visits?,
   run: Outcome,
   entries: List<(Round, SensorId, Change)>,
 }
@@ -120,7 +121,7 @@ fn keep_diary(
     entries.push((round, event.sensor, event.change))
   })
 
-  Diary { greenhouse, policy, last_round, run, entries }
+  Diary { greenhouse, policy, last_round, visits, run, entries }
 }
 
 fn Diary.round_of(self, id: Int, change: Change) -> Round? {
@@ -295,6 +296,11 @@ fn Diary.leftovers(self, id: Int) -> List<Int> {
   })
 }
 
+// Returns the charge that came in this sensor's new batteries.
+fn Diary.added(self, id: Int) -> Int {
+  @leftovers(id).size * (@visits?.spare_charge else @greenhouse.sensors[id].charge)
+}
+
 fn Diary.season_figures(self) -> List<(Text, Int)> {
   ids = List.filled_by(@greenhouse.sensors.size, id => Int(id))
   [
@@ -306,7 +312,8 @@ fn Diary.season_figures(self) -> List<(Text, Int)> {
     ("elected", @entries.count(entry => entry.2 is :stood)),
     ("handovers", @entries.count(entry => entry.2 is :handed_over(_, _))),
     ("thrown away", ids.sum(id => @leftovers(id).sum())),
-    ("new batteries", ids.sum(id => @leftovers(id).size * @greenhouse.sensors[id].charge)),
+    ("starting charge", @greenhouse.sensors.sum(sensor => Int(sensor.charge))),
+    ("new batteries", ids.sum(id => @added(id))),
   ]
 }
 
@@ -325,7 +332,7 @@ fn Diary.season_row(self, id: Int) -> Text {
   record = @run.network.house.records[id]
   changes = @leftovers(id).size
   remaining = node.sensor.battery.remaining
-  spent = (1 + changes) * @greenhouse.sensors[id].charge - @leftovers(id).sum() - remaining
+  spent = @greenhouse.sensors[id].charge + @added(id) - @leftovers(id).sum() - remaining
   "{fate} {node.rounds_on_duty} {record.heard_until} {node.sensor.outbox.taken} "
     + "{record.delivered} {spent} {remaining} {changes} {@run.gaps[id].longest_silence}"
 }
@@ -339,9 +346,11 @@ test "a season's figures agree with a plain account of the two runs" (
   seed: u8,
   period: EarlyRound,
   change_below: Percent,
+  small: SmallSpare,
 ) {
+  spare_charge: SpareCharge? = each(none, SpareCharge(small), SpareCharge(20 * small))
   greenhouse = sketch.greenhouse()
-  visits = Visits { period, change_below }
+  visits = Visits { period, change_below, spare_charge }
   diaries = Policy.all.map(policy => keep_diary(greenhouse, policy, seed, 60, visits))
   report = Comparison { greenhouse, turns: diaries[0].run, fixed: diaries[1].run }.report()
   for column, diary in diaries {

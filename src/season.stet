@@ -2,9 +2,13 @@
 import ./greenhouse { Percent, RoundNumber }
 import ./readings { Round }
 
+pub type SpareCharge = Int where 1 <= it <= 1_000_000_000_000
+
 pub data Visits {
   period: RoundNumber,
-  change_below: Percent,  // of the charge that the greenhouse gives the sensor
+  change_below: Percent,  // of what the battery held when it went in
+  // If it's none, each sensor's spares have its starting charge.
+  spare_charge: SpareCharge? = none,
 }
 
 pub fn Visits.is_due_after(self, round: Round, last_round: Round?) -> Bool {

@@ -30,6 +30,12 @@ for period in 1000 3000; do
     | diff "$project/test/data/glasshouse-visit-every-$period.txt" -
 done
 
+# Taking turns, that season takes 33 large spares, or 110 small ones.
+for spare in 4000000 1000000; do
+  "$PROGRAM" "$project/greenhouses/glasshouse.json" --rounds 12000 --visit-every 1000 \
+    --spare-charge $spare | diff "$project/test/data/glasshouse-spare-charge-$spare.txt" -
+done
+
 # A report that couldn't be written mustn't look like a success.
 if [ -w /dev/full ]; then
   code=0
