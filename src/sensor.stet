@@ -66,6 +66,7 @@ pub type Sensor {
   claim if @role is :resigning(plan) {
     @battery.remaining >= price_of_leaving(@costs, plan.size, @backlog.size)
   }
+  claim if @role is :resigning(plan) { plan.size <= @rules.policy.offers }
 
   // A battery that once covered the reserve would cover it again when new, though a smaller may
   // not.
