@@ -89,3 +89,13 @@ greenhouse["sensors"] = [{"name": "lone", "x": 0, "y": 0, "charge": 10**12}]
 row = run(greenhouse, "--rounds", "10000001", "--visit-every", "1", "--change-below", "100")
 assert row("new batteries") == [10**19, 10**19]
 assert row("thrown away") == [10**19 - 10**7, 10**19 - 10**7]
+
+# So do the largest spares, in a sensor that starts with no charge.
+greenhouse["sensors"][0]["charge"] = 0
+row = run(
+    greenhouse,
+    *["--rounds", "10000001", "--visit-every", "1", "--change-below", "100"],
+    *["--spare-charge", str(10**12)],
+)
+assert row("new batteries") == [10**19, 10**19]
+assert row("thrown away") == [10**19 - 10**12 - (10**7 - 1)] * 2
