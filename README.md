@@ -48,10 +48,10 @@ Taking turns uses more batteries here, but no sensor goes unheard for more than 
 `--visit-every 3000` it uses 33, and the longest silence is 943 rounds.
 
 A visit comes after rounds 1,000, 2,000 and so on, but not after the last. It skips broken sensors, and
-changes a battery if the sensor is flat, if it has less than `--change-below` percent of the file's
-charge (0 to 100, and 25 by default), or if the house has heard its report of no successor since the
-last visit. What's left in the old battery is thrown away. The sensor keeps everything else, and a fixed
-collector that had left the job takes it up again.
+changes a battery if the sensor is flat, if it has less than `--change-below` percent of what that
+battery held when it went in (0 to 100, and 25 by default), or if the house has heard its report of no
+successor since the last visit. What's left in the old battery is thrown away. The sensor keeps
+everything else, and a fixed collector that had left the job takes it up again.
 
 In a season, a flat sensor can still break, and a sensor passes on at most 16 of its waiting readings in
 a round. A reading is missed in each round when a sensor takes none, and a silence is a run of rounds in
@@ -60,6 +60,27 @@ away and that came in new batteries, and each sensor's changes and longest silen
 
 A season's time grows with its rounds: a million of the sample's take about 5 s and 2 MB. A sensor
 whose readings are waiting takes a few more bytes for each time that it was flat.
+
+### Spares of another size
+A new battery has the file's charge for its sensor, unless `--spare-charge` gives one size for them all,
+in whole microjoules from 1 to 10^12. The sensors still start with the file's charges.
+
+    tmp/uplink greenhouses/glasshouse.json --rounds 12000 --visit-every 1000 --spare-charge 4000000
+
+| Spares | Batteries changed, taking turns | With fixed collectors |
+|-|-:|-:|
+| Each sensor's charge in the file | 55 | 22 |
+| `--spare-charge 4000000` | 33 | 22 |
+| `--spare-charge 1000000` | 110 | 22 |
+
+In the report, "starting charge" is still the file's total, and "new batteries" is one spare's charge
+for each battery changed.
+
+A collector must always be able to pay for leaving the job. So while a spare holds less than that
+reserve, a visit leaves the collector its old battery, and a fixed collector that had left the job gets
+the spare but stays a member. In the sample the reserve is 11,000 to 19,000 microjoules, and about 100
+more for each unsent reading. With spares so small, look at the readings missed and the longest silence,
+since a low count of batteries doesn't mean that they did the job.
 
 ## The greenhouse file
 Copy [the sample](greenhouses/glasshouse.json). Lengths are in meters, to two places and within 10 km
@@ -96,14 +117,14 @@ Each sensor follows [the same rules](src/sensor.stet), and knows only what it ha
 The numbers are those of the rules in [NOTES.md](NOTES.md). These hold for the whole network, for
 any greenhouse and seed, in a season or not, whatever is lost and whoever dies.
 - **Energy (1).** What a sensor has spent, has left and has had thrown away adds up to the charge that
-  the greenhouse gave it, and as much again for each new battery. Its charge rises only when a visit
+  the greenhouse gave it, and a spare's charge for each new battery. Its charge rises only when a visit
   changes its battery.
 - **Readings (2, 3).** Each reading that was taken is still with its sensor, with the round that it
   was taken in, or is at the house. A sensor lets go of one only on hearing a receipt, receipts cover
   only what has arrived, and the house's count for a sensor is the number of different readings that
   it has.
 - **The reserve (4).** A collector always has the charge for all its remaining offers and a last
-  upload, with its whole backlog. So it never goes flat on duty.
+  upload, with its whole backlog. So it never goes flat on duty, however small the spares.
 - **Handovers (5).** Unless it breaks, a collector leaves the job only when a running sensor has the
   job and its whole backlog, or by sending a report of no successor with its whole backlog. That
   report may be lost, and it doesn't show that no neighbor could have taken over.
@@ -111,10 +132,13 @@ any greenhouse and seed, in a season or not, whatever is lost and whoever dies.
   it breaks or gets a new battery. No whisper of a stopped sensor's is delivered, even an acceptance
   that it had ready.
 - **Visits (10).** A visit changes the battery of just those unbroken sensors that are flat, below the
-  percent, or marked as having reported no successor. Marking them is only tested. The change leaves a
-  sensor's readings and backlog as they were, and a collector in its job. A season ends at its last
-  round, and has no visit but after rounds N, 2N and so on before that. That none of those is left out
-  is only tested.
+  percent, or marked as having reported no successor, except a collector whose reserve is more than a
+  spare holds. Marking them is only tested. The change leaves a sensor's readings and backlog as they
+  were, and a collector in its job. A season ends at its last round, and has no visit but after rounds
+  N, 2N and so on before that. That none of those is left out is only tested.
+- **Spares (7).** In both runs, every new battery has `--spare-charge`, or without that option the file's
+  charge for its sensor. A spare that's at least the file's charge is never too small for the reserve of
+  a sensor that has had the job.
 - **Losses.** Whispers are put to the whispers' chance of loss. An upload, and then its answer, are
   each put to the uploads'. A chance of 0 loses nothing, and 100 everything.
 - **Fairness (7).** Each run is started with the greenhouse, seed, `--rounds` and visits that were
@@ -136,8 +160,8 @@ These hold for one sensor, whatever messages it's given.
   collector that it knows of.
 - Each reading, whisper, listen and upload is charged exactly its price, by the sensor's own prices.
 - A collector uploads its whole backlog whenever that's due and it can pay without its reserve.
-- With a new battery, a fixed collector that had left the job takes it up again. Any other sensor keeps
-  all that it knew, and runs as a member unless it has the job.
+- With a new battery, a fixed collector that had left the job takes it up again, if that battery covers
+  the reserve. Any other sensor keeps all that it knew, and runs as a member unless it has the job.
 - Under a season's rules, it reports at most 16 readings at a time, and adds at most 16 of its own to
   its backlog in that slot.
 
