@@ -132,13 +132,14 @@ any greenhouse and seed, in a season or not, whatever is lost and whoever dies.
   it breaks or gets a new battery. No whisper of a stopped sensor's is delivered, even an acceptance
   that it had ready.
 - **Visits (10).** A visit changes the battery of just those unbroken sensors that are flat, below the
-  percent, or marked as having reported no successor, except a collector whose reserve is more than a
-  spare holds. Marking them is only tested. The change leaves a sensor's readings and backlog as they
-  were, and a collector in its job. A season ends at its last round, and has no visit but after rounds
-  N, 2N and so on before that. That none of those is left out is only tested.
+  percent, or marked as having reported no successor. The one exception is a collector whose reserve is
+  more than a spare holds. A change leaves a sensor's readings and backlog as they were, and a collector
+  in its job. Marking the sensors, and the default of 25 percent, are only tested.
+- **Seasons.** A season ends at its last round. Visits come only after rounds N, 2N and so on, and never
+  after the last. That no visit is left out is only tested.
 - **Spares (7).** In both runs, every new battery has `--spare-charge`, or without that option the file's
-  charge for its sensor. A spare that's at least the file's charge is never too small for the reserve of
-  a sensor that has had the job.
+  charge for its sensor. A spare that's at least the file's charge is never too small for a collector's
+  reserve.
 - **Losses.** Whispers are put to the whispers' chance of loss. An upload, and then its answer, are
   each put to the uploads'. A chance of 0 loses nothing, and 100 everything.
 - **Fairness (7).** Each run is started with the greenhouse, seed, `--rounds` and visits that were
@@ -152,20 +153,24 @@ any greenhouse and seed, in a season or not, whatever is lost and whoever dies.
 
 These hold for one sensor, whatever messages it's given.
 - **The successor (6).** When sensors take turns, a resigning collector's first offer goes to the
-  eligible neighbor with the most charge, or the first listed of equals. It makes no offer only if
-  none is eligible. It judges by each neighbor's latest word that it could pay to hear, and forgets
-  one after four silent rounds. The word gives the speaker's charge at the start of that round.
+  eligible neighbor with the most charge, or the first listed of equals. It makes an offer whenever
+  anyone is eligible, as NOTES.md defines that. It goes by the last whisper that it heard from each
+  neighbor, which gives that neighbor's charge at the start of the round. It forgets a neighbor after
+  four silent rounds.
 - A sensor that says it's searching becomes a collector if it's fit and knows of nobody to wait for.
 - A collector that's unfit starts to resign at its next review. A member attaches to the richest
   collector that it knows of.
 - Each reading, whisper, listen and upload is charged exactly its price, by the sensor's own prices.
 - A collector uploads its whole backlog whenever that's due and it can pay without its reserve.
-- With a new battery, a fixed collector that had left the job takes it up again, if that battery covers
-  the reserve. Any other sensor keeps all that it knew, and runs as a member unless it has the job.
+- With a new battery, a sensor that remembers being a fixed collector takes up the job again, if that
+  battery covers the reserve. That it remembers is only tested. Any other sensor keeps all that it
+  knew, and runs as a member unless it has the job.
 - Under a season's rules, it reports at most 16 readings at a time, and adds at most 16 of its own to
   its backlog in that slot.
 
-The proofs say what can't go wrong in a round. They don't say that a round gets anything done.
+The proofs say what can't go wrong in a round. They don't say that a round gets anything done, or that
+every sensor ever finds a collector. In some layouts a healthy sensor goes unheard for thousands of
+rounds when sensors take turns, which is an open bug in [REVIEWS.md](REVIEWS.md).
 
 ## What's only tested
 - That every sensor gets its slots, elections cover every sensor, readings get through, receipts
