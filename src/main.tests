@@ -231,6 +231,10 @@ test "a report of no successor brings a new battery, whatever the percent" with 
   expect_season("reported", "--rounds 24 --visit-every 14 --change-below 0")
 }
 
+test "a fixed collector's member is heard again after each visit" with scenarios {
+  expect_season("repeats", "--rounds 160 --visit-every 40")
+}
+
 test "after its first change, a battery is low by the spare's size" with scenarios {
   expect_season("larger-spare", "--rounds 22 --visit-every 2 --change-below 50 --spare-charge 2000")
 }

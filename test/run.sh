@@ -36,6 +36,12 @@ for spare in 4000000 1000000; do
     --spare-charge $spare | diff "$project/test/data/glasshouse-spare-charge-$spare.txt" -
 done
 
+# The fixed collectors run low soon after each visit, but every member is heard before they do.
+"$PROGRAM" "$project/test/data/rare.json" --rounds 60000 --visit-every 5000 \
+  | diff "$project/test/data/rare.txt" -
+"$PROGRAM" "$project/test/data/crowd.json" --rounds 20000 --visit-every 1000 \
+  | diff "$project/test/data/crowd.txt" -
+
 # A report that couldn't be written mustn't look like a success.
 if [ -w /dev/full ]; then
   code=0
