@@ -1,5 +1,5 @@
-import ./greenhouse { Percent }
-import ./samples { EarlyRound, Sketch, row }
+import ./greenhouse { Charge, Percent }
+import ./samples { EarlyRound, Sketch, SmallCharge, row }
 
 test "a season goes on when every sensor has stopped, with no visit after its last round" {
   (rounds, expected) = each((10, []), (30, [10, 20]), (31, [10, 20, 30]))
@@ -56,4 +56,22 @@ test "the gaps agree with a plain list of what happened in each round" (
       List.filled_by(rounds_heard.size - 1, at => rounds_heard[at + 1] - rounds_heard[at] - 1)
     expect gaps.missed == missed and gaps.longest_silence == silences.max()
   }
+}
+
+type GroupSize = Int where 2 <= it <= 4
+
+// A battery carries about 400 readings, which is six rounds of full reports. Between two visits the
+// sensors may take fewer than that, or twice as many.
+test "with no losses, each new battery brings the house new readings from every sensor" (
+  extras: [SmallCharge; 4],
+  count: GroupSize,
+  upload_every: EarlyRound,
+  period: SmallCharge,
+) {
+  var greenhouse = row(extras[..count].map(extra => Charge(45_000 + 50 * extra)))
+  greenhouse.costs.upload_per_reading = 100
+  greenhouse.upload_every = upload_every
+  visits = Visits { period: 150 + period, change_below: 100 }
+  season = run(greenhouse, each(Policy.all), 1, 6 * visits.period, visits, (_, _) => {})
+  for gaps in season.gaps { expect gaps.longest_silence < visits.period + upload_every }
 }

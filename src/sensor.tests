@@ -440,3 +440,51 @@ test "in a season, a successor still takes a whole backlog, even of its own read
   expect sensor.hear(whisper(1, 500, :resigning, :offer(0, readings_of(0, 40)))) is not none
   expect sensor.backlog.size == 40
 }
+
+type Owner = Int where 1 <= it <= 2
+type Few = Int where 0 <= it <= 3
+
+// Something that befalls a collector. Readings are given by their first number and their count.
+type Episode =
+  | report(Owner, Few, Few)
+  | offer(Owner, Few, Few)
+  | answer(Owner, Few)  // The house's receipt covers this many more than its last.
+  | leave
+  | new_battery
+
+test "in a season, a collector takes from a report just what it has no receipt from the house for" (
+  episodes: List<Episode>,
+  policy: Policy,
+) {
+  is_season = each(true, false)
+  rules = Rules { policy, upload_every: 2, margin: 10, is_season }
+  var sensor = Sensor(0, 1_000_000, prices, rules), given = [Size(0); 3]
+  for episode in episodes {
+    match episode {
+      :report(owner, first, count) => {
+        _ = sensor.hear(whisper(3, 500, :resigning, :offer(0, [])))
+        _ = sensor.beacon()
+        readings = copy readings_of(owner, first + count)[first..]
+        wanted = readings.filter(reading => not is_season or reading.number >= given[owner])
+        backlog = sensor.backlog.union(Set.of(wanted))
+        _ = sensor.hear(whisper(owner, 500, :attached(0), :report(0, readings)))
+        expect sensor.backlog == backlog
+        expect sensor.beacon()?.body == :beacon(
+          if wanted.is_empty() { [] } else { [Held { sensor: owner, below: first + count }] },
+          if wanted == readings { [] } else { [Receipt { sensor: owner, below: given[owner] }] },
+        )
+      }
+      :offer(owner, first, count) => {
+        readings = copy readings_of(owner, first + count)[first..]
+        _ = sensor.hear(whisper(3, 500, :resigning, :offer(0, readings)))
+        expect sensor.backlog.has_all(Set.of(readings))
+      }
+      :answer(owner, more) => {
+        given[owner] += more
+        sensor.hear_house([Receipt { sensor: owner, below: given[owner] }])
+      }
+      :leave => sensor.step_down()
+      :new_battery => sensor.change_battery()
+    }
+  }
+}
