@@ -23,6 +23,8 @@
    readings.
 9. Every turn as a collector begins with a line in the trace that says so.
 10. A change of battery loses no reading and no backlog, and never brings back a broken sensor.
+11. In a season, no collector takes a reading from a report once the house has given that collector a
+    receipt for it.
 
 ## Other rules
 - The sensors count rounds and slots in step. A message arrives in its slot or is lost, and whispers
@@ -87,6 +89,10 @@
 - In a season, a flat sensor still breaks at its moment, and its fate is then that it broke.
 - In a season, a sensor passes on only its oldest 16 waiting readings in a round, whether to a collector
   or to its own backlog. Repeats count among the 16. A backlog that's handed over is still taken whole,
-  however many of the successor's own readings are in it.
+  however many of the successor's own readings are in it, and whatever receipts the successor has.
+- In a season, a sensor remembers the newest receipt that the house itself has given it for each sensor,
+  even in answer to a report of no successor, and through changes of job and battery.
+- If such a receipt covers some of a report, the collector takes and acknowledges only the rest, if any.
+  It repeats the receipt in that round's beacon, as one more item, before any from that round's upload.
 - A reading is missed in each round when a sensor takes none. A silence is a run of rounds in which no
   new reading of a sensor's reaches the house. Both count only through the round before it breaks.

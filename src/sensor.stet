@@ -56,6 +56,8 @@ pub type Sensor {
   pub readonly receipts: List<Receipt> = [],  // for its next beacon
   // For each sensor that it owes a receipt, the number of the first reading that it handed over.
   owed: Map<SensorId, Size> = Map(),
+  // In a season, where the house's newest receipt to this sensor ends, for each owner of readings.
+  pub readonly from_house: Map<SensorId, Size> = Map(),
 }
   claim @outbox.owner == @id
 
@@ -274,12 +276,14 @@ pub fn Sensor.upload(edit self) -> Upload? {
   Upload { readings: @backlog.keys() }
 }
 
-// Takes the house's answer to the upload just made, which shows that the whole backlog arrived.
+// Takes the house's answer to the upload just made, which shows that the whole backlog arrived. If
+// that was a report of no successor, there's no beacon to pass the receipts on in.
 pub fn Sensor.hear_house(edit self, receipts: [Receipt]) {
   claim @battery == old @battery
   claim only_receipted_are_gone(old @outbox, @outbox, receipts)
 
   note_receipts(edit @outbox, receipts)
+  if @rules.is_season { @remember(receipts) }
   if @role is not :collecting { return }
   @backlog.clear()
   @receipts += receipts.filter(receipt => receipt.sensor != @id)
@@ -469,9 +473,7 @@ pub fn Sensor.hear(edit self, whisper: Whisper) -> Whisper? {
   @neighbors.note(whisper.from, @round)
   match whisper.body {
     :hello | :accept(_) => {}
-    :report(to, readings) => if to == @id and @role is :collecting {
-      if @collect(readings) is some(held) { @held.push(held) }
-    }
+    :report(to, readings) => if to == @id and @role is :collecting { @take_report(readings) }
     :beacon(all_held, receipts) => {
       for held in all_held { @outbox.note_held(held) }
       note_receipts(edit @outbox, receipts)
@@ -528,6 +530,31 @@ pub fn Sensor.could_collect(self) -> Bool {
   @role.is_on_duty() or (@is_fit() and @may_stand())
 }
 
+// A member that missed a receipt would spend each of its collector's batteries on the same
+// readings, so it's given that receipt again. A report begins with its oldest reading.
+fn Sensor.take_report(edit self, readings: [Reading]) {
+  proved require @role is :collecting
+
+  if readings.first() is some(oldest) and @receipt_covering(oldest) is some(receipt) {
+    @receipts.push(receipt)
+  }
+
+  if @collect(readings) is some(held) { @held.push(held) }
+}
+
+fn Sensor.remember(edit self, receipts: [Receipt]) {
+  for receipt in receipts {
+    edit below = @from_house.get_or_insert(receipt.sensor, 0)
+    below = max(below, receipt.below)
+  }
+}
+
+// Returns the receipt that it remembers from the house, if that covers this reading.
+fn Sensor.receipt_covering(self, reading: Reading) -> Receipt? {
+  below = try @from_house.get(reading.sensor)
+  if reading.number < below { Receipt { sensor: reading.sensor, below } } else { none }
+}
+
 // Takes the job with the whole backlog, or stays silent if that's more than it can afford. An offer
 // that's repeated because the answer was lost is accepted again.
 fn Sensor.consider_offer(edit self, from: SensorId, backlog: [Reading]) -> Whisper? {
@@ -570,12 +597,14 @@ fn Sensor.count_to_pass(self) -> Size {
   if @rules.is_season { min(waiting, readings_per_round_in_season) } else { waiting }
 }
 
-// Adds one sensor's readings to the backlog, for as long as the reserve can grow to cover them.
+// Adds one sensor's readings to the backlog, for as long as the reserve can grow to cover them. It
+// leaves out those that it knows the house to have.
 fn Sensor.collect(edit self, readings: [Reading]) -> Held? {
   proved require @role is :collecting
 
   var held: Held? = none
   for reading in readings {
+    if @receipt_covering(reading) is not none { continue }
     if @battery.remaining < @reserve_for(@backlog.size + 1) and not @backlog.has(reading) { break }
     @backlog.add(reading)
     held = Held { sensor: reading.sensor, below: reading.number + 1 }

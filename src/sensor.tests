@@ -488,3 +488,16 @@ test "in a season, a collector takes from a report just what it has no receipt f
     }
   }
 }
+
+test "a receipt that's repeated goes ahead of those from that round's upload" {
+  var sensor = long_unheard(10_000, true)
+  expect sensor.stand() is not none
+  sensor.hear_house([Receipt { sensor: 1, below: 2 }])
+  _ = sensor.beacon()
+
+  _ = sensor.hear(whisper(1, 5000, :attached(0), :report(0, readings_of(1, 3))))
+  expect sensor.upload() == Upload { readings: copy readings_of(1, 3)[2..] }
+  sensor.hear_house([Receipt { sensor: 1, below: 3 }])
+  expect sensor.beacon()?.body
+    == :beacon([Held { sensor: 1, below: 3 }], [2, 3].map(below => Receipt { sensor: 1, below }))
+}

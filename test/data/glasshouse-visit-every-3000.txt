@@ -3,34 +3,34 @@ Season                      taking turns  fixed collectors  ratio
   visits                               3                 3
   batteries changed                   33                 6   5.50
   times a sensor went flat            44                 8
-  readings missed                 26,703            19,199
-  longest silence                    943             2,856   0.33
+  readings missed                 26,721            19,573
+  longest silence                    971             2,847   0.34
 
 Readings
-  taken                          106,197           113,701
-  reached the house              103,021            71,375   1.44
-  still waiting                        0            41,536
-  stranded in dead sensors         3,176               790
-  mean delay, in rounds            76.39           1877.23
+  taken                          106,179           113,327
+  reached the house              102,963            75,152   1.37
+  still waiting                        0            37,100
+  stranded in dead sensors         3,216             1,075
+  mean delay, in rounds            79.67           1737.51
 
 Collectors
-  elected                            330                 2
-  handovers                        1,426                 0
-  readings handed over            15,316                 0
-  reports of no successor             10                 8
-    that reached the house            10                 8
+  elected                            326                 2
+  handovers                        1,409                 0
+  readings handed over            14,999                 0
+  reports of no successor             11                 8
+    that reached the house            10                 7
 
 Messages
-  arrived                        489,792           438,851
-  lost                            54,653            48,889
+  arrived                        491,418           436,945
+  lost                            54,832            48,669
 
 Energy, in microjoules
-  sensing                      2,123,940         2,274,020
-  whispering                   3,726,928         3,603,204
-  listening                    2,412,345         2,189,535
-  uploading                   77,144,263        16,839,100
-  remaining                    1,192,288        10,994,132
-  thrown away                        236                 9
+  sensing                      2,123,580         2,266,540
+  whispering                   3,724,672         3,599,232
+  listening                    2,420,450         2,179,785
+  uploading                   77,132,655        16,861,570
+  remaining                    1,198,400        10,992,847
+  thrown away                        243                26
   starting charge             23,000,000        23,000,000
   new batteries               63,600,000        12,900,000
 
@@ -39,30 +39,30 @@ a row with no new reading from one sensor. A sensor that breaks counts only unti
 
 Each sensor, taking turns
   sensor  fate            on duty  heard until   taken  delivered      spent  remaining  changes  longest silence
-  basil   flat in 11,119    2,122       11,088   9,190      9,160  7,999,960          4        3              912
-  chard   flat in 11,096    2,016       11,088   9,220      9,213  7,599,977          2        3              912
-  chili   flat in 11,413    2,066       11,088   9,600      9,276  8,799,962         14        3              912
-  dill    flat in 11,411    1,328       11,088   9,355      9,033  5,599,955         16        3              912
-  fig     flat in 11,243    1,796       11,088   9,017      8,863  7,999,986          9        3              912
-  kale    broke in 900        128          900     900        900    607,798  1,192,202        0               11
-  lemon   flat in 11,278    1,558       11,076   9,467      9,266  7,999,981          3        3              923
-  melon   flat in 11,480    1,284       11,062   9,682      9,265  6,799,979          3        3              938
-  mint    flat in 11,564    1,427       11,062   9,809      9,308  8,399,944         19        3              943
-  okra    flat in 11,461    1,442       11,062   9,874      9,476  7,999,958         14        3              943
-  pepper  flat in 11,553    1,291       11,057  10,182      9,687  7,599,988          2        3              943
-  tomato  flat in 11,390    1,373       11,062   9,901      9,574  7,999,988          0        3              943
+  basil   flat in 11,347    2,160       11,088   8,955      8,697  7,999,987          2        3              936
+  chard   flat in 11,097    2,013       11,090   9,292      9,286  7,599,960         12        3              936
+  chili   flat in 11,321    2,111       11,090   9,437      9,207  8,799,970          0        3              938
+  dill    flat in 11,276    1,343       11,090   9,363      9,178  5,599,962         15        3              936
+  fig     flat in 11,420    1,856       11,090   9,449      9,120  7,999,958          1        3              936
+  kale    broke in 900        124          900     900        900    601,659  1,198,341        0                7
+  lemon   flat in 11,352    1,539       11,067   9,759      9,475  7,999,969          2        3              940
+  melon   flat in 11,479    1,303       11,068   9,657      9,247  6,799,974          0        3              938
+  mint    flat in 11,489    1,427       11,054   9,753      9,319  8,399,986          4        3              963
+  okra    flat in 11,405    1,445       11,054   9,890      9,540  7,999,973          2        3              963
+  pepper  flat in 11,526    1,293       11,054  10,006      9,535  7,599,979         10        3              963
+  tomato  flat in 11,314    1,337       11,054   9,718      9,459  7,999,980         11        3              971
 
 Each sensor, fixed collectors
   sensor  fate           on duty  heard until   taken  delivered      spent  remaining  changes  longest silence
-  basil   running              0        8,484  12,000      8,484    800,424  1,199,576        0            2,795
-  chard   running              0        8,580  12,000      8,580    800,671  1,099,329        0            2,795
-  chili   flat in 9,576    1,253        9,212   2,796      2,433  8,799,992          1        3            2,795
-  dill    running              0        8,724  12,000      8,724    800,919    599,081        0            2,795
-  fig     running              0        8,596  12,000      8,596    908,534  1,091,466        0            2,795
-  kale    broke in 900         0          556     900        556     74,102  1,725,898        0              343
-  lemon   running              0        6,672  12,000      6,672    899,127  1,100,873        0            2,856
-  melon   running              0        6,404  12,000      6,404    898,935    801,065        0            2,856
-  mint    flat in 9,248      878        9,164   2,005      1,922  8,399,994          4        3            2,852
-  okra    running              0        6,580  12,000      6,580    841,577  1,158,423        0            2,856
-  pepper  running              0        5,988  12,000      5,988    840,342  1,059,658        0            2,856
-  tomato  running              0        6,436  12,000      6,436    841,242  1,158,758        0            2,856
+  basil   running              0        9,238  12,000      9,238    797,707  1,202,293        0            2,775
+  chard   running              0        9,238  12,000      9,238    797,865  1,102,135        0            2,775
+  chili   flat in 9,472    1,298        9,238   1,998      1,765  8,799,991          5        3            2,775
+  dill    running              0        9,219  12,000      9,219    796,670    603,330        0            2,775
+  fig     running              0        9,237  12,000      9,237    905,338  1,094,662        0            2,775
+  kale    broke in 900         0          564     900        564     74,093  1,725,907        0              335
+  lemon   running              0        6,832  12,000      6,832    901,700  1,098,300        0            2,847
+  melon   running              0        6,564  12,000      6,564    902,015    797,985        0            2,847
+  mint    flat in 9,679      902        9,172   2,429      1,923  8,399,974          4        3            2,847
+  okra    running              0        6,772  12,000      6,772    843,589  1,156,411        0            2,847
+  pepper  running              0        6,756  12,000      6,756    843,711  1,056,289        0            2,847
+  tomato  running              0        7,044  12,000      7,044    844,474  1,155,526        0            2,847

@@ -39,7 +39,7 @@ Events, taking turns
   round 52: ivy reports that it has no successor, with 0 unsent readings
   round 60: ivy goes flat
   round 64: fern goes flat
-  round 80: fern gets a new battery, with 0 left in the old one
+  round 80: fern gets a new battery, with 2 left in the old one
   round 80: ivy gets a new battery, with 0 left in the old one
   round 81: fern becomes a collector
   round 82: ivy attaches to fern
@@ -111,11 +111,11 @@ Messages
 
 Energy, in microjoules
   sensing                          1,570             1,540
-  whispering                       1,075               922
+  whispering                       1,076               922
   listening                          342               218
-  uploading                        3,541             2,608
+  uploading                        3,538             2,608
   remaining                           81               433
-  thrown away                         91               179
+  thrown away                         93               179
   starting charge                  3,500             3,500
   new batteries                    3,200             2,400
 
@@ -124,7 +124,7 @@ a row with no new reading from one sensor. A sensor that breaks counts only unti
 
 Each sensor, taking turns
   sensor  fate        on duty  heard until  taken  delivered  spent  remaining  changes  longest silence
-  fern    flat in 96       34           92     78         75  3,581          4        2               29
+  fern    flat in 96       34           92     78         75  3,579          4        2               29
   ivy     running          23           92     79         71  2,947         77        2               29
 
 Each sensor, fixed collectors
