@@ -11,6 +11,8 @@ const skip: Str = embed "../test/data/skip.json"
 const skip_report: Str = embed "../test/data/skip-trace.txt"
 const late: Str = embed "../test/data/late.json"
 const late_report: Str = embed "../test/data/late.txt"
+const valley: Str = embed "../test/data/row.json"
+const valley_report: Str = embed "../test/data/row-8-rounds.txt"
 const seasons = embed "../test/data/seasons/"
 
 fn with_tool(scene: fn()) {
@@ -32,6 +34,7 @@ fn with_tool(scene: fn()) {
       ("small-lossy.json", small.replace(": 5}", `: 5, "whisper_loss_percent": 40}`)),
       ("skip.json", skip),
       ("late.json", late),
+      ("row.json", valley),
       ("bad.json", pair.replace("90000", "-1")),
     ],
     scene,
@@ -174,6 +177,13 @@ test "a sensor that was long unheard passes its readings on when a collector com
     with scenarios {
   with_tool(() => {
     expect run_command("late.json") == CommandResult { stdout: late_report }
+  })
+}
+
+// D's richer neighbors, c and e, search in alternate rounds, and neither keeps the job for a round.
+test "a sensor stands once each neighbor that it waited for has had its turn" with scenarios {
+  with_tool(() => {
+    expect run_command("row.json --rounds 8 --trace") == CommandResult { stdout: valley_report }
   })
 }
 

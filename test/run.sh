@@ -24,6 +24,10 @@ for rounds in 500 1000 2200; do
     | diff "$project/test/data/glasshouse-$rounds-rounds.txt" -
 done
 
+# The poorest sensor is heard, though one or other of its richer neighbors is always searching.
+"$PROGRAM" "$project/test/data/row.json" --rounds 10000 \
+  | diff "$project/test/data/row-10000-rounds.txt" -
+
 # Taking turns, no sensor goes flat between visits that are 1,000 rounds apart. With 3,000, all do.
 for period in 1000 3000; do
   "$PROGRAM" "$project/greenhouses/glasshouse.json" --rounds 12000 --visit-every $period \
