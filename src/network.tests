@@ -675,6 +675,42 @@ test "with charge to spare and no losses, every reading soon has its receipt" (
   }
 }
 
+// The batteries are so large that every sensor stays fit, and the charges keep their order.
+fn expect_all_keep_being_heard(greenhouse: Greenhouse) {
+  var network = Network(greenhouse, :taking_turns, 1, each(false, true))
+  _ = network.play(120)
+  for _ in 0..2 {
+    before = network.delivered()
+    _ = network.play(30)
+    for id, delivered in network.delivered() { expect delivered > before[id] }
+  }
+}
+
+// How a sensor differs from the one before it, which is nearer to the middle of the row.
+data Rise { is_above_margin: Bool, is_close: Bool }
+
+// The job keeps sliding away from the middle, where the poorest sensor has to find a collector.
+test "taking turns, every sensor keeps being heard between two slopes of charge" (
+  slopes: [[Rise; 4]; 2],
+  upload_every: ShortPeriod,
+) {
+  lengths = [each(2, 3, 4), each(3, 4)]
+  var greenhouse = row([1_000_000_000], 2)
+  greenhouse.upload_every = upload_every
+  for side, slope in slopes {
+    var last = copy greenhouse.sensors[0]
+    for rise in slope[..lengths[side]] {
+      gap = samples.meters(if rise.is_close { 1 } else { 2 })
+      last.name = "s{greenhouse.sensors.size}"
+      last.x = if side == 0 { last.x - gap } else { last.x + gap }
+      last.charge += last.charge / if rise.is_above_margin { 3 } else { 20 }
+      greenhouse.sensors.push(last)
+    }
+  }
+
+  expect_all_keep_being_heard(greenhouse)
+}
+
 // Here everyone hears everything, so what a collector knows is the truth about the batteries.
 test "with no losses, the job goes to the sensor that began the round with the most charge" (
   extras: [SmallCharge; 5],

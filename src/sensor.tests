@@ -501,3 +501,31 @@ test "a receipt that's repeated goes ahead of those from that round's upload" {
   expect sensor.beacon()?.body
     == :beacon([Held { sensor: 1, below: 3 }], [2, 3].map(below => Receipt { sensor: 1, below }))
 }
+
+// Three richer neighbors say in each round whether they're searching. None is ever a collector.
+test "a sensor stands as soon as it has waited out each neighbor that's searching" (
+  rounds: List<[Bool; 3]>,
+) {
+  var sensor = new_sensor(1_000_000), waited_for = Set<Int>(), waited_out = Set<Int>()
+  for at, are_searching in rounds {
+    sensor.begin_round(at + 1)
+    _ = sensor.report()
+    var awaited = Set<Int>()
+    for other, is_searching in are_searching {
+      standing: Standing = if is_searching { :searching } else { :attached(9) }
+      _ = sensor.hear(whisper(other + 1, 2_000_000, standing, :hello))
+      if is_searching and not waited_out.has(other) { awaited.add(other) }
+      if not is_searching and waited_for.has(other) { waited_out.add(other) }
+    }
+
+    expect (sensor.stand() is not none) == awaited.is_empty()
+    waited_for.add_all(awaited)
+
+    // After a turn, it starts afresh.
+    if awaited.is_empty() {
+      sensor.step_down()
+      waited_for.clear()
+      waited_out.clear()
+    }
+  }
+}
