@@ -25,6 +25,8 @@
 10. A change of battery loses no reading and no backlog, and never brings back a broken sensor.
 11. In a season, no collector takes a reading from a report once the house has given that collector a
     receipt for it.
+12. When sensors take turns, nothing is lost or breaks, and every sensor stays fit, the house keeps
+    getting new readings from every sensor, whatever the layout.
 
 ## Other rules
 - The sensors count rounds and slots in step. A message arrives in its slot or is lost, and whispers
@@ -37,6 +39,9 @@
   Unless the collector is running low, it must also be ahead by more than the margin, or be a richer
   collector when this one has no members.
 - A collector that's resigning pays to listen once for each offer, and ignores other whispers.
+- A sensor that could stand, being fit and knowing of no collector, waits for all its richer, fit,
+  searching neighbors. Once it hears one that it has waited for say that it isn't searching, it doesn't
+  wait for that one again until it has itself attached or become a collector, which wipes out its waits.
 - An election spreads about two sensors a round along a row of equal or falling charges, so a row of
   400 takes 200 rounds to cover. The readings wait until then.
 - A collector skips any job, even taking a reading, that would touch its reserve. It acknowledges only

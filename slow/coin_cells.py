@@ -19,9 +19,9 @@ with tempfile.NamedTemporaryFile("w") as file:
     report = subprocess.check_output([os.environ["PROGRAM"], file.name], text=True)
 
 rows = [" ".join(line.split()) for line in report.splitlines()]
-assert "all sensors heard until 2,131,456 406,112 5.25" in rows, report
-assert "rounds run 2,131,991 32,639,597 0.07" in rows, report
-assert "stranded in dead sensors 3,520 248,800,593" in rows, report
+assert "all sensors heard until 2,131,502 406,112 5.25" in rows, report
+assert "rounds run 2,131,946 32,639,597 0.07" in rows, report
+assert "stranded in dead sensors 3,123 248,800,593" in rows, report
 
 # Linux gives this in kilobytes, and counts the copy of Python that started the program.
 peak = resource.getrusage(resource.RUSAGE_CHILDREN).ru_maxrss

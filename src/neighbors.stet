@@ -88,16 +88,45 @@ pub fn choose_collector(neighbors: [Status]) -> Status? {
   richest(neighbors, neighbor => neighbor.standing is :collecting)
 }
 
-// A sensor with no collector in range becomes one, unless a neighbor with more charge is about to.
-pub fn should_stand(me: Status, neighbors: [Status]) -> Bool {
-  me.is_fit and not neighbors.any(other => match other.standing {
-    :collecting => true
-    :searching => other.is_fit and outranks(other, me)
-    :stranded | :attached(_) | :resigning => false
-  })
+// The neighbors that a sensor has waited for since it last attached or became a collector. It waits
+// for each just once, or two that search by turns could keep it waiting for good.
+pub type Waits { begun: Set<SensorId> = Set(), pub readonly over: Set<SensorId> = Set() }
+
+pub fn Waits.new() -> Waits { Waits {} }
+
+// Call this when a sensor that's searching doesn't stand.
+pub fn Waits.begin(edit self, me: Status, neighbors: [Status]) {
+  if not could_stand(me, neighbors) { return }
+  for other in neighbors {
+    if has_first_turn(other, me) { @begun.add(other.id) }
+  }
 }
 
-// Two fit sensors that are searching, and hear only each other, neither both stand nor both wait.
+pub fn Waits.note(edit self, heard: Status) {
+  if @begun.has(heard.id) and heard.standing is not :searching { @over.add(heard.id) }
+}
+
+pub fn Waits.clear(edit self) {
+  @begun.clear()
+  @over.clear()
+}
+
+fn could_stand(me: Status, neighbors: [Status]) -> Bool {
+  me.is_fit and not neighbors.any(other => other.standing is :collecting)
+}
+
+fn has_first_turn(other: Status, me: Status) -> Bool {
+  other.standing is :searching and other.is_fit and outranks(other, me)
+}
+
+// A sensor with no collector in range becomes one, unless a neighbor with more charge is about to,
+// and hasn't already had its chance.
+pub fn should_stand(me: Status, neighbors: [Status], waits: Waits = Waits()) -> Bool {
+  could_stand(me, neighbors)
+    and neighbors.all(other => not has_first_turn(other, me) or waits.over.has(other.id))
+}
+
+// Two fit sensors that begin to search, and hear only each other, neither both stand nor both wait.
 pub proof fn exactly_one_of_a_pair_stands(a: Status, b: Status) {
   require a.id != b.id and a.is_fit and b.is_fit
   require a.standing is :searching and b.standing is :searching

@@ -65,3 +65,19 @@ test "the plan asks the two best successors twice each" {
   expect plan_handover(me, neighbors, :turn_is_over, 10) == [4, 4, 4, 4]
   expect plan_handover(me, neighbors, :not_needed, 10).is_empty()
 }
+
+test "a wait counts only if the sensor could have stood, and a collector is always waited for" {
+  me = status(0, 500, :searching)
+  richer = status(1, 900, :searching)
+  (self_then, others_then, has_waited) = each(
+    (me, [richer, status(2, 950, :searching)], true),
+    (Status { ..me, is_fit: false }, [richer, status(2, 950, :searching)], false),
+    (me, [richer, status(2, 100, :collecting)], false),
+    (me, [status(1, 400, :searching), status(2, 900, :searching)], false),
+  )
+  var waits = Waits()
+  waits.begin(self_then, others_then)
+  waits.note(status(1, 900, :attached(5)))
+  expect should_stand(me, [richer], waits) == has_waited
+  expect not should_stand(me, [status(1, 900, :collecting)], waits)
+}

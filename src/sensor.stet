@@ -6,7 +6,7 @@ import ./battery { Battery, Energy, Purpose }
 import ./costs { Costs }
 import ./messages { Body, Standing, Status, Upload, Whisper }
 import ./neighbors {
-  Margin, Neighbors, Reason, asks_best_first, choose_collector, max_offers, plan_handover,
+  Margin, Neighbors, Reason, Waits, asks_best_first, choose_collector, max_offers, plan_handover,
   reason_to_resign, should_stand,
 }
 import ./outbox { Outbox }
@@ -47,6 +47,7 @@ pub type Sensor {
   costs: Costs,
   rules: Rules,
   neighbors: Neighbors = Neighbors(),
+  waits: Waits = Waits(),
   round: Round = 0,
   announced_charge: Energy,
   has_settled: Bool = false,  // It has been a collector, or attached to one.
@@ -246,7 +247,7 @@ pub fn Sensor.report(edit self) -> Whisper? {
   if @role is not :member { return none }
   @collector = choose_collector(@neighbors.statuses())?.id
   collector = @collector else return @say(:hello)
-  @has_settled = true
+  @settle()
 
   // After a long time alone, there may be more readings than the battery can send.
   var count = @count_to_pass()
@@ -302,21 +303,28 @@ pub fn Sensor.beacon(edit self) -> Whisper? {
 // successor.
 pub fn Sensor.stand(edit self) -> Whisper? {
   claim if @role != old @role {
-    old @role is :member and should_stand((old self).status(), (old @neighbors).statuses())
+    old @role is :member
+      and should_stand((old self).status(), (old @neighbors).statuses(), old @waits)
   }
 
   // Poorer neighbors wait for a sensor that says it's searching, so it mustn't then hold back.
   spec said = (old self).status()
   claim if old @role is :member
       and said.standing is :searching
-      and should_stand(said, (old @neighbors).statuses()) {
+      and should_stand(said, (old @neighbors).statuses(), old @waits) {
     @role is :collecting
   }
 
   claim @battery.has_paid(old @battery, :whispering, price_of_whisper(@costs, result))
 
   if @role is not :member or @standing() is not :searching { return none }
-  if not should_stand(@status(), @neighbors.statuses()) { return none }
+  me = @status()
+  others = @neighbors.statuses()
+  if not should_stand(me, others, @waits) {
+    @waits.begin(me, others)
+    return none
+  }
+
   @become_collector()
   @say(:beacon([], []))
 }
@@ -471,6 +479,7 @@ pub fn Sensor.hear(edit self, whisper: Whisper) -> Whisper? {
 
   if @role is :flat or not @try_pay(:listening, @costs.listen) { return none }
   @neighbors.note(whisper.from, @round)
+  @waits.note(whisper.from)
   match whisper.body {
     :hello | :accept(_) => {}
     :report(to, readings) => if to == @id and @role is :collecting { @take_report(readings) }
@@ -618,8 +627,14 @@ fn Sensor.become_collector(edit self) {
 
   @role = :collecting
   @collector = none
-  @has_settled = true
   @has_collected = true
+  @settle()
+}
+
+// Call this when it has a collector, or is one.
+fn Sensor.settle(edit self) {
+  @has_settled = true
+  @waits.clear()
 }
 
 fn Sensor.step_down(edit self) {

@@ -39,8 +39,8 @@ with open(SAMPLE) as file:
 for sensor in greenhouse["sensors"]:
     sensor["charge"] *= 100
 row = run(greenhouse)
-assert row("all sensors heard until") == [214_107, 40_560]
-assert row("rounds run") == [214_613, 3_263_938]
+assert row("all sensors heard until") == [213_975, 40_560]
+assert row("rounds run") == [214_434, 3_263_938]
 
 luck = random.Random(1)
 greenhouse["sensors"] = [

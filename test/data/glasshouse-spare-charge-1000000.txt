@@ -8,29 +8,29 @@ Season                      taking turns  fixed collectors  ratio
 
 Readings
   taken                          132,900           120,346
-  reached the house              132,900           106,811   1.24
-  still waiting                        0            12,285
+  reached the house              132,899           106,811   1.24
+  still waiting                        1            12,285
   stranded in dead sensors             0             1,250
-  mean delay, in rounds             2.06            598.16
+  mean delay, in rounds             2.08            598.16
 
 Collectors
-  elected                            476                 2
-  handovers                        2,261                 0
-  readings handed over            22,826                 0
+  elected                            472                 2
+  handovers                        2,275                 0
+  readings handed over            23,747                 0
   reports of no successor              0                24
     that reached the house             0                23
 
 Messages
-  arrived                        631,433           497,507
-  lost                            70,424            55,541
+  arrived                        631,813           497,507
+  lost                            70,458            55,541
 
 Energy, in microjoules
   sensing                      2,658,000         2,406,920
-  whispering                   4,745,350         3,887,886
-  listening                    3,104,860         2,479,805
-  uploading                  108,478,317        25,447,370
-  remaining                    2,285,121        10,775,779
-  thrown away                 11,728,352             2,240
+  whispering                   4,750,948         3,887,886
+  listening                    3,106,945         2,479,805
+  uploading                  108,530,293        25,447,370
+  remaining                    2,291,893        10,775,779
+  thrown away                 11,661,921             2,240
   starting charge             23,000,000        23,000,000
   new batteries              110,000,000        22,000,000
 
@@ -39,18 +39,18 @@ a row with no new reading from one sensor. A sensor that breaks counts only unti
 
 Each sensor, taking turns
   sensor  fate          on duty  heard until   taken  delivered       spent  remaining  changes  longest silence
-  basil   running         2,872       12,000  12,000     12,000  10,610,113    112,568       10               15
-  chard   running         2,885       12,000  12,000     12,000  10,587,394     97,907       10               15
-  chili   running         2,728       12,000  12,000     12,000  10,867,034    124,999       10               15
-  dill    running         2,501       12,000  12,000     12,000  10,104,146    108,171       10               15
-  fig     running         2,513       12,000  12,000     12,000  10,702,890    116,866       10               15
+  basil   running         2,906       12,000  12,000     12,000  10,622,662    121,617       10               15
+  chard   running         2,857       12,000  12,000     12,000  10,586,671    110,467       10               15
+  chili   running         2,727       12,000  12,000     12,000  10,885,040    109,652       10               15
+  dill    running         2,499       12,000  12,000     12,000  10,083,067    107,977       10               15
+  fig     running         2,498       11,999  12,000     11,999  10,746,789    106,547       10               15
   kale    broke in 900      124          900     900        900     601,659  1,198,341        0                7
-  lemon   running         2,133       12,000  12,000     12,000  10,920,343     92,648       10               19
-  melon   running         2,074       12,000  12,000     12,000  10,618,679     89,421       10               19
-  mint    running         2,057       12,000  12,000     12,000  11,072,668     92,585       10               19
-  okra    running         2,032       12,000  12,000     12,000  10,965,132     86,111       10               19
-  pepper  running         1,900       12,000  12,000     12,000  10,935,030     77,967       10               19
-  tomato  running         1,932       12,000  12,000     12,000  11,001,439     87,537       10               19
+  lemon   running         2,140       12,000  12,000     12,000  10,895,167     85,418       10               19
+  melon   running         2,059       12,000  12,000     12,000  10,609,044    103,699       10               19
+  mint    running         2,059       12,000  12,000     12,000  11,100,032     92,643       10               19
+  okra    running         2,030       12,000  12,000     12,000  10,985,741     83,026       10               19
+  pepper  running         1,890       12,000  12,000     12,000  10,918,677     88,324       10               19
+  tomato  running         1,948       12,000  12,000     12,000  11,011,637     84,182       10               19
 
 Each sensor, fixed collectors
   sensor  fate            on duty  heard until   taken  delivered       spent  remaining  changes  longest silence

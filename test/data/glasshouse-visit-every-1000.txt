@@ -8,29 +8,29 @@ Season                      taking turns  fixed collectors  ratio
 
 Readings
   taken                          132,900           122,662
-  reached the house              132,898           116,674   1.14
-  still waiting                        2             5,452
+  reached the house              132,899           116,674   1.14
+  still waiting                        1             5,452
   stranded in dead sensors             0               536
-  mean delay, in rounds             2.04            184.02
+  mean delay, in rounds             2.03            184.02
 
 Collectors
-  elected                            306                 2
-  handovers                        1,511                 0
-  readings handed over            15,396                 0
+  elected                            303                 2
+  handovers                        1,500                 0
+  readings handed over            15,367                 0
   reports of no successor              0                24
     that reached the house             0                21
 
 Messages
-  arrived                        622,559           513,841
-  lost                            69,490            57,315
+  arrived                        622,356           513,841
+  lost                            69,466            57,315
 
 Energy, in microjoules
   sensing                      2,658,000         2,453,240
-  whispering                   4,666,398         4,038,684
-  listening                    3,060,265         2,547,525
-  uploading                  108,032,733        50,535,030
-  remaining                    2,604,107        10,725,421
-  thrown away                  7,978,497               100
+  whispering                   4,663,968         4,038,684
+  listening                    3,059,225         2,547,525
+  uploading                  107,737,546        50,535,030
+  remaining                    2,890,304        10,725,421
+  thrown away                  7,990,957               100
   starting charge             23,000,000        23,000,000
   new batteries              106,000,000        47,300,000
 
@@ -39,18 +39,18 @@ a row with no new reading from one sensor. A sensor that breaks counts only unti
 
 Each sensor, taking turns
   sensor  fate          on duty  heard until   taken  delivered       spent  remaining  changes  longest silence
-  basil   running         2,982       12,000  12,000     12,000  11,016,478    142,960        5               15
-  chard   running         2,814       12,000  12,000     12,000  10,403,016    135,761        5               15
-  chili   running         3,118       12,000  12,000     12,000  12,234,638    154,477        5               15
-  dill    running         1,773       12,000  12,000     12,000   7,428,845    143,433        5               15
-  fig     running         2,556       11,999  12,000     11,999  11,086,783    142,231        5               15
+  basil   running         2,980       12,000  12,000     12,000  10,989,876    168,763        5               15
+  chard   running         2,779       12,000  12,000     12,000  10,347,175    179,867        5               15
+  chili   running         3,120       12,000  12,000     12,000  12,215,669    167,423        5               15
+  dill    running         1,785       12,000  12,000     12,000   7,409,708    172,276        5               15
+  fig     running         2,538       12,000  12,000     12,000  11,046,366    169,390        5               15
   kale    broke in 900      124          900     900        900     601,659  1,198,341        0                7
-  lemon   running         2,177       12,000  12,000     12,000  11,223,260    115,956        5               15
-  melon   running         1,813       12,000  12,000     12,000   9,400,097    123,606        5               15
-  mint    running         2,209       12,000  12,000     12,000  11,863,540    106,679        5               15
-  okra    running         2,083       12,000  12,000     12,000  11,251,156    107,074        5               15
-  pepper  running         1,833       11,999  12,000     11,999  10,655,983    119,174        5               15
-  tomato  running         1,975       12,000  12,000     12,000  11,251,941    114,415        5               15
+  lemon   running         2,179       12,000  12,000     12,000  11,213,834    138,091        5               15
+  melon   running         1,826       12,000  12,000     12,000   9,383,916    138,884        5               15
+  mint    running         2,190       12,000  12,000     12,000  11,826,371    142,639        5               15
+  okra    running         2,074       11,999  12,000     11,999  11,219,441    145,291        5               15
+  pepper  running         1,830       12,000  12,000     12,000  10,638,540    131,613        5               15
+  tomato  running         1,972       12,000  12,000     12,000  11,226,184    137,726        5               15
 
 Each sensor, fixed collectors
   sensor  fate            on duty  heard until   taken  delivered       spent  remaining  changes  longest silence
