@@ -13,6 +13,7 @@ const late: Str = embed "../test/data/late.json"
 const late_report: Str = embed "../test/data/late.txt"
 const valley: Str = embed "../test/data/row.json"
 const valley_report: Str = embed "../test/data/row-8-rounds.txt"
+const misled: Str = embed "../test/data/misled.json"
 const seasons = embed "../test/data/seasons/"
 
 fn with_tool(scene: fn()) {
@@ -35,6 +36,7 @@ fn with_tool(scene: fn()) {
       ("skip.json", skip),
       ("late.json", late),
       ("row.json", valley),
+      ("misled.json", misled),
       ("bad.json", pair.replace("90000", "-1")),
     ],
     scene,
@@ -184,6 +186,15 @@ test "a sensor that was long unheard passes its readings on when a collector com
 test "a sensor stands once each neighbor that it waited for has had its turn" with scenarios {
   with_tool(() => {
     expect run_command("row.json --rounds 8 --trace") == CommandResult { stdout: valley_report }
+  })
+}
+
+// Every six rounds, a and c both stand and both resign. A hears nothing as it resigns, so it then
+// reports to c, which has left the job.
+test "a sensor is heard though it keeps missing that a neighbor has resigned" with scenarios {
+  with_tool(() => {
+    report = run_command("misled.json --rounds 300").stdout
+    expect figures(report, "a  ")[2].to_int() is some(heard_until) and heard_until >= 290
   })
 }
 
