@@ -1,6 +1,6 @@
 import sim
 import ./battery { Purpose }
-import ./greenhouse { Charge, Prices, RoundNumber }
+import ./greenhouse { Charge, Meters, Placement, Prices, RoundNumber, parse }
 import ./samples { EarlyRound, ShortPeriod, Sketch, SmallCharge, SmallSpare, Spot, kept_in, row }
 import ./trace
 
@@ -676,9 +676,9 @@ test "with charge to spare and no losses, every reading soon has its receipt" (
 }
 
 // The batteries are so large that every sensor stays fit, and the charges keep their order.
-fn expect_all_keep_being_heard(greenhouse: Greenhouse) {
+fn expect_all_keep_being_heard(greenhouse: Greenhouse, from_round: Round = 120) {
   var network = Network(greenhouse, :taking_turns, 1, each(false, true))
-  _ = network.play(120)
+  _ = network.play(from_round)
   for _ in 0..2 {
     before = network.delivered()
     _ = network.play(30)
@@ -709,6 +709,27 @@ test "taking turns, every sensor keeps being heard between two slopes of charge"
   }
 
   expect_all_keep_being_heard(greenhouse)
+}
+
+const tangle: Str = embed "../test/data/misled.json"
+
+// Random layouts hardly ever have many handovers in one round, so this varies one that does.
+test "taking turns, every sensor keeps being heard where many resign at once" (
+  newcomer: (Percent, Percent, SmallCharge),
+  upload_every: ShortPeriod,
+  seed: u8,
+) {
+  var greenhouse = parse(tangle), luck = random.new(seed)
+  greenhouse.upload_every = upload_every
+  greenhouse.sensors.push(Placement {
+    name: "newcomer",
+    x: Meters.units(5 * newcomer.0 - 50),
+    y: Meters.units(3 * newcomer.1 - 100),
+    charge: 500_000_000 * (1 + newcomer.2),
+  })
+
+  luck.shuffle(edit greenhouse.sensors)
+  expect_all_keep_being_heard(greenhouse, from_round: 200)
 }
 
 // Here everyone hears everything, so what a collector knows is the truth about the batteries.
