@@ -1,6 +1,10 @@
 # Notes
 
 ## Open questions
+- Is a wary sensor, below, the right way to keep rule 12? The ticket's rule for waiting isn't enough: in
+  test/data/misled.json, a sensor stands every six rounds and is still never heard. A sensor that has
+  handed over could simply report to its successor, but that would change ordinary runs. So for now it
+  acts only after 16 misdirected reports, which there takes about 100 rounds.
 - What should a visit do when a spare is too small for a collector's reserve? The ticket for
   `--spare-charge` doesn't say, and putting it in would break rule 4, or rules 5 and 10 if the collector
   just dropped the job. For now a collector keeps its old battery, and a former fixed collector gets the
@@ -42,6 +46,9 @@
 - A sensor that could stand, being fit and knowing of no collector, waits for all its richer, fit,
   searching neighbors. Once it hears one that it has waited for say that it isn't searching, it doesn't
   wait for that one again until it has itself attached or become a collector, which wipes out its waits.
+- A report is misdirected if its sender then hears that neighbor report or say hello, as a member. After
+  16 with no acknowledgment between them, a sensor is wary for good. Whenever a wary sensor stands, it
+  keeps the job into the next round, unless it's running low, and so collects its own readings.
 - An election spreads about two sensors a round along a row of equal or falling charges, so a row of
   400 takes 200 rounds to cover. The readings wait until then.
 - A collector skips any job, even taking a reading, that would touch its reserve. It acknowledges only

@@ -18,6 +18,9 @@ const uploads_before_retry = 3
 // After a long silence, the waiting readings would swamp a new collector if they all came at once.
 const readings_per_round_in_season = 16
 
+// Lost whispers misdirect a few reports in a row now and then. This many point to the layout.
+const misdirected_before_wary = 16
+
 pub type Period = Int where 1 <= it <= 1_000_000  // in rounds
 
 // With `fixed`, the first collectors keep the job for as long as they can, and nobody follows them.
@@ -52,7 +55,8 @@ pub type Sensor {
   announced_charge: Energy,
   has_settled: Bool = false,  // It has been a collector, or attached to one.
   has_collected: Bool = false,
-  stays_until: Round = 0,  // After a failed handover, only low charge starts another before this.
+  stays_until: Round = 0,  // Only low charge starts a handover before this.
+  misdirected: Int = 0,  // reports to a neighbor that had left the job, since one was acknowledged
   held: List<Held> = [],  // for this round's beacon
   pub readonly receipts: List<Receipt> = [],  // for its next beacon
   // For each sensor that it owes a receipt, the number of the first reading that it handed over.
@@ -325,6 +329,8 @@ pub fn Sensor.stand(edit self) -> Whisper? {
     return none
   }
 
+  // By staying for the next round, it gets its own readings into the backlog.
+  if @is_wary() { @stays_until = max(@stays_until, @round + 1) }
   @become_collector()
   @say(:beacon([], []))
 }
@@ -480,6 +486,7 @@ pub fn Sensor.hear(edit self, whisper: Whisper) -> Whisper? {
   if @role is :flat or not @try_pay(:listening, @costs.listen) { return none }
   @neighbors.note(whisper.from, @round)
   @waits.note(whisper.from)
+  if not @is_wary() { @count_misdirected(whisper) }
   match whisper.body {
     :hello | :accept(_) => {}
     :report(to, readings) => if to == @id and @role is :collecting { @take_report(readings) }
@@ -538,6 +545,20 @@ pub fn Sensor.could_collect(self) -> Bool {
 
   @role.is_on_duty() or (@is_fit() and @may_stand())
 }
+
+// A sensor that's resigning doesn't hear a neighbor resign, and may then report to it. In some
+// layouts that follows each of its turns, so it can't count on ever reaching another collector.
+fn Sensor.count_misdirected(edit self, whisper: Whisper) {
+  match whisper.body {
+    :hello | :report(_, _) => if @collector == whisper.from.id { @misdirected += 1 }
+    :beacon(all_held, _) => if @misdirected > 0 and all_held.any(held => held.sensor == @id) {
+      @misdirected = 0
+    }
+    :offer(_, _) | :accept(_) => {}
+  }
+}
+
+fn Sensor.is_wary(self) -> Bool { @misdirected >= misdirected_before_wary }
 
 // A member that missed a receipt would spend each of its collector's batteries on the same
 // readings, so it's given that receipt again. A report begins with its oldest reading.

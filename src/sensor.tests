@@ -529,3 +529,33 @@ test "a sensor stands as soon as it has waited out each neighbor that's searchin
     }
   }
 }
+
+// Reports to neighbor 1, which turns out to have left the job.
+fn Sensor.misdirect(edit self, reports: Int) {
+  for _ in 0..reports {
+    _ = @hear(whisper(1, 2_000_000, :collecting, :beacon([], [])))
+    _ = @report()
+    _ = @hear(whisper(1, 2_000_000, :attached(9), :report(9, [])))
+  }
+}
+
+test "after 16 misdirected reports in a row, a sensor that stands always stays for the next round" {
+  (before, acknowledged, after, stays) =
+    each((15, 2, 0, false), (15, 2, 1, true), (15, 0, 15, false), (16, 0, 0, true))
+  var sensor = new_sensor(1_000_000)
+  sensor.begin_round(1)
+  sensor.misdirect(before)
+  beacon: Body = :beacon([Held { sensor: acknowledged, below: 1 }], [])
+  _ = sensor.hear(whisper(1, 2_000_000, :collecting, beacon))
+  sensor.misdirect(after)
+  _ = sensor.hear(whisper(1, 2_000_000, :resigning, :offer(9, [])))
+  _ = sensor.hear(whisper(2, 2_000_000, :attached(9), :report(9, [])))
+
+  expect sensor.report()?.body == :hello and sensor.stand() is not none
+  expect (sensor.review() is none) == stays
+  if stays {
+    sensor.begin_round(2)
+    expect sensor.report() is none and sensor.backlog.has(readings_of(0, 2)[1])
+    expect sensor.review() == :turn_is_over
+  }
+}
