@@ -279,6 +279,10 @@ test "the smallest spare goes to the member, and the collector keeps its battery
   })
 }
 
+test "the trace and the report say when a spare is too small" with scenarios {
+  expect_season("too-small", "--rounds 24 --visit-every 5 --change-below 100 --spare-charge 40")
+}
+
 test "the help lists the spares' option" with scenarios {
   with_tool(() => {
     expect run_command("--help").stdout.contains("--spare-charge N")

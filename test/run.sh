@@ -34,8 +34,9 @@ for period in 1000 3000; do
     | diff "$project/test/data/glasshouse-visit-every-$period.txt" -
 done
 
-# Taking turns, that season takes 33 large spares, or 110 small ones.
-for spare in 4000000 1000000; do
+# Taking turns, that season takes 33 large spares, or 110 small ones. It takes only 108 tiny ones,
+# but the report says that some were too small.
+for spare in 4000000 1000000 10000; do
   "$PROGRAM" "$project/greenhouses/glasshouse.json" --rounds 12000 --visit-every 1000 \
     --spare-charge $spare | diff "$project/test/data/glasshouse-spare-charge-$spare.txt" -
 done
