@@ -180,6 +180,11 @@ pub fn Network.visit(edit self, change_below: Percent) -> List<Event> {
     and every id, node in old @nodes { was_visited(node, @nodes[id], change_below) }
   claim new_turns_are_told(old @nodes, @nodes, result, old @events.size)
 
+  // A visit never does less than it should without saying so.
+  claim every id, node in old @nodes {
+    if was_let_down(node, @nodes[id], change_below) { tells_of_setback(result, id) }
+  }
+
   for id in 0..@nodes.size { @visit_sensor(id, change_below) }
   replace(edit @events, [])
 }
@@ -190,6 +195,9 @@ fn Network.visit_sensor(edit self, id: SensorId, change_below: Percent) {
   claim @nodes.size == old @nodes.size
     and every other, node in old @nodes { other == id or identical(@nodes[other], node) }
   claim was_visited((old @nodes)[id], @nodes[id], change_below)
+  claim if was_let_down((old @nodes)[id], @nodes[id], change_below) {
+    tells_of_setback(@events, id)
+  }
 
   edit node = @nodes[id]
   if not node.needs_battery(change_below) { return }

@@ -116,14 +116,34 @@ spec fn nobody_is_recharged(before: [Node], after: [Node]) -> Bool {
   }
 }
 
+// True if a visit should change this sensor's battery.
+spec fn is_due(node: Node, change_below: Int) -> Bool {
+  battery = node.sensor.battery
+  went_in_with = if battery.used.count == 0 { battery.starting } else { battery.spare }
+  is_low = battery.remaining * 100 < went_in_with * change_below
+  node.fate is not :broken(_) and (node.fate is :flat(_) or is_low or node.has_reported)
+}
+
+// True if the visit left the sensor without a battery that it was due, or with one but without its
+// fixed job.
+spec fn was_let_down(before: Node, after: Node, change_below: Int) -> Bool {
+  is_due(before, change_below)
+    and (after.sensor.battery.used.count == before.sensor.battery.used.count
+      or after.sensor.is_former_fixed_collector())
+}
+
+// True if some event tells of this sensor, and of something other than success.
+spec fn tells_of_setback(events: [Event], id: Int) -> Bool {
+  any event in events {
+    event.sensor == id and event.change is not :got_battery(_) | :resumed
+  }
+}
+
 // True if the sensor got a new battery and kept all that it held, or was rightly left just as it
 // was. Either way, an unbroken one's report counts for this visit only.
 spec fn was_visited(before: Node, after: Node, change_below: Int) -> Bool {
   battery = before.sensor.battery
-  went_in_with = if battery.used.count == 0 { battery.starting } else { battery.spare }
-  is_low = battery.remaining * 100 < went_in_with * change_below
-  is_due = before.fate is :flat(_) or is_low or before.has_reported
-  if before.fate is :broken(_) or not is_due { return identical(after, before) }
+  if not is_due(before, change_below) { return identical(after, before) }
   if before.sensor.role.is_on_duty() and before.sensor.is_spare_too_small() {
     return identical(after, Node { ..before, has_reported: false })
   }

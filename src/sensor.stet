@@ -154,6 +154,10 @@ pub spec fn Sensor.is_spare_too_small(self) -> Bool {
   @battery.spare < price_of_leaving(@costs, @rules.policy.offers, @backlog.size)
 }
 
+pub spec fn Sensor.is_former_fixed_collector(self) -> Bool {
+  @rules.policy is :fixed and @has_collected and not @role.is_on_duty()
+}
+
 // True if it's no collector, and is too weak to stand or has lost the right to.
 pub spec fn Sensor.is_retired(self) -> Bool {
   not @role.is_on_duty() and (not @could_serve() or (@rules.policy is :fixed and @has_settled))
