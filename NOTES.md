@@ -5,11 +5,6 @@
   test/data/misled.json, a sensor stands every six rounds and is still never heard. A sensor that has
   handed over could simply report to its successor, but that would change ordinary runs. So for now it
   acts only after 16 misdirected reports, which there takes about 100 rounds.
-- What should a visit do when a spare is too small for a collector's reserve? The ticket for
-  `--spare-charge` doesn't say, and putting it in would break rule 4, or rules 5 and 10 if the collector
-  just dropped the job. For now a collector keeps its old battery, and a former fixed collector gets the
-  spare but not the job. The report and the trace keep their form, so neither points this out, and such
-  a season may use fewer batteries than its signs called for.
 
 ## Rules that must always hold
 1. The energy that a sensor has spent, has left and has had thrown away adds up to its starting charge
@@ -91,6 +86,8 @@
   visit.
 - But a collector keeps its battery if a spare holds less than its reserve, for the backlog that it has
   then. The next visit judges it afresh, and doesn't count a report from before this one.
+- The trace says when a collector keeps its battery, or a former fixed collector stays a member, as a
+  spare is too small. The row "spares too small" counts both, and is left out if it's 0 in both runs.
 - A sensor that's too low for its next reading isn't flat until it has tried to take it.
 - A new battery has `--spare-charge`, even if the old one had more left, or without that option the
   file's charge. The sensor keeps everything else. A flat one runs again as a member, and the rounds

@@ -34,7 +34,9 @@ pub type Change =
   | went_flat
   | broke
   | got_battery(left_in_old: Energy)
-  | resumed  // It's a fixed collector, and took up the job again with its new battery.
+  | resumed        // It's a fixed collector, and took up the job again with its new battery.
+  | kept_battery   // It's a collector, and a spare wouldn't cover its reserve.
+  | stayed_member  // It would have resumed, but its new battery doesn't cover the reserve.
 
 pub data Event { sensor: SensorId, change: Change }
 
@@ -202,14 +204,20 @@ fn Network.visit_sensor(edit self, id: SensorId, change_below: Percent) {
   edit node = @nodes[id]
   if not node.needs_battery(change_below) { return }
   node.has_reported = false
-  if not node.sensor.can_take_spare() { return }
+  if not node.sensor.can_take_spare() {
+    @record(id, :kept_battery)
+    return
+  }
+
   left_in_old = node.sensor.battery.remaining
-  was_on_duty = node.sensor.role.is_on_duty()
+  should_resume = node.sensor.has_left_fixed_job()
   node.sensor.change_battery()
   node.fate = :running
-  has_resumed = not was_on_duty and node.sensor.role.is_on_duty()
+  is_on_duty = node.sensor.role.is_on_duty()
   @record(id, :got_battery(left_in_old))
-  if has_resumed { @record(id, :resumed) }
+  if should_resume {
+    @record(id, if is_on_duty { :resumed } else { :stayed_member })
+  }
 }
 
 fn Node.needs_battery(self, change_below: Percent) -> Bool {

@@ -308,18 +308,23 @@ test "a collector keeps its battery while a spare wouldn't cover its reserve, bu
   _ = network.play(3)
   collector = copy network.nodes[0]
   expect collector.sensor.backlog.size == 6
-  expect network.visit(100).map(event => event.sensor) == [1] and network.nodes[0] == collector
+  left = network.nodes[1].sensor.battery.remaining
+  expect network.visit(100)
+    == [Event { sensor: 0, change: :kept_battery }, Event { sensor: 1, change: :got_battery(left) }]
+  expect network.nodes[0] == collector
 
   // The upload empties the backlog, and so the reserve shrinks.
   _ = network.play_round()
-  expect network.visit(100).map(event => event.sensor) == [0, 1] and network.collectors() == [0]
+  expect network.visit(100).map(event => (event.sensor, event.change is :got_battery(_)))
+    == [(0, true), (1, true)]
+  expect network.collectors() == [0]
 }
 
 test "a report of no successor isn't held over when a collector has to keep its battery" {
   var network = Network(row([100_000]), :taking_turns, 1, true, 2055)
   _ = network.play(3)
   network.nodes[0].has_reported = true
-  expect network.visit(0).is_empty()
+  expect network.visit(0) == [Event { sensor: 0, change: :kept_battery }]
 
   _ = network.play_round()
   expect network.nodes[0].sensor.can_take_spare() and network.visit(0).is_empty()
@@ -505,11 +510,15 @@ fn Network.due_at_visit(
     if not is_in_trouble and 100 * battery.remaining >= below * went_in_with { continue }
     reserve = greenhouse.costs_for(sensor).to_hand_over(policy.offers, node.sensor.backlog.size)
     is_too_small = spare is some(size) and size < reserve
-    if is_too_small and node.sensor.role.is_on_duty() { continue }
+    if is_too_small and node.sensor.role.is_on_duty() {
+      due.push(Event { sensor, change: :kept_battery })
+      continue
+    }
+
     due.push(Event { sensor, change: :got_battery(battery.remaining) })
     has_left = past.has(Event { sensor, change: :stood }) and not node.sensor.role.is_on_duty()
-    if policy is :fixed and has_left and not is_too_small {
-      due.push(Event { sensor, change: :resumed })
+    if policy is :fixed and has_left {
+      due.push(Event { sensor, change: if is_too_small { :stayed_member } else { :resumed } })
     }
   }
 

@@ -132,10 +132,10 @@ spec fn was_let_down(before: Node, after: Node, change_below: Int) -> Bool {
       or after.sensor.is_former_fixed_collector())
 }
 
-// True if some event tells of this sensor, and of something other than success.
+// True if some event says that a spare was too small for this sensor.
 spec fn tells_of_setback(events: [Event], id: Int) -> Bool {
   any event in events {
-    event.sensor == id and event.change is not :got_battery(_) | :resumed
+    event.sensor == id and event.change is :kept_battery | :stayed_member
   }
 }
 

@@ -14,6 +14,7 @@ pub type Outcome {
   pub readonly no_successor_reports_heard: Int = 0,
   pub readonly times_flat: Int = 0,
   pub readonly visits: Int = 0,
+  pub readonly spares_too_small: Int = 0,
   pub readonly gaps: List<Gaps> = [],  // for each sensor, in a season
 }
 
@@ -97,6 +98,7 @@ fn Outcome.count(edit self, event: Event) {
       @no_successor_reports += 1
       if was_heard { @no_successor_reports_heard += 1 }
     }
+    :kept_battery | :stayed_member => @spares_too_small += 1
     :went_flat => @times_flat += 1
     :attached(_) | :began_resigning(_) | :took_over(_) | :stayed_on | :broke => {}
     :got_battery(_) | :resumed => {}

@@ -36,11 +36,17 @@ pub fn Comparison.report(self) -> Text {
 fn Comparison.is_season(self) -> Bool { @turns.network.is_season }
 
 fn Comparison.season_rows(self) -> List<Row> {
-  [
+  var rows: List<Row> = [
     ["Season", Policy.taking_turns.title, Policy.fixed.title, "ratio"],
     @count_row("rounds run", run => run.network.round),
     @count_row("visits", run => run.visits),
     @ratio_row("batteries changed", run => run.batteries_changed()),
+  ]
+  if @turns.spares_too_small > 0 or @fixed.spares_too_small > 0 {
+    rows.push(@count_row("spares too small", run => run.spares_too_small))
+  }
+
+  rows + [
     @count_row("times a sensor went flat", run => run.times_flat),
     @count_row("readings missed", run => run.gaps.sum(gaps => gaps.missed)),
     @ratio_row("longest silence", run => run.gaps.map(gaps => gaps.longest_silence).max()),

@@ -353,6 +353,16 @@ test "a season's figures agree with a plain account of the two runs" (
   visits = Visits { period, change_below, spare_charge }
   diaries = Policy.all.map(policy => keep_diary(greenhouse, policy, seed, 60, visits))
   report = Comparison { greenhouse, turns: diaries[0].run, fixed: diaries[1].run }.report()
+  too_small = diaries.map(diary => {
+    diary.entries.count(entry => entry.2 is :kept_battery | :stayed_member)
+  })
+
+  if too_small.sum() == 0 {
+    expect not report.contains("too small")
+  } else {
+    expect cells(report, "spares too small") == too_small.map(count => "{count}")
+  }
+
   for column, diary in diaries {
     for (label, figure) in diary.season_figures() {
       expect cells(report, label)[column] == "{figure}"

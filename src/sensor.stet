@@ -512,6 +512,12 @@ pub fn Sensor.can_take_spare(self) -> Bool {
   not @role.is_on_duty() or @battery.spare >= @reserve_for(@backlog.size)
 }
 
+pub fn Sensor.has_left_fixed_job(self) -> Bool {
+  claim result == @is_former_fixed_collector()
+
+  @rules.policy is :fixed and @has_collected and not @role.is_on_duty()
+}
+
 // This comes between rounds. A fixed collector that has left the job takes it up again, if the
 // spare covers its reserve.
 pub fn Sensor.change_battery(edit self) {
@@ -529,11 +535,7 @@ pub fn Sensor.change_battery(edit self) {
   @battery.change()
   if @role.is_on_duty() { return }
   has_reserve = @battery.remaining >= @reserve_for(@backlog.size)
-  if @rules.policy is :fixed and @has_collected and has_reserve {
-    @become_collector()
-  } else {
-    @role = :member
-  }
+  if @has_left_fixed_job() and has_reserve { @become_collector() } else { @role = :member }
 }
 
 // Spares that are as large as the first battery always do for a sensor that has had the job.

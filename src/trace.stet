@@ -20,6 +20,8 @@ pub fn line(greenhouse: Greenhouse, round: Round, event: Event) -> Text {
     :broke => "breaks"
     :got_battery(left) => "gets a new battery, with {left.with_commas()} left in the old one"
     :resumed => "takes up the job again"
+    :kept_battery => "keeps its battery, as a spare is too small"
+    :stayed_member => "stays a member, as a spare is too small"
   }
 
   "  round {round}: {greenhouse.sensors[event.sensor].name} {what}\n"

@@ -21,6 +21,8 @@ test "a visit's events have their own words" {
   (change, words) = each(
     (Change.got_battery(1234), "gets a new battery, with 1,234 left in the old one"),
     (Change.resumed, "takes up the job again"),
+    (Change.kept_battery, "keeps its battery, as a spare is too small"),
+    (Change.stayed_member, "stays a member, as a spare is too small"),
   )
   expect line(row([0]), 1000, Event { sensor: 0, change }) == "  round 1000: s0 {words}\n"
 }
