@@ -7,6 +7,7 @@ import subprocess
 import time
 
 SAMPLE = os.path.join(os.path.dirname(__file__), "..", "greenhouses", "glasshouse.json")
+DAILY = os.path.join(os.path.dirname(__file__), "data", "daily.json")
 
 
 def run(greenhouse, *options):
@@ -99,3 +100,18 @@ row = run(
 )
 assert row("new batteries") == [10**19, 10**19]
 assert row("thrown away") == [10**19 - 10**12 - (10**7 - 1)] * 2
+
+
+def seconds_to_run(upload_every):
+    with open(DAILY) as file:
+        greenhouse = {**json.load(file), "upload_every": upload_every}
+    start = os.times().children_user
+    assert run(greenhouse, "--rounds", "200000")("handovers") == [199_999, 0]
+    return os.times().children_user - start
+
+
+# Rare uploads take at most about twice as long. The half second is for a busy machine.
+often = seconds_to_run(1440)
+for period in [86_400, 1_000_000]:
+    rarely = seconds_to_run(period)
+    assert rarely < 2 * often + 0.5, (period, rarely, often)

@@ -28,6 +28,9 @@ done
 "$PROGRAM" "$project/test/data/row.json" --rounds 10000 \
   | diff "$project/test/data/row-10000-rounds.txt" -
 
+# One collector holds a day's readings, and is handed a few more in every other round.
+"$PROGRAM" "$project/test/data/daily.json" --rounds 90000 | diff "$project/test/data/daily.txt" -
+
 # Taking turns, no sensor goes flat between visits that are 1,000 rounds apart. With 3,000, all do.
 for period in 1000 3000; do
   "$PROGRAM" "$project/greenhouses/glasshouse.json" --rounds 12000 --visit-every $period \
