@@ -741,6 +741,31 @@ test "taking turns, every sensor keeps being heard where many resign at once" (
   expect_all_keep_being_heard(greenhouse, from_round: 200)
 }
 
+// Plays 200 rounds, and returns the bytes that it asked for, for each whisper or item in one.
+fn bytes_per_item(greenhouse: Greenhouse, policy: Policy, is_season: Bool) -> Int {
+  var network = Network(greenhouse, policy, 1, is_season)
+  bytes = sim.bytes_allocated(() => {
+    for _ in 0..200 { _ = network.play_round() }
+  })
+
+  bytes / network.nodes.sum(node => Int(node.sensor.battery.spent_on(:whispering)))
+}
+
+// Anything that's copied in each round without being sent would grow with the wait for an upload.
+test "the work of a run follows what's said in it, however long the backlogs wait" (
+  doublings: [Doublings; 5],
+  is_season: Bool,
+  is_lossy: Bool,
+) {
+  policy = each(Policy.all)
+  var greenhouse = row(doublings.map(count => Charge(10_000_000 << count)), 1)
+  greenhouse.costs.whisper = 1
+  if is_lossy { greenhouse.radio.whisper_loss_percent = 10 }
+  often = bytes_per_item(greenhouse, policy, is_season)
+  greenhouse.upload_every = 200
+  expect bytes_per_item(greenhouse, policy, is_season) <= 2 * often
+}
+
 // Here everyone hears everything, so what a collector knows is the truth about the batteries.
 test "with no losses, the job goes to the sensor that began the round with the most charge" (
   extras: [SmallCharge; 5],
