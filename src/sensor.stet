@@ -596,10 +596,10 @@ fn Sensor.receipt_covering(self, reading: Reading) -> Receipt? {
 fn Sensor.consider_offer(edit self, from: SensorId, backlog: [Reading]) -> Whisper? {
   proved require @role is :member | :collecting
 
-  var merged = copy @backlog
-  merged.extend(backlog)
-  if not @is_fit_for(merged.size) { return none }
-  @backlog = merged
+  // Its own backlog may be far larger than the offer, so the work here mustn't grow with that.
+  added = backlog.count(reading => not @backlog.has(reading))
+  if not @is_fit_for(@backlog.size + added) { return none }
+  @backlog.extend(backlog)
   @become_collector()
   @say(:accept(from))
 }

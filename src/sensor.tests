@@ -559,3 +559,13 @@ test "after 16 misdirected reports in a row, a sensor that stands always stays f
     expect sensor.review() == :turn_is_over
   }
 }
+
+test "readings that a successor already has don't count twice against an offer" {
+  var sensor = new_sensor(10_000)
+  for _ in 0..2 {
+    expect sensor.hear(whisper(1, 500, :resigning, :offer(0, readings_of(2, 60)))) is not none
+  }
+
+  expect sensor.hear(whisper(1, 500, :resigning, :offer(0, readings_of(3, 60)))) is none
+  expect sensor.backlog.keys() == readings_of(2, 60)
+}
