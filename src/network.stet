@@ -73,6 +73,11 @@ pub type Network {
   // That's because every receipt on its way is true.
   claim every node in @nodes { @house.backs(node.sensor.receipts) }
 
+  // So is each that a sensor remembers, and may repeat or leave readings out for.
+  claim every node in @nodes {
+    every sensor, below in node.sensor.from_house { @house.has_all_below(sensor, below) }
+  }
+
   // An acceptance that's on its way comes from a sensor that really has the job and the backlog.
   claim every answer in @answers { is_true_acceptance(answer, @nodes) }
 

@@ -110,6 +110,9 @@ pub type Sensor {
   // The receipts that a sensor has to pass on come only from the house, or from a beacon.
   claim every pub method except [hear, hear_house, beacon] { @receipts == old @receipts }
 
+  // What the house has told a sensor stays with it, through changes of job and battery.
+  claim every pub method except [hear_house] { identical(@from_house, old @from_house) }
+
   // Only `review` makes a plan, and only `offer` moves on through it.
   claim every pub method except [review, offer] {
     if @role is :resigning(_) { @role == old @role }
@@ -161,6 +164,11 @@ pub spec fn Sensor.is_former_fixed_collector(self) -> Bool {
 // True if it's no collector, and is too weak to stand or has lost the right to.
 pub spec fn Sensor.is_retired(self) -> Bool {
   not @role.is_on_duty() and (not @could_serve() or (@rules.policy is :fixed and @has_settled))
+}
+
+// True if it remembers a receipt from the house for all of this sensor's readings below `below`.
+spec fn Sensor.remembers(self, sensor: SensorId, below: Int) -> Bool {
+  @from_house.get(sensor) is some(known) and below <= known
 }
 
 // True if the only readings that have gone from the outbox are ones that a receipt here covers.
@@ -290,6 +298,16 @@ pub fn Sensor.upload(edit self) -> Upload? {
 pub fn Sensor.hear_house(edit self, receipts: [Receipt]) {
   claim @battery == old @battery
   claim only_receipted_are_gone(old @outbox, @outbox, receipts)
+
+  // In a season it remembers each of these receipts. It forgets none, and makes none up.
+  claim if @rules.is_season {
+    every receipt in receipts { @remembers(receipt.sensor, receipt.below) }
+  }
+
+  claim every sensor, below in old @from_house { @remembers(sensor, below) }
+  claim every sensor, below in @from_house {
+    (old @from_house).get(sensor) == below or receipts.has(Receipt { sensor, below })
+  }
 
   note_receipts(edit @outbox, receipts)
   if @rules.is_season { @remember(receipts) }
@@ -435,7 +453,16 @@ pub fn Sensor.hear(edit self, whisper: Whisper) -> Whisper? {
 
   // It passes on no receipt that it wasn't given.
   claim every receipt in @receipts {
-    (old @receipts).has(receipt) or whisper.body.receipts().has(receipt)
+    (old @receipts).has(receipt)
+      or whisper.body.receipts().has(receipt)
+      or @from_house.get(receipt.sensor) == receipt.below
+  }
+
+  // It takes no reading from a report if the house has given it a receipt for that reading.
+  claim if whisper.body is :report(_, _) {
+    every reading in @backlog {
+      (old @backlog).has(reading) or not @remembers(reading.sensor, reading.number + 1)
+    }
   }
 
   // A collector lets go of the job and the backlog only when its offer is accepted.
@@ -580,7 +607,7 @@ fn Sensor.take_report(edit self, readings: [Reading]) {
 
 fn Sensor.remember(edit self, receipts: [Receipt]) {
   for receipt in receipts {
-    edit below = @from_house.get_or_insert(receipt.sensor, 0)
+    edit below = @from_house.get_or_insert(receipt.sensor, receipt.below)
     below = max(below, receipt.below)
   }
 }
@@ -597,9 +624,9 @@ fn Sensor.consider_offer(edit self, from: SensorId, backlog: [Reading]) -> Whisp
   proved require @role is :member | :collecting
 
   // Its own backlog may be far larger than the offer, so the work here mustn't grow with that.
-  added = backlog.count(reading => not @backlog.has(reading))
-  if not @is_fit_for(@backlog.size + added) { return none }
-  @backlog.extend(backlog)
+  added = backlog.filter(reading => not @backlog.has(reading))
+  if not @is_fit_for(@backlog.size + added.size) { return none }
+  @backlog.extend(added)
   @become_collector()
   @say(:accept(from))
 }
