@@ -103,7 +103,8 @@ pub fn Waits.begin(edit self, me: Status, neighbors: [Status]) {
 }
 
 pub fn Waits.note(edit self, heard: Status) {
-  if @begun.has(heard.id) and heard.standing is not :searching { @over.add(heard.id) }
+  if @begun.is_empty() or heard.standing is :searching { return }
+  if @begun.has(heard.id) { @over.add(heard.id) }
 }
 
 pub fn Waits.clear(edit self) {
