@@ -14,6 +14,7 @@ const late_report: Str = embed "../test/data/late.txt"
 const valley: Str = embed "../test/data/row.json"
 const valley_report: Str = embed "../test/data/row-8-rounds.txt"
 const misled: Str = embed "../test/data/misled.json"
+const put_off: Str = embed "../test/data/put-off.json"
 const seasons = embed "../test/data/seasons/"
 
 fn with_tool(scene: fn()) {
@@ -37,6 +38,7 @@ fn with_tool(scene: fn()) {
       ("late.json", late),
       ("row.json", valley),
       ("misled.json", misled),
+      ("put-off.json", put_off),
       ("bad.json", pair.replace("90000", "-1")),
     ],
     scene,
@@ -195,6 +197,15 @@ test "a sensor is heard though it keeps missing that a neighbor has resigned" wi
   with_tool(() => {
     report = run_command("misled.json --rounds 300").stdout
     expect figures(report, "a  ")[2].to_int() is some(heard_until) and heard_until >= 290
+  })
+}
+
+// B hears only c, whose beacon keeps it from standing. C then offers the job in vain in every
+// round, so it's always resigning as far as b knows when it's time to report.
+test "a sensor is heard though its only neighbor is always trying to resign" with scenarios {
+  with_tool(() => {
+    report = run_command("put-off.json --rounds 100").stdout
+    expect figures(report, "b  ")[2].to_int() is some(heard_until) and heard_until >= 90
   })
 }
 
