@@ -720,15 +720,16 @@ test "taking turns, every sensor keeps being heard between two slopes of charge"
   expect_all_keep_being_heard(greenhouse)
 }
 
-const tangle: Str = embed "../test/data/misled.json"
+const misled: Str = embed "../test/data/misled.json"
+const put_off: Str = embed "../test/data/put-off.json"
 
-// Random layouts hardly ever have many handovers in one round, so this varies one that does.
+// Random layouts hardly ever have many handovers in one round, so this varies two that do.
 test "taking turns, every sensor keeps being heard where many resign at once" (
   newcomer: (Percent, Percent, SmallCharge),
   upload_every: ShortPeriod,
   seed: u8,
 ) {
-  var greenhouse = parse(tangle), luck = random.new(seed)
+  var greenhouse = parse(each(misled, put_off)), luck = random.new(seed)
   greenhouse.upload_every = upload_every
   greenhouse.sensors.push(Placement {
     name: "newcomer",

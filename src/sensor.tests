@@ -569,3 +569,43 @@ test "readings that a successor already has don't count twice against an offer" 
   expect sensor.hear(whisper(1, 500, :resigning, :offer(0, readings_of(3, 60)))) is none
   expect sensor.backlog.keys() == readings_of(2, 60)
 }
+
+// What a richer neighbor does in a round. Only in the first case is it a collector at the start.
+type Letdown = resigns_in_vain | stands_and_resigns | attaches_elsewhere
+
+// Whenever the sensor resigns, neighbor 2 takes the job, and keeps it for one round.
+test "however a neighbor lets it down, a fit sensor's readings come to be collected" (
+  pattern: [Letdown; 3],
+) {
+  var sensor = new_sensor(1_000_000), last_collected = 0
+  beacon = whisper(1, 2_000_000, :collecting, :beacon([], []))
+  for round in 1..=300 {
+    letdown = pattern[round % pattern.size]
+    sensor.begin_round(round)
+    is_taken =
+      sensor.report()?.body is some(:report(to, _)) and (to == 2 or letdown is :resigns_in_vain)
+    if is_taken or not sensor.backlog.is_empty() { last_collected = round }
+    _ = sensor.hear(match letdown {
+      :resigns_in_vain => beacon
+      :stands_and_resigns => whisper(1, 2_000_000, :searching, :hello)
+      :attaches_elsewhere => whisper(1, 2_000_000, :attached(9), :report(9, []))
+    })
+
+    _ = sensor.stand()
+    if letdown is :stands_and_resigns { _ = sensor.hear(beacon) }
+    _ = sensor.review()
+    if letdown is not :attaches_elsewhere {
+      _ = sensor.hear(whisper(1, 2_000_000, :resigning, :offer(9, [])))
+    }
+
+    _ = sensor.hear(
+      if sensor.role is :resigning(_) {
+        whisper(2, 1_500_000, :collecting, :accept(0))
+      } else {
+        whisper(2, 1_500_000, :resigning, :offer(9, []))
+      }
+    )
+  }
+
+  expect last_collected >= 290
+}
