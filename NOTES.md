@@ -1,10 +1,13 @@
 # Notes
 
 ## Open questions
-- Is a wary sensor, below, the right way to keep rule 12? The ticket's rule for waiting isn't enough: in
-  test/data/misled.json, a sensor stands every six rounds and is still never heard. A sensor that has
-  handed over could simply report to its successor, but that would change ordinary runs. So for now it
-  acts only after 16 misdirected reports, which there takes about 100 rounds.
+- Is a wary sensor, below, the right way to keep rule 12? The ticket's rule for waiting isn't enough, as
+  misled.json and put-off.json in test/data show. The plainer mend for the first, that a sensor reports
+  to the one that it handed over to, changes the ticket's own cases. So for now a sensor acts only after
+  16 misses, which leaves ordinary runs alone, but takes about 100 rounds in misled.json.
+- Must a run be quick when uploads are rare and readings cost nothing to whisper? The ticket excuses only
+  runs where every upload is lost. But two collectors can pass a huge backlog to and fro for free, and
+  for now each of those handovers takes time for every reading in it.
 
 ## Rules that must always hold
 1. The energy that a sensor has spent, has left and has had thrown away adds up to its starting charge
@@ -41,9 +44,12 @@
 - A sensor that could stand, being fit and knowing of no collector, waits for all its richer, fit,
   searching neighbors. Once it hears one that it has waited for say that it isn't searching, it doesn't
   wait for that one again until it has itself attached or become a collector, which wipes out its waits.
-- A report is misdirected if its sender then hears that neighbor report or say hello, as a member. After
-  16 with no acknowledgment between them, a sensor is wary for good. Whenever a wary sensor stands, it
-  keeps the job into the next round, unless it's running low, and so collects its own readings.
+- A sensor becomes wary, for good, in either of two ways. One is 16 reports with no acknowledgment between
+  them, after each of which it hears its collector report or say hello, as a member. The other is 16
+  rounds, since it last attached or became a collector, in which it's fit and searching but hears of a
+  collector, and so doesn't stand.
+- A wary sensor that's searching stands even if it hears of a collector. It then keeps the job into the
+  next round, unless it's running low, and so collects its own readings.
 - An election spreads about two sensors a round along a row of equal or falling charges, so a row of
   400 takes 200 rounds to cover. The readings wait until then.
 - A collector skips any job, even taking a reading, that would touch its reserve. It acknowledges only

@@ -11,15 +11,13 @@ import ./neighbors {
 }
 import ./outbox { Outbox }
 import ./readings { Held, Reading, Receipt, Round, SensorId }
+import ./wariness { Wariness }
 
 // A sensor passes its readings again if this many uploads have brought no receipt.
 const uploads_before_retry = 3
 
 // After a long silence, the waiting readings would swamp a new collector if they all came at once.
 const readings_per_round_in_season = 16
-
-// Lost whispers misdirect a few reports in a row now and then. This many point to the layout.
-const misdirected_before_wary = 16
 
 pub type Period = Int where 1 <= it <= 1_000_000  // in rounds
 
@@ -51,13 +49,13 @@ pub type Sensor {
   rules: Rules,
   neighbors: Neighbors = Neighbors(),
   waits: Waits = Waits(),
+  wariness: Wariness = Wariness(),
   round: Round = 0,
   announced_charge: Energy,
   has_settled: Bool = false,  // It has been a collector, or attached to one.
   has_collected: Bool = false,
-  stays_until: Round = 0,  // Only low charge starts a handover before this.
-  misdirected: Int = 0,  // reports to a neighbor that had left the job, since one was acknowledged
-  held: List<Held> = [],  // for this round's beacon
+  stays_until: Round = 0,                     // Only low charge starts a handover before this.
+  held: List<Held> = [],                      // for this round's beacon
   pub readonly receipts: List<Receipt> = [],  // for its next beacon
   // For each sensor that it owes a receipt, the number of the first reading that it handed over.
   owed: Map<SensorId, Size> = Map(),
@@ -329,15 +327,14 @@ pub fn Sensor.beacon(edit self) -> Whisper? {
 // successor.
 pub fn Sensor.stand(edit self) -> Whisper? {
   claim if @role != old @role {
-    old @role is :member
-      and should_stand((old self).status(), (old @neighbors).statuses(), old @waits)
+    old @role is :member and should_stand((old self).status(), (old self).heeded(), old @waits)
   }
 
   // Poorer neighbors wait for a sensor that says it's searching, so it mustn't then hold back.
   spec said = (old self).status()
   claim if old @role is :member
       and said.standing is :searching
-      and should_stand(said, (old @neighbors).statuses(), old @waits) {
+      and should_stand(said, (old self).heeded(), old @waits) {
     @role is :collecting
   }
 
@@ -345,14 +342,15 @@ pub fn Sensor.stand(edit self) -> Whisper? {
 
   if @role is not :member or @standing() is not :searching { return none }
   me = @status()
-  others = @neighbors.statuses()
+  others = @heeded()
   if not should_stand(me, others, @waits) {
     @waits.begin(me, others)
+    if me.is_fit and choose_collector(others) is not none { @wariness.note_put_off() }
     return none
   }
 
   // By staying for the next round, it gets its own readings into the backlog.
-  if @is_wary() { @stays_until = max(@stays_until, @round + 1) }
+  if @wariness.is_wary { @stays_until = max(@stays_until, @round + 1) }
   @become_collector()
   @say(:beacon([], []))
 }
@@ -517,12 +515,19 @@ pub fn Sensor.hear(edit self, whisper: Whisper) -> Whisper? {
   if @role is :flat or not @try_pay(:listening, @costs.listen) { return none }
   @neighbors.note(whisper.from, @round)
   @waits.note(whisper.from)
-  if not @is_wary() { @count_misdirected(whisper) }
+  if @collector == whisper.from.id and whisper.body is :hello | :report(_, _) {
+    @wariness.note_misdirected()
+  }
+
   match whisper.body {
     :hello | :accept(_) => {}
     :report(to, readings) => if to == @id and @role is :collecting { @take_report(readings) }
     :beacon(all_held, receipts) => {
-      for held in all_held { @outbox.note_held(held) }
+      for held in all_held {
+        @outbox.note_held(held)
+        if held.sensor == @id { @wariness.note_acknowledged() }
+      }
+
       note_receipts(edit @outbox, receipts)
       @keep_owed_receipts(receipts)
     }
@@ -579,19 +584,12 @@ pub fn Sensor.could_collect(self) -> Bool {
   @role.is_on_duty() or (@is_fit() and @may_stand())
 }
 
-// A sensor that's resigning doesn't hear a neighbor resign, and may then report to it. In some
-// layouts that follows each of its turns, so it can't count on ever reaching another collector.
-fn Sensor.count_misdirected(edit self, whisper: Whisper) {
-  match whisper.body {
-    :hello | :report(_, _) => if @collector == whisper.from.id { @misdirected += 1 }
-    :beacon(all_held, _) => if @misdirected > 0 and all_held.any(held => held.sensor == @id) {
-      @misdirected = 0
-    }
-    :offer(_, _) | :accept(_) => {}
-  }
+// Returns the neighbors that may keep it from standing.
+fn Sensor.heeded(self) -> List<Status> {
+  var others = @neighbors.statuses()
+  if @wariness.is_wary { others.retain(other => other.standing is not :collecting) }
+  others
 }
-
-fn Sensor.is_wary(self) -> Bool { @misdirected >= misdirected_before_wary }
 
 // A member that missed a receipt would spend each of its collector's batteries on the same
 // readings, so it's given that receipt again. A report begins with its oldest reading.
@@ -689,6 +687,7 @@ fn Sensor.become_collector(edit self) {
 fn Sensor.settle(edit self) {
   @has_settled = true
   @waits.clear()
+  @wariness.note_settled()
 }
 
 fn Sensor.step_down(edit self) {

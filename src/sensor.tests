@@ -609,3 +609,19 @@ test "however a neighbor lets it down, a fit sensor's readings come to be collec
 
   expect last_collected >= 290
 }
+
+test "after 16 rounds of being put off by a collector, a sensor stands all the same, and stays" {
+  (attaches_in, stands_in) = each((0, 17), (10, 27))
+  var sensor = new_sensor(1_000_000)
+  for round in 1..=stands_in {
+    expect sensor.role is :member
+    sensor.begin_round(round)
+    _ = sensor.hear(whisper(1, 2_000_000, :resigning, :offer(9, [])))
+    _ = sensor.report()
+    _ = sensor.hear(whisper(1, 2_000_000, :collecting, :beacon([], [])))
+    if round == attaches_in { _ = sensor.report() }
+    _ = sensor.stand()
+  }
+
+  expect sensor.role is :collecting and sensor.review() is none
+}
