@@ -23,9 +23,15 @@ bad input and 3 for lost output.
 
 Outside a season, a run lasts until every sensor has stopped. The sample with 1,000 times the charge,
 about a coin cell each, takes about 35 s and 1 MB, and the time grows with the charge. A thousand
-sensors like the sample's take about 16 s and 24 MB. A sensor with no collector takes no more memory
+sensors like the sample's take about 16 s and 30 MB. A sensor with no collector takes no more memory
 as it waits, but a collector's backlog does until an upload is answered: with every upload lost, those
-coin cells take about 90 MB.
+coin cells take about 70 MB.
+
+Rare uploads cost little more time. [Three coin cells](test/data/daily.json) with `upload_every` 86,400
+take about 11 s and 55 MB, against 8 s at 1,440. But the time grows with each reading that's sent, and
+only its price holds that down. So a run may be very slow if every upload is lost and readings cost
+nothing to send. It may also be slow if uploads are rare and `whisper_per_item` is 0, since a huge
+backlog can then change hands every few rounds.
 
 If a run is stopped while the house could still hear more, its "heard until" summary is a dash. The
 table of each sensor still gives the figure so far.
@@ -41,11 +47,11 @@ then last exactly that many rounds, even if every sensor stops.
       visits                              11                11
       batteries changed                   55                22   2.50
       times a sensor went flat             0                24
-      readings missed                      0            10,513
-      longest silence                     15               711   0.02
+      readings missed                      0            10,238
+      longest silence                     15               729   0.02
 
 Taking turns uses more batteries here, but no sensor goes unheard for more than 15 rounds. With
-`--visit-every 3000` it uses 33, and the longest silence is 943 rounds.
+`--visit-every 3000` it uses 33, and the longest silence is 971 rounds.
 
 A visit comes after rounds 1,000, 2,000 and so on, but not after the last. It skips broken sensors, and
 changes a battery if the sensor is flat, if it has less than `--change-below` percent of what that
@@ -57,6 +63,12 @@ In a season, a flat sensor can still break, and a sensor passes on at most 16 of
 a round. A reading is missed in each round when a sensor takes none, and a silence is a run of rounds in
 which no new reading of a sensor's reaches the house. The report also gives the energy that was thrown
 away and that came in new batteries, and each sensor's changes and longest silence.
+
+A collector in a season also remembers the house's receipts. If a member sends readings that one covers,
+the collector repeats the receipt, and doesn't spend its battery on them again. But a battery that's too
+small to carry a round of everyone's reports may still leave members unheard, however often it's
+changed. With `--spare-charge 35000`, five of the sample's sensors are never heard again after their
+fixed collector's first battery.
 
 A season's time grows with its rounds: a million of the sample's take about 5 s and 2 MB. A sensor
 whose readings are waiting takes a few more bytes for each time that it was flat.
@@ -79,8 +91,13 @@ for each battery changed.
 A collector must always be able to pay for leaving the job. So while a spare holds less than that
 reserve, a visit leaves the collector its old battery, and a fixed collector that had left the job gets
 the spare but stays a member. In the sample the reserve is 11,000 to 19,000 microjoules, and about 100
-more for each unsent reading. With spares so small, look at the readings missed and the longest silence,
-since a low count of batteries doesn't mean that they did the job.
+more for each unsent reading. The trace tells of each such case:
+
+      round 5: mint keeps its battery, as a spare is too small
+      round 15: mint stays a member, as a spare is too small
+
+The report counts both kinds in a row "spares too small", which is left out if it's 0 in both runs. With
+`--spare-charge 10000` it's 2 and 22, so the 108 and 22 batteries changed didn't do the job.
 
 ## The greenhouse file
 Copy [the sample](greenhouses/glasshouse.json). Lengths are in meters, to two places and within 10 km
@@ -108,6 +125,7 @@ Each sensor follows [the same rules](src/sensor.stet), and knows only what it ha
 3. Each collector whispers a beacon, which acknowledges reports and passes the receipts on. Those for
    a backlog that was handed over go back the way that it came.
 4. A sensor with no collector becomes one, unless a richer neighbor is searching too and could serve.
+   It waits for each such neighbor only once in a search.
 5. A collector resigns if it's running low, if it's behind a neighbor by more than the margin, or if
    it has no members and a richer collector is in range. It offers the job and its backlog twice to
    the best successor, and twice to the next best. If nobody accepts, it stays on or, if it's running
@@ -121,8 +139,8 @@ any greenhouse and seed, in a season or not, whatever is lost and whoever dies.
   changes its battery.
 - **Readings (2, 3).** Each reading that was taken is still with its sensor, with the round that it
   was taken in, or is at the house. A sensor lets go of one only on hearing a receipt, receipts cover
-  only what has arrived, and the house's count for a sensor is the number of different readings that
-  it has.
+  only what has arrived, even those that a collector remembers and repeats, and the house's count for a
+  sensor is the number of different readings that it has.
 - **The reserve (4).** A collector always has the charge for all its remaining offers and a last
   upload, with its whole backlog. So it never goes flat on duty, however small the spares.
 - **Handovers (5).** Unless it breaks, a collector leaves the job only when a running sensor has the
@@ -135,6 +153,9 @@ any greenhouse and seed, in a season or not, whatever is lost and whoever dies.
   percent, or marked as having reported no successor. The one exception is a collector whose reserve is
   more than a spare holds. A change leaves a sensor's readings and backlog as they were, and a collector
   in its job. Marking the sensors, and the default of 25 percent, are only tested.
+- **Spares that are too small.** If a visit leaves a sensor without a battery that it was due, or changes
+  a former fixed collector's and leaves it a member, an event says that a spare was too small. That
+  there's no such event otherwise, which kind it is, and the report's count are only tested.
 - **Seasons.** A season ends at its last round. Visits come only after rounds N, 2N and so on, and never
   after the last. That no visit is left out is only tested.
 - **Spares (7).** In both runs, every new battery has `--spare-charge`, or without that option the file's
@@ -157,6 +178,9 @@ These hold for one sensor, whatever messages it's given.
   anyone is eligible, as NOTES.md defines that. It goes by the last whisper that it heard from each
   neighbor, which gives that neighbor's charge at the start of the round. It forgets a neighbor after
   four silent rounds.
+- **Receipts in a season (11).** It remembers each receipt that the house gives it, through changes of
+  job and battery, and takes no reading from a report that one of them covers. Taking the rest, and
+  repeating the receipt, are only tested.
 - A sensor that says it's searching becomes a collector if it's fit and knows of nobody to wait for.
 - A collector that's unfit starts to resign at its next review. A member attaches to the richest
   collector that it knows of.
@@ -169,12 +193,15 @@ These hold for one sensor, whatever messages it's given.
   its backlog in that slot.
 
 The proofs say what can't go wrong in a round. They don't say that a round gets anything done, or that
-every sensor ever finds a collector. In some layouts a healthy sensor goes unheard for thousands of
-rounds when sensors take turns, which is an open bug in [REVIEWS.md](REVIEWS.md).
+every sensor ever finds a collector.
 
 ## What's only tested
 - That every sensor gets its slots, elections cover every sensor, readings get through, receipts
   come back, overdue readings are passed again, and an offer that can be afforded is accepted.
+- That the house keeps hearing every fit sensor when they take turns and nothing is lost (12). The tests
+  draw rows with slopes of charge, and variants of two layouts where a sensor has to become wary, as
+  NOTES.md defines that. In those, a sensor can first go unheard for about 100 rounds.
+- That each new battery brings news of every sensor, in small seasons with no losses.
 - That the later offers go to the next best, when a fit collector chooses to resign, and which
   neighbors a searching sensor waits for.
 - That messages are lost at the given rates, and separately for each listener. Who is in range, and
@@ -186,6 +213,8 @@ rounds when sensors take turns, which is an open bug in [REVIEWS.md](REVIEWS.md)
   breaks on time, and the counts of missed readings and silences.
 - That a reading keeps its round on the way to the house, and that a sensor with no collector takes no
   more memory. [slow/coin_cells.py](slow/coin_cells.py), which is run by hand, measures a whole run.
+- That rare uploads don't slow a run down. [slow/rare_uploads.py](slow/rare_uploads.py), which is run by
+  hand, times a whole run.
 - Reading the file, working out each sensor's prices from it, and the exit codes.
 
 ## What's checked at run time
