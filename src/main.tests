@@ -11,8 +11,8 @@ const skip: Str = embed "../test/data/skip.json"
 const skip_report: Str = embed "../test/data/skip-trace.txt"
 const late: Str = embed "../test/data/late.json"
 const late_report: Str = embed "../test/data/late.txt"
-const valley: Str = embed "../test/data/row.json"
-const valley_report: Str = embed "../test/data/row-8-rounds.txt"
+const valley: Str = embed "../test/data/valley.json"
+const valley_report: Str = embed "../test/data/valley-8-rounds.txt"
 const misled: Str = embed "../test/data/misled.json"
 const put_off: Str = embed "../test/data/put-off.json"
 const seasons = embed "../test/data/seasons/"
@@ -36,7 +36,7 @@ fn with_tool(scene: fn()) {
       ("small-lossy.json", small.replace(": 5}", `: 5, "whisper_loss_percent": 40}`)),
       ("skip.json", skip),
       ("late.json", late),
-      ("row.json", valley),
+      ("valley.json", valley),
       ("misled.json", misled),
       ("put-off.json", put_off),
       ("bad.json", pair.replace("90000", "-1")),
@@ -187,7 +187,7 @@ test "a sensor that was long unheard passes its readings on when a collector com
 // D's richer neighbors, c and e, search in alternate rounds, and neither keeps the job for a round.
 test "a sensor stands once each neighbor that it waited for has had its turn" with scenarios {
   with_tool(() => {
-    expect run_command("row.json --rounds 8 --trace") == CommandResult { stdout: valley_report }
+    expect run_command("valley.json --rounds 8 --trace") == CommandResult { stdout: valley_report }
   })
 }
 

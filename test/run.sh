@@ -25,8 +25,8 @@ for rounds in 500 1000 2200; do
 done
 
 # The poorest sensor is heard, though one or other of its richer neighbors is always searching.
-"$PROGRAM" "$project/test/data/row.json" --rounds 10000 \
-  | diff "$project/test/data/row-10000-rounds.txt" -
+"$PROGRAM" "$project/test/data/valley.json" --rounds 10000 \
+  | diff "$project/test/data/valley-10000-rounds.txt" -
 
 # One collector holds a day's readings, and is handed a few more in every other round.
 "$PROGRAM" "$project/test/data/daily.json" --rounds 90000 | diff "$project/test/data/daily.txt" -
