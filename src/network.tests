@@ -1,7 +1,9 @@
 import sim
 import ./battery { Purpose }
 import ./greenhouse { Charge, Meters, Placement, Prices, RoundNumber, parse }
-import ./samples { EarlyRound, ShortPeriod, Sketch, SmallCharge, SmallSpare, Spot, kept_in, row }
+import ./samples {
+  EarlyRound, ShortPeriod, Sketch, SmallCharge, SmallSpare, Spot, kept_in, row, test_file,
+}
 import ./trace
 
 fn Network.play(edit self, rounds: Int) -> List<Event> {
@@ -720,16 +722,13 @@ test "taking turns, every sensor keeps being heard between two slopes of charge"
   expect_all_keep_being_heard(greenhouse)
 }
 
-const misled: Str = embed "../test/data/misled.json"
-const put_off: Str = embed "../test/data/put-off.json"
-
 // Random layouts hardly ever have many handovers in one round, so this varies two that do.
 test "taking turns, every sensor keeps being heard where many resign at once" (
   newcomer: (Percent, Percent, SmallCharge),
   upload_every: ShortPeriod,
   seed: u8,
 ) {
-  var greenhouse = parse(each(misled, put_off)), luck = random.new(seed)
+  var greenhouse = parse(test_file(each("misled.json", "put-off.json"))), luck = random.new(seed)
   greenhouse.upload_every = upload_every
   greenhouse.sensors.push(Placement {
     name: "newcomer",

@@ -1,15 +1,8 @@
 import ./greenhouse { Charge, Percent, Prices, RoundNumber }
 import ./network { Change }
 import ./outcome
-import ./samples { EarlyRound, Sketch, SmallSpare, row }
+import ./samples { EarlyRound, Sketch, SmallSpare, cells, row }
 import ./season { SpareCharge, Visits }
-
-// Returns the cells that follow this label, in the first row that has it.
-fn cells(report: Str, label: Str) -> List<Text> {
-  line = report.lines().first_where(line => line.trim().starts_with("{label}  "))
-    else panic("no such row")
-  line.trim().trim_prefix(label).words().map(word => word.replace(",", ""))
-}
 
 fn compare(greenhouse: Greenhouse, seed: Int = 1, rounds: Round? = none) -> Comparison {
   Comparison {

@@ -4,6 +4,24 @@ import ./neighbors { Margin }
 import ./outbox { Outbox }
 import ./readings { Reading }
 
+const test_data = embed "../test/data/"
+const examples = embed "../greenhouses/"
+
+// Returns the text of a file in test/data or in greenhouses.
+pub fn test_file(name: Str) -> Text {
+  (_, bytes) = test_data.first_where(file => file.0 == name)
+    else examples.first_where(file => file.0 == name)
+    else panic("no such file")
+  bytes.utf8_lossy()
+}
+
+// Returns the cells that follow this label, in the first row of a report that has it.
+pub fn cells(report: Str, label: Str) -> List<Text> {
+  line = report.lines().first_where(line => line.trim().starts_with("{label}  "))
+    else panic("no such row")
+  line.trim().trim_prefix(label).words().map(word => word.replace(",", ""))
+}
+
 // Returns every reading that's in an outbox, oldest first.
 pub fn kept_in(outbox: Outbox) -> List<Reading> {
   outbox.readings(outbox.receipted, outbox.taken - outbox.receipted)
