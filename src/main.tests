@@ -153,6 +153,10 @@ test "a sensor that was long unheard passes its readings on when a collector com
   expect uplink(test_file("late.json")) == printing("late.txt")
 }
 
+test "if every upload is lost, every reading ends up stranded" with scenarios {
+  expect uplink(test_file("deaf.json"), "--trace") == printing("deaf-trace.txt")
+}
+
 // Standing
 
 // D's richer neighbors, c and e, search in alternate rounds, and neither keeps the job for a round.
@@ -160,18 +164,30 @@ test "a sensor stands once each neighbor that it waited for has had its turn" wi
   expect uplink(test_file("valley.json"), "--rounds 8 --trace") == printing("valley-8-rounds.txt")
 }
 
+test "attaching wipes out a sensor's waits" with scenarios {
+  expect uplink(test_file("waits.json"), "--rounds 20 --trace") == printing("waits-20-rounds.txt")
+}
+
 // Every six rounds, a and c both stand and both resign. A hears nothing as it resigns, so it then
 // reports to c, which has left the job.
 test "a sensor is heard though it keeps missing that a neighbor has resigned" with scenarios {
-  report = uplink(test_file("misled.json"), "--rounds 300").stdout
-  expect cells(report, "a")[2].to_int() is some(heard_until) and heard_until >= 290
+  result = uplink(test_file("misled.json"), "--rounds 300")
+  expect result == printing("misled-300-rounds.txt")
+  expect cells(result.stdout, "a")[2].to_int() is some(heard_until) and heard_until >= 290
 }
 
 // B hears only c, whose beacon keeps it from standing. C then offers the job in vain in every
 // round, so it's always resigning as far as b knows when it's time to report.
 test "a sensor is heard though its only neighbor is always trying to resign" with scenarios {
-  report = uplink(test_file("put-off.json"), "--rounds 100").stdout
-  expect cells(report, "b")[2].to_int() is some(heard_until) and heard_until >= 90
+  result = uplink(test_file("put-off.json"), "--rounds 100")
+  expect result == printing("put-off-100-rounds.txt")
+  expect cells(result.stdout, "b")[2].to_int() is some(heard_until) and heard_until >= 90
+}
+
+// This is put-off.json with one more sensor, k, which is too weak to collect until the visit.
+test "the rounds in which a sensor is unfit don't make it wary" with scenarios {
+  options = "--rounds 47 --visit-every 27 --change-below 60 --spare-charge 4400000000"
+  expect uplink(test_file("weak.json"), options) == printing("weak-47-rounds.txt")
 }
 
 // Seasons
@@ -221,6 +237,11 @@ test "the trace and the report say when a spare is too small" with scenarios {
   expect_season("too-small", "--rounds 24 --visit-every 5 --change-below 100 --spare-charge 40")
 }
 
+test "the report has a row for spares that are too small, even if it's in just one run"
+    with scenarios {
+  expect_season("one-run", "--rounds 24 --visit-every 20 --spare-charge 4000")
+}
+
 // The command line, and bad input
 
 test "the help lists the spares' option" with scenarios {
@@ -243,6 +264,12 @@ test "bad input ends with 2, and says what's wrong" with scenarios {
   }
 
   expect uplink(pair(), "--rounds 0").exit_code == 2
+}
+
+test "a file with a repeated name or a misspelled field is refused" with scenarios {
+  (name, complaint) = each(("twins.json", "name"), ("typo.json", "upload_loss"))
+  result = uplink(test_file(name))
+  expect (result.exit_code, result.stdout) == (2, "") and result.stderr.contains(complaint)
 }
 
 test "a season's options are refused without the ones that they need, or out of range"

@@ -625,3 +625,19 @@ test "after 16 rounds of being put off by a collector, a sensor stands all the s
 
   expect sensor.role is :collecting and sensor.review() is none
 }
+
+test "a sensor is put off only in the rounds in which it's fit to stand" {
+  var sensor =
+    Sensor(0, 2000, prices, Rules { policy: :taking_turns, upload_every: 2, margin: 10 }, 1_000_000)
+  for round in 1..=20 + 17 {
+    expect sensor.role is :member
+    if round == 21 { sensor.change_battery() }
+    sensor.begin_round(round)
+    _ = sensor.hear(whisper(1, 2_000_000, :resigning, :offer(9, [])))
+    expect sensor.report()?.from.is_fit == (round > 20)
+    _ = sensor.hear(whisper(1, 2_000_000, :collecting, :beacon([], [])))
+    _ = sensor.stand()
+  }
+
+  expect sensor.role is :collecting
+}
