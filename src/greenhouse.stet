@@ -5,7 +5,6 @@ import json { Json }
 import ./costs { Costs }
 import ./neighbors { Margin }
 import ./readings { SensorId }
-import ./sensor { Period }
 
 pub type Meters = Decimal(2)
 pub type Coordinate = Meters where -10_000 <= it <= 10_000
@@ -16,6 +15,7 @@ pub type Cost = Int where 0 <= it <= 1_000_000_000
 pub type SenseCost = Int where 1 <= it <= 1_000_000_000  // If it were free, a run might never end.
 pub type CostPerArea = Int where 0 <= it <= 1_000_000
 pub type RoundNumber = Int where it >= 1
+pub type Period = Int where 1 <= it <= 1_000_000  // in rounds
 pub type Name = Text where is_name(it), "must be printable, and not blank"
 
 fn is_name(text: Str) -> Bool {

@@ -4,8 +4,8 @@ import io
 import ./greenhouse { Greenhouse, Percent, RoundNumber }
 import ./outcome { Outcome }
 import ./report { Comparison }
+import ./rules { Policy }
 import ./season { SpareCharge, Visits }
-import ./sensor { Policy }
 import ./trace
 
 // Simulates greenhouse sensors that take turns to upload, and compares that with fixed collectors.

@@ -1,4 +1,4 @@
-// What one sensor has overheard of the others, and the choices that it makes from that.
+// What one sensor has overheard of the others, and its choices of collector and successor.
 import ./messages { Status }
 import ./readings { Round, SensorId }
 
@@ -86,53 +86,6 @@ pub fn choose_collector(neighbors: [Status]) -> Status? {
   }
 
   richest(neighbors, neighbor => neighbor.standing is :collecting)
-}
-
-// The neighbors that a sensor has waited for since it last attached or became a collector. It waits
-// for each just once, or two that search by turns could keep it waiting for good.
-pub type Waits { begun: Set<SensorId> = Set(), pub readonly over: Set<SensorId> = Set() }
-
-pub fn Waits.new() -> Waits { Waits {} }
-
-// Call this when a sensor that's searching doesn't stand.
-pub fn Waits.begin(edit self, me: Status, neighbors: [Status]) {
-  if not could_stand(me, neighbors) { return }
-  for other in neighbors {
-    if has_first_turn(other, me) { @begun.add(other.id) }
-  }
-}
-
-pub fn Waits.note(edit self, heard: Status) {
-  if @begun.is_empty() or heard.standing is :searching { return }
-  if @begun.has(heard.id) { @over.add(heard.id) }
-}
-
-pub fn Waits.clear(edit self) {
-  @begun.clear()
-  @over.clear()
-}
-
-fn could_stand(me: Status, neighbors: [Status]) -> Bool {
-  me.is_fit and not neighbors.any(other => other.standing is :collecting)
-}
-
-fn has_first_turn(other: Status, me: Status) -> Bool {
-  other.standing is :searching and other.is_fit and outranks(other, me)
-}
-
-// A sensor with no collector in range becomes one, unless a neighbor with more charge is about to,
-// and hasn't already had its chance.
-pub fn should_stand(me: Status, neighbors: [Status], waits: Waits = Waits()) -> Bool {
-  could_stand(me, neighbors)
-    and neighbors.all(other => not has_first_turn(other, me) or waits.over.has(other.id))
-}
-
-// Two fit sensors that begin to search, and hear only each other, neither both stand nor both wait.
-pub proof fn exactly_one_of_a_pair_stands(a: Status, b: Status) {
-  require a.id != b.id and a.is_fit and b.is_fit
-  require a.standing is :searching and b.standing is :searching
-  claim should_stand(a, [b]) != should_stand(b, [a])
-  claim if should_stand(a, [b]) { a.charge >= b.charge }
 }
 
 // A turn is over when the collector has this many percent less charge than a neighbor.

@@ -1,8 +1,4 @@
-import ./messages { Standing }
-
-fn status(id: SensorId, charge: Int, standing: Standing) -> Status {
-  Status { id, charge, standing, is_fit: true }
-}
+import ./samples { status }
 
 test "a member chooses the collector with the most charge, or the first listed of equals" {
   neighbors = [
@@ -13,17 +9,6 @@ test "a member chooses the collector with the most charge, or the first listed o
   ]
   expect choose_collector(neighbors)?.id == 3
   expect choose_collector([]) is none
-}
-
-test "a sensor waits only for a collector, or for a richer neighbor that may become one" {
-  me = status(0, 500, :searching)
-  expect should_stand(me, [])
-  expect should_stand(me, [status(1, 900, :resigning)])
-  expect should_stand(me, [status(1, 499, :searching), status(2, 900, :attached(5))])
-  expect should_stand(me, [Status { ..status(1, 900, :searching), is_fit: false }])
-  expect not should_stand(me, [status(1, 501, :searching)])
-  expect not should_stand(me, [status(1, 100, :collecting)])
-  expect not should_stand(Status { ..me, is_fit: false }, [])
 }
 
 test "a neighbor's latest word counts, until it has been silent for four rounds" {
@@ -64,20 +49,4 @@ test "the plan asks the two best successors twice each" {
   expect plan_handover(me, neighbors, :running_low, 10) == [4, 4, 1, 1]
   expect plan_handover(me, neighbors, :turn_is_over, 10) == [4, 4, 4, 4]
   expect plan_handover(me, neighbors, :not_needed, 10).is_empty()
-}
-
-test "a wait counts only if the sensor could have stood, and a collector is always waited for" {
-  me = status(0, 500, :searching)
-  richer = status(1, 900, :searching)
-  (self_then, others_then, has_waited) = each(
-    (me, [richer, status(2, 950, :searching)], true),
-    (Status { ..me, is_fit: false }, [richer, status(2, 950, :searching)], false),
-    (me, [richer, status(2, 100, :collecting)], false),
-    (me, [status(1, 400, :searching), status(2, 900, :searching)], false),
-  )
-  var waits = Waits()
-  waits.begin(self_then, others_then)
-  waits.note(status(1, 900, :attached(5)))
-  expect should_stand(me, [richer], waits) == has_waited
-  expect not should_stand(me, [status(1, 900, :collecting)], waits)
 }

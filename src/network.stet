@@ -11,7 +11,8 @@ import ./house { House }
 import ./messages { Upload, Whisper }
 import ./neighbors { Reason, max_offers }
 import ./readings { Round, SensorId }
-import ./sensor { Policy, Rules, Sensor }
+import ./rules { Policy, Rules }
+import ./sensor { Sensor }
 
 type Slot = sense | report | upload | beacon | stand | review | offer | answer | conclude
 

@@ -2,8 +2,8 @@
 import ./greenhouse { Greenhouse }
 import ./network { Event, Network }
 import ./readings { Round }
+import ./rules { Policy }
 import ./season { Gaps, Visits }
-import ./sensor { Policy }
 
 pub type Outcome {
   pub readonly network: Network,

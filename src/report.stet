@@ -4,7 +4,7 @@ import ./battery { Battery, Purpose, Total }
 import ./greenhouse { Greenhouse }
 import ./outcome { Outcome }
 import ./readings { Round, SensorId }
-import ./sensor { Policy }
+import ./rules { Policy }
 
 pub data Comparison { greenhouse: Greenhouse, turns: Outcome, fixed: Outcome }
 

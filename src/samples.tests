@@ -1,8 +1,9 @@
 // Greenhouses and helpers that several modules' tests use.
 import ./greenhouse { Charge, Greenhouse, Percent, Placement, Point, Prices, Radio }
+import ./messages { Standing, Status }
 import ./neighbors { Margin }
 import ./outbox { Outbox }
-import ./readings { Reading }
+import ./readings { Reading, SensorId }
 
 const test_data = embed "../test/data/"
 const examples = embed "../greenhouses/"
@@ -25,6 +26,11 @@ pub fn cells(report: Str, label: Str) -> List<Text> {
 // Returns every reading that's in an outbox, oldest first.
 pub fn kept_in(outbox: Outbox) -> List<Reading> {
   outbox.readings(outbox.receipted, outbox.taken - outbox.receipted)
+}
+
+// Returns what a fit sensor says about itself.
+pub fn status(id: SensorId, charge: Int, standing: Standing) -> Status {
+  Status { id, charge, standing, is_fit: true }
 }
 
 // Returns sensors that stand a meter apart in a row, and lose no messages.

@@ -3,32 +3,21 @@
 // A round is a series of time slots, and each has a method here. The network calls them in the
 // order that they're written in, and calls `hear` for each whisper that gets through.
 import ./battery { Battery, Energy, Purpose }
+import ./candidacy { Candidacy }
 import ./costs { Costs }
 import ./messages { Body, Standing, Status, Upload, Whisper }
 import ./neighbors {
-  Margin, Neighbors, Reason, Waits, asks_best_first, choose_collector, max_offers, plan_handover,
-  reason_to_resign, should_stand,
+  Neighbors, Reason, asks_best_first, choose_collector, plan_handover, reason_to_resign,
 }
 import ./outbox { Outbox }
 import ./readings { Held, Reading, Receipt, Round, SensorId }
-import ./wariness { Wariness }
+import ./rules { Rules }
 
 // A sensor passes its readings again if this many uploads have brought no receipt.
 const uploads_before_retry = 3
 
 // After a long silence, the waiting readings would swamp a new collector if they all came at once.
 const readings_per_round_in_season = 16
-
-pub type Period = Int where 1 <= it <= 1_000_000  // in rounds
-
-// With `fixed`, the first collectors keep the job for as long as they can, and nobody follows them.
-pub table Policy | title: Str         | offers: Size {
-  taking_turns   | "taking turns"     | max_offers
-  fixed          | "fixed collectors" | 0
-}
-
-// The settings that all the sensors share.
-pub data Rules { policy: Policy, upload_every: Period, margin: Margin, is_season: Bool = false }
 
 pub type Role =
   | member
@@ -48,11 +37,9 @@ pub type Sensor {
   costs: Costs,
   rules: Rules,
   neighbors: Neighbors = Neighbors(),
-  waits: Waits = Waits(),
-  wariness: Wariness = Wariness(),
+  candidacy: Candidacy = Candidacy(),
   round: Round = 0,
   announced_charge: Energy,
-  has_settled: Bool = false,  // It has been a collector, or attached to one.
   has_collected: Bool = false,
   stays_until: Round = 0,                     // Only low charge starts a handover before this.
   held: List<Held> = [],                      // for this round's beacon
@@ -161,7 +148,8 @@ pub spec fn Sensor.is_former_fixed_collector(self) -> Bool {
 
 // True if it's no collector, and is too weak to stand or has lost the right to.
 pub spec fn Sensor.is_retired(self) -> Bool {
-  not @role.is_on_duty() and (not @could_serve() or (@rules.policy is :fixed and @has_settled))
+  not @role.is_on_duty()
+    and (not @could_serve() or (@rules.policy is :fixed and @candidacy.has_settled))
 }
 
 // True if it remembers a receipt from the house for all of this sensor's readings below `below`.
@@ -261,7 +249,7 @@ pub fn Sensor.report(edit self) -> Whisper? {
   if @role is not :member { return none }
   @collector = choose_collector(@neighbors.statuses())?.id
   collector = @collector else return @say(:hello)
-  @settle()
+  @candidacy.settle()
 
   // After a long time alone, there may be more readings than the battery can send.
   var count = @count_to_pass()
@@ -326,31 +314,22 @@ pub fn Sensor.beacon(edit self) -> Whisper? {
 // comes after the others' beacons, so that one who missed a handover can first hear from the
 // successor.
 pub fn Sensor.stand(edit self) -> Whisper? {
-  claim if @role != old @role {
-    old @role is :member and should_stand((old self).status(), (old self).heeded(), old @waits)
-  }
+  spec said = (old self).status()
+  spec should_stand = (old @candidacy).verdict(said, (old @neighbors).statuses()) is :stands
+  claim if @role != old @role { old @role is :member and should_stand }
 
   // Poorer neighbors wait for a sensor that says it's searching, so it mustn't then hold back.
-  spec said = (old self).status()
-  claim if old @role is :member
-      and said.standing is :searching
-      and should_stand(said, (old self).heeded(), old @waits) {
+  claim if old @role is :member and said.standing is :searching and should_stand {
     @role is :collecting
   }
 
   claim @battery.has_paid(old @battery, :whispering, price_of_whisper(@costs, result))
 
   if @role is not :member or @standing() is not :searching { return none }
-  me = @status()
-  others = @heeded()
-  if not should_stand(me, others, @waits) {
-    @waits.begin(me, others)
-    if me.is_fit and choose_collector(others) is not none { @wariness.note_put_off() }
-    return none
-  }
+  if not @candidacy.decide(@status(), @neighbors.statuses()) { return none }
 
   // By staying for the next round, it gets its own readings into the backlog.
-  if @wariness.is_wary { @stays_until = max(@stays_until, @round + 1) }
+  if @candidacy.is_wary { @stays_until = max(@stays_until, @round + 1) }
   @become_collector()
   @say(:beacon([], []))
 }
@@ -514,20 +493,12 @@ pub fn Sensor.hear(edit self, whisper: Whisper) -> Whisper? {
 
   if @role is :flat or not @try_pay(:listening, @costs.listen) { return none }
   @neighbors.note(whisper.from, @round)
-  @waits.note(whisper.from)
-  if @collector == whisper.from.id and whisper.body is :hello | :report(_, _) {
-    @wariness.note_misdirected()
-  }
-
+  @candidacy.hear(whisper, @id, @collector)
   match whisper.body {
     :hello | :accept(_) => {}
     :report(to, readings) => if to == @id and @role is :collecting { @take_report(readings) }
     :beacon(all_held, receipts) => {
-      for held in all_held {
-        @outbox.note_held(held)
-        if held.sensor == @id { @wariness.note_acknowledged() }
-      }
-
+      for held in all_held { @outbox.note_held(held) }
       note_receipts(edit @outbox, receipts)
       @keep_owed_receipts(receipts)
     }
@@ -581,14 +552,7 @@ pub proof fn only_a_smaller_spare_is_too_small(sensor: Sensor) {
 pub fn Sensor.could_collect(self) -> Bool {
   claim result == not @is_retired()
 
-  @role.is_on_duty() or (@is_fit() and @may_stand())
-}
-
-// Returns the neighbors that may keep it from standing.
-fn Sensor.heeded(self) -> List<Status> {
-  var others = @neighbors.statuses()
-  if @wariness.is_wary { others.retain(other => other.standing is not :collecting) }
-  others
+  @role.is_on_duty() or (@is_fit() and @candidacy.may_stand(@rules.policy))
 }
 
 // A member that missed a receipt would spend each of its collector's batteries on the same
@@ -680,14 +644,7 @@ fn Sensor.become_collector(edit self) {
   @role = :collecting
   @collector = none
   @has_collected = true
-  @settle()
-}
-
-// Call this when it has a collector, or is one.
-fn Sensor.settle(edit self) {
-  @has_settled = true
-  @waits.clear()
-  @wariness.note_settled()
+  @candidacy.settle()
 }
 
 fn Sensor.step_down(edit self) {
@@ -737,7 +694,5 @@ fn Sensor.standing(self) -> Standing {
   if @role is :collecting { return :collecting }
   if @role is :resigning(_) { return :resigning }
   if @collector is some(id) { return :attached(id) }
-  if @may_stand() { :searching } else { :stranded }
+  if @candidacy.may_stand(@rules.policy) { :searching } else { :stranded }
 }
-
-fn Sensor.may_stand(self) -> Bool { @rules.policy is :taking_turns or not @has_settled }

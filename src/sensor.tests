@@ -1,5 +1,8 @@
 // These tests play the part of one sensor's neighbors and of the house.
-import ./samples { kept_in }
+import ./greenhouse { Period }
+import ./neighbors { max_offers }
+import ./rules { Policy }
+import ./samples { kept_in, status }
 
 const prices = Costs {
   sense: 1,
@@ -15,7 +18,7 @@ fn new_sensor(charge: Energy, policy: Policy = :taking_turns, upload_every: Peri
 }
 
 fn whisper(id: SensorId, charge: Energy, standing: Standing, take body: Body) -> Whisper {
-  Whisper { from: Status { id, charge, standing, is_fit: true }, body }
+  Whisper { from: status(id, charge, standing), body }
 }
 
 fn readings_of(sensor: SensorId, count: Size) -> List<Reading> {

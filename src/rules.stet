@@ -1,0 +1,11 @@
+// What's the same for every sensor in a run.
+import ./greenhouse { Period }
+import ./neighbors { Margin, max_offers }
+
+// With `fixed`, the first collectors keep the job for as long as they can, and nobody follows them.
+pub table Policy | title: Str         | offers: Size {
+  taking_turns   | "taking turns"     | max_offers
+  fixed          | "fixed collectors" | 0
+}
+
+pub data Rules { policy: Policy, upload_every: Period, margin: Margin, is_season: Bool = false }
