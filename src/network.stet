@@ -72,11 +72,11 @@ pub type Network {
   }
 
   // That's because every receipt on its way is true.
-  claim every node in @nodes { @house.backs(node.sensor.receipts) }
+  claim every node in @nodes { @house.backs(node.sensor.relay.receipts) }
 
   // So is each that a sensor remembers, and may repeat or leave readings out for.
   claim every node in @nodes {
-    every sensor, below in node.sensor.from_house { @house.has_all_below(sensor, below) }
+    every sensor, below in node.sensor.relay.receipted_below { @house.has_all_below(sensor, below) }
   }
 
   // An acceptance that's on its way comes from a sensor that really has the job and the backlog.
@@ -141,7 +141,9 @@ pub fn Network.new(
   var luck = random.new(seed), nodes = List<Node>()
   for id, placement in greenhouse.sensors {
     invariant nodes.size == id and every at, node in nodes {
-      node.sensor.id == at and node.sensor.outbox.receipted == 0 and node.sensor.receipts.is_empty()
+      node.sensor.id == at
+        and node.sensor.outbox.receipted == 0
+        and node.sensor.relay.receipts.is_empty()
     }
 
     // A sensor may break at any moment of its round, even in the middle of a handover.

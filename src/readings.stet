@@ -11,7 +11,8 @@ pub type Round = Int
 pub data Reading { sensor: SensorId, number: Size, taken_in: Round }
 
 // The house's word that it has all of a sensor's readings with numbers below `below`. A receipt
-// covers all the earlier ones, so one that's lost never has to be repeated.
+// covers all the earlier ones, so the next makes up for one that's lost. In a season, a collector
+// also repeats one to a member that has missed it.
 pub data Receipt { sensor: SensorId, below: Size }
 
 // A collector's word that it took a member's report up to, but not including, the number `below`.

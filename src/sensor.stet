@@ -11,6 +11,7 @@ import ./neighbors {
 }
 import ./outbox { Outbox }
 import ./readings { Held, Reading, Receipt, Round, SensorId }
+import ./relay { Relay }
 import ./rules { Rules }
 
 // A sensor passes its readings again if this many uploads have brought no receipt.
@@ -34,6 +35,7 @@ pub type Sensor {
   pub readonly role: Role = :member,
   pub readonly collector: SensorId? = none,    // the one that this sensor is attached to
   pub readonly backlog: Set<Reading> = Set(),  // collected, and not known to have reached the house
+  pub readonly relay: Relay = Relay(),
   costs: Costs,
   rules: Rules,
   neighbors: Neighbors = Neighbors(),
@@ -41,13 +43,7 @@ pub type Sensor {
   round: Round = 0,
   announced_charge: Energy,
   has_collected: Bool = false,
-  stays_until: Round = 0,                     // Only low charge starts a handover before this.
-  held: List<Held> = [],                      // for this round's beacon
-  pub readonly receipts: List<Receipt> = [],  // for its next beacon
-  // For each sensor that it owes a receipt, the number of the first reading that it handed over.
-  owed: Map<SensorId, Size> = Map(),
-  // In a season, where the house's newest receipt to this sensor ends, for each owner of readings.
-  pub readonly from_house: Map<SensorId, Size> = Map(),
+  stays_until: Round = 0,  // Only low charge starts a handover before this.
 }
   claim @outbox.owner == @id
 
@@ -93,10 +89,14 @@ pub type Sensor {
   }
 
   // The receipts that a sensor has to pass on come only from the house, or from a beacon.
-  claim every pub method except [hear, hear_house, beacon] { @receipts == old @receipts }
+  claim every pub method except [hear, hear_house, beacon] {
+    @relay.receipts == old @relay.receipts
+  }
 
   // What the house has told a sensor stays with it, through changes of job and battery.
-  claim every pub method except [hear_house] { identical(@from_house, old @from_house) }
+  claim every pub method except [hear_house] {
+    identical(@relay.receipted_below, old @relay.receipted_below)
+  }
 
   // Only `review` makes a plan, and only `offer` moves on through it.
   claim every pub method except [review, offer] {
@@ -150,11 +150,6 @@ pub spec fn Sensor.is_former_fixed_collector(self) -> Bool {
 pub spec fn Sensor.is_retired(self) -> Bool {
   not @role.is_on_duty()
     and (not @could_serve() or (@rules.policy is :fixed and @candidacy.has_settled))
-}
-
-// True if it remembers a receipt from the house for all of this sensor's readings below `below`.
-spec fn Sensor.remembers(self, sensor: SensorId, below: Int) -> Bool {
-  @from_house.get(sensor) is some(known) and below <= known
 }
 
 // True if the only readings that have gone from the outbox are ones that a receipt here covers.
@@ -287,19 +282,19 @@ pub fn Sensor.hear_house(edit self, receipts: [Receipt]) {
 
   // In a season it remembers each of these receipts. It forgets none, and makes none up.
   claim if @rules.is_season {
-    every receipt in receipts { @remembers(receipt.sensor, receipt.below) }
+    every receipt in receipts { @relay.remembers(receipt.sensor, receipt.below) }
   }
 
-  claim every sensor, below in old @from_house { @remembers(sensor, below) }
-  claim every sensor, below in @from_house {
-    (old @from_house).get(sensor) == below or receipts.has(Receipt { sensor, below })
+  claim every sensor, below in old @relay.receipted_below { @relay.remembers(sensor, below) }
+  claim every sensor, below in @relay.receipted_below {
+    (old @relay.receipted_below).get(sensor) == below or receipts.has(Receipt { sensor, below })
   }
 
   note_receipts(edit @outbox, receipts)
-  if @rules.is_season { @remember(receipts) }
+  if @rules.is_season { @relay.remember(receipts) }
   if @role is not :collecting { return }
   @backlog.clear()
-  @receipts += receipts.filter(receipt => receipt.sensor != @id)
+  @relay.pass_on(receipts, @id)
 }
 
 // A collector shows that it's there, acknowledges reports and passes on the house's receipts.
@@ -307,7 +302,7 @@ pub fn Sensor.beacon(edit self) -> Whisper? {
   claim @battery.has_paid(old @battery, :whispering, price_of_whisper(@costs, result))
 
   if @role is not :collecting { return none }
-  @say(:beacon(replace(edit @held, []), replace(edit @receipts, [])))
+  @say(@relay.take_beacon())
 }
 
 // A sensor that's still searching may make itself a collector, and says so with a beacon. This
@@ -429,16 +424,16 @@ pub fn Sensor.hear(edit self, whisper: Whisper) -> Whisper? {
   }
 
   // It passes on no receipt that it wasn't given.
-  claim every receipt in @receipts {
-    (old @receipts).has(receipt)
+  claim every receipt in @relay.receipts {
+    (old @relay.receipts).has(receipt)
       or whisper.body.receipts().has(receipt)
-      or @from_house.get(receipt.sensor) == receipt.below
+      or @relay.receipted_below.get(receipt.sensor) == receipt.below
   }
 
   // It takes no reading from a report if the house has given it a receipt for that reading.
   claim if whisper.body is :report(_, _) {
     every reading in @backlog {
-      (old @backlog).has(reading) or not @remembers(reading.sensor, reading.number + 1)
+      (old @backlog).has(reading) or not @relay.remembers(reading.sensor, reading.number + 1)
     }
   }
 
@@ -481,13 +476,7 @@ pub fn Sensor.hear(edit self, whisper: Whisper) -> Whisper? {
   claim @battery.has_paid_to_talk(old @battery, price_of_whisper(@costs, result), listening)
 
   if @role is :resigning(_) {
-    // It listens only for the answer to its offer, and has already paid for that.
-    if whisper.body == :accept(@id) {
-      @neighbors.note(whisper.from, @round)
-      @owe_receipts_for_backlog()
-      @step_down()
-    }
-
+    @hear_answer(whisper)
     return none
   }
 
@@ -497,11 +486,7 @@ pub fn Sensor.hear(edit self, whisper: Whisper) -> Whisper? {
   match whisper.body {
     :hello | :accept(_) => {}
     :report(to, readings) => if to == @id and @role is :collecting { @take_report(readings) }
-    :beacon(all_held, receipts) => {
-      for held in all_held { @outbox.note_held(held) }
-      note_receipts(edit @outbox, receipts)
-      @keep_owed_receipts(receipts)
-    }
+    :beacon(all_held, receipts) => @hear_beacon(all_held, receipts)
     :offer(to, backlog) => if to == @id { return @consider_offer(whisper.from.id, backlog) }
   }
 
@@ -555,29 +540,26 @@ pub fn Sensor.could_collect(self) -> Bool {
   @role.is_on_duty() or (@is_fit() and @candidacy.may_stand(@rules.policy))
 }
 
-// A member that missed a receipt would spend each of its collector's batteries on the same
-// readings, so it's given that receipt again. A report begins with its oldest reading.
+// A collector that's resigning listens only for the answer to its offer, and has already paid for
+// that.
+fn Sensor.hear_answer(edit self, whisper: Whisper) {
+  if whisper.body != :accept(@id) { return }
+  @neighbors.note(whisper.from, @round)
+  @relay.owe_receipts_for(@backlog, @id)
+  @step_down()
+}
+
 fn Sensor.take_report(edit self, readings: [Reading]) {
   proved require @role is :collecting
 
-  if readings.first() is some(oldest) and @receipt_covering(oldest) is some(receipt) {
-    @receipts.push(receipt)
-  }
-
-  if @collect(readings) is some(held) { @held.push(held) }
+  @relay.repeat_missed_receipt(readings)
+  if @collect(readings) is some(held) { @relay.acknowledge(held) }
 }
 
-fn Sensor.remember(edit self, receipts: [Receipt]) {
-  for receipt in receipts {
-    edit below = @from_house.get_or_insert(receipt.sensor, receipt.below)
-    below = max(below, receipt.below)
-  }
-}
-
-// Returns the receipt that it remembers from the house, if that covers this reading.
-fn Sensor.receipt_covering(self, reading: Reading) -> Receipt? {
-  below = try @from_house.get(reading.sensor)
-  if reading.number < below { Receipt { sensor: reading.sensor, below } } else { none }
+fn Sensor.hear_beacon(edit self, all_held: [Held], receipts: [Receipt]) {
+  for held in all_held { @outbox.note_held(held) }
+  note_receipts(edit @outbox, receipts)
+  @relay.pass_on_owed(receipts)
 }
 
 // Takes the job with the whole backlog, or stays silent if that's more than it can afford. An offer
@@ -599,24 +581,6 @@ fn note_receipts(edit outbox: Outbox, receipts: [Receipt]) {
   for receipt in receipts { outbox.note_receipt(receipt) }
 }
 
-// A successor may be out of range of the readings' owners, so the receipts for a backlog go back
-// the way that it came.
-fn Sensor.owe_receipts_for_backlog(edit self) {
-  for reading in @backlog {
-    if reading.sensor != @id { _ = @owed.get_or_insert(reading.sensor, reading.number) }
-  }
-}
-
-// A receipt from before the handover isn't the one that's owed, and mustn't settle the debt.
-fn Sensor.keep_owed_receipts(edit self, receipts: [Receipt]) {
-  for receipt in receipts {
-    if @owed.get(receipt.sensor) is some(number) and number < receipt.below {
-      _ = @owed.swap_remove(receipt.sensor)
-      @receipts.push(receipt)
-    }
-  }
-}
-
 fn Sensor.count_to_pass(self) -> Size {
   waiting = @outbox.unpassed_count()
   if @rules.is_season { min(waiting, readings_per_round_in_season) } else { waiting }
@@ -629,7 +593,7 @@ fn Sensor.collect(edit self, readings: [Reading]) -> Held? {
 
   var held: Held? = none
   for reading in readings {
-    if @receipt_covering(reading) is not none { continue }
+    if @relay.receipt_covering(reading) is not none { continue }
     if @battery.remaining < @reserve_for(@backlog.size + 1) and not @backlog.has(reading) { break }
     @backlog.add(reading)
     held = Held { sensor: reading.sensor, below: reading.number + 1 }
