@@ -79,6 +79,7 @@ pub spec fn Battery.has_paid_to_talk(
     and @sensing == before.sensing
 }
 
+// A total is for this battery and all those before it.
 pub fn Battery.total_spent_on(self, purpose: Purpose) -> Total {
   earlier = match purpose {
     :sensing => @used.sensing
@@ -90,8 +91,7 @@ pub fn Battery.total_spent_on(self, purpose: Purpose) -> Total {
   earlier + @spent_on(purpose)
 }
 
-// Returns what has been spent from this battery and all those before it.
-pub fn Battery.spent(self) -> Total {
+pub fn Battery.total_spent(self) -> Total {
   claim result + @remaining + @used.thrown_away == @starting + @used.count * @spare
 
   @total_spent_on(:sensing)
@@ -154,7 +154,7 @@ test "each expense is booked to its purpose, down to the last microjoule" {
   battery.spend(:sensing, 10)
   battery.spend(:whispering, 20)
   battery.spend(:listening, 30)
-  expect (battery.spent(), battery.remaining) == (60, 40)
+  expect (battery.total_spent(), battery.remaining) == (60, 40)
 
   battery.spend(:uploading, 40)
   expect Purpose.all.map(purpose => battery.spent_on(purpose)) == [10, 20, 30, 40]
@@ -170,7 +170,7 @@ test "a change throws away what's left, and the totals cover every battery" {
 
   battery.spend(:sensing, 5)
   expect Purpose.all.map(purpose => battery.total_spent_on(purpose)) == [7, 4, 6, 8]
-  expect (battery.spent(), battery.remaining, battery.used.thrown_away) == (25, 95, 180)
+  expect (battery.total_spent(), battery.remaining, battery.used.thrown_away) == (25, 95, 180)
   expect (battery.starting, battery.used.count, battery.added()) == (100, 2, 200)
 }
 
@@ -185,7 +185,7 @@ test "every battery but the first is a spare, which may be smaller or larger" {
     expect (battery.when_new(), battery.remaining) == (spare, spare - 10)
   }
 
-  expect (battery.spent(), battery.used.thrown_away) == (20, charge + spare - 10)
+  expect (battery.total_spent(), battery.used.thrown_away) == (20, charge + spare - 10)
   expect (battery.starting, battery.added()) == (charge, 2 * spare)
 }
 
@@ -196,6 +196,6 @@ test "the totals may be too large for an Int" {
     battery.change()
   }
 
-  expect "{battery.spent()} {battery.used.thrown_away} {battery.added()}"
+  expect "{battery.total_spent()} {battery.used.thrown_away} {battery.added()}"
     == "9223372036854775808 9223372036854775808 18446744073709551616"
 }

@@ -192,7 +192,7 @@ pub fn Network.visit(edit self, change_below: Percent) -> List<Event> {
 
   // A visit never does less than it should without saying so.
   claim every id, node in old @nodes {
-    if was_let_down(node, @nodes[id], change_below) { tells_of_setback(result, id) }
+    if spare_was_too_small(node, @nodes[id], change_below) { tells_spare_was_too_small(result, id) }
   }
 
   for id in 0..@nodes.size { @visit_sensor(id, change_below) }
@@ -205,8 +205,8 @@ fn Network.visit_sensor(edit self, id: SensorId, change_below: Percent) {
   claim @nodes.size == old @nodes.size
     and every other, node in old @nodes { other == id or identical(@nodes[other], node) }
   claim was_visited((old @nodes)[id], @nodes[id], change_below)
-  claim if was_let_down((old @nodes)[id], @nodes[id], change_below) {
-    tells_of_setback(@events, id)
+  claim if spare_was_too_small((old @nodes)[id], @nodes[id], change_below) {
+    tells_spare_was_too_small(@events, id)
   }
 
   edit node = @nodes[id]

@@ -615,7 +615,7 @@ test "both policies start from the same world" (sketch: Sketch, seed: Int) {
   }
 }
 
-test "with charge to spare and no losses, every sensor that still runs is heard" (
+test "with ample charge and no losses, every sensor that still runs is heard" (
   sketch: Sketch,
   policy: Policy,
 ) {
@@ -666,7 +666,7 @@ test "a sensor with no collector, for any reason, holds no more memory as the ro
 type Doublings = Int where 0 <= it <= 6
 
 // Whispers reach only the nearest sensors, and the charges stay far apart, so backlogs travel.
-test "with charge to spare and no losses, every reading soon has its receipt" (
+test "with ample charge and no losses, every reading soon has its receipt" (
   seats: [(Spot, Bool, Doublings); 8],
   upload_every: ShortPeriod,
 ) {

@@ -125,15 +125,16 @@ spec fn is_due(node: Node, change_below: Int) -> Bool {
 }
 
 // True if the visit left the sensor without a battery that it was due, or with one but without its
-// fixed job.
-spec fn was_let_down(before: Node, after: Node, change_below: Int) -> Bool {
+// fixed job. This goes by what happened, and not by the spare's size, so that a visit can't fall
+// short for another reason either without saying so.
+spec fn spare_was_too_small(before: Node, after: Node, change_below: Int) -> Bool {
   is_due(before, change_below)
     and (after.sensor.battery.used.count == before.sensor.battery.used.count
       or after.sensor.is_former_fixed_collector())
 }
 
 // True if some event says that a spare was too small for this sensor.
-spec fn tells_of_setback(events: [Event], id: Int) -> Bool {
+spec fn tells_spare_was_too_small(events: [Event], id: Int) -> Bool {
   any event in events {
     event.sensor == id and event.change is :kept_battery | :stayed_member
   }

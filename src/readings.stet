@@ -16,5 +16,5 @@ pub data Reading { sensor: SensorId, number: Size, taken_in: Round }
 pub data Receipt { sensor: SensorId, below: Size }
 
 // A collector's word that it took a member's report up to, but not including, the number `below`.
-// The collector may yet die, so this only spares the member from repeating itself.
+// The collector may yet die, so this only saves the member from repeating itself.
 pub data Held { sensor: SensorId, below: Size }

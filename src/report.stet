@@ -70,16 +70,16 @@ fn Comparison.heard_row(self, label: Str, so_far: fn(Outcome) -> Round?) -> Row 
   @ratio_row(label, run => if run.network.could_hear_more() { none } else { so_far(run) })
 }
 
-fn Comparison.all_heard_until(self, run: Outcome) -> Round? { @silences(run).first() }
+fn Comparison.all_heard_until(self, run: Outcome) -> Round? { @heard_until(run).first() }
 
 fn Comparison.half_heard_until(self, run: Outcome) -> Round? {
-  silences = @silences(run)
-  silences.get(silences.size / 2)
+  rounds = @heard_until(run)
+  rounds.get(rounds.size / 2)
 }
 
 // Returns the last round that the house heard about from each sensor, earliest first. A sensor that
-// broke in either run is left out of both, since its silence says nothing about batteries.
-fn Comparison.silences(self, run: Outcome) -> List<Round> {
+// broke in either run is left out of both, since its figure says nothing about batteries.
+fn Comparison.heard_until(self, run: Outcome) -> List<Round> {
   var rounds = List<Round>()
   for id, record in run.network.house.records {
     if not @broke_in_either_run(id) { rounds.push(record.heard_until) }
@@ -180,7 +180,7 @@ fn Comparison.sensor_table(self, policy: Policy, run: Outcome) -> Text {
       record.heard_until,
       node.sensor.outbox.taken,
       record.delivered,
-      node.sensor.battery.spent(),
+      node.sensor.battery.total_spent(),
       node.sensor.battery.remaining,
     ]
     if @is_season() {

@@ -257,12 +257,12 @@ pub fn Sensor.upload(edit self) -> Upload? {
 
   // A collector uploads whenever that's due and it can pay without its reserve, and only then.
   spec readings = old @backlog.size
-  spec spare =
+  spec above_reserve =
     old @battery.remaining - price_of_leaving(old @costs, old @rules.policy.offers, readings)
   claim (result is not none)
     == (old @role is :collecting
       and @round % @rules.upload_every == 0
-      and spare >= @costs.upload + @costs.upload_per_reading * readings)
+      and above_reserve >= @costs.upload + @costs.upload_per_reading * readings)
 
   // The house's answer clears the backlog, so none of it may be left out.
   claim if result is some(upload) {
@@ -464,8 +464,8 @@ pub fn Sensor.hear(edit self, whisper: Whisper) -> Whisper? {
   // A member that can pay to listen, or a collector that can without its reserve, notes the
   // speaker.
   spec reserve = price_of_leaving(old @costs, old @rules.policy.offers, old @backlog.size)
-  spec spare = old @battery.remaining - if old @role is :collecting { reserve } else { 0 }
-  spec can_listen = old @role is :member | :collecting and spare >= old @costs.listen
+  spec above_reserve = old @battery.remaining - if old @role is :collecting { reserve } else { 0 }
+  spec can_listen = old @role is :member | :collecting and above_reserve >= old @costs.listen
   claim if can_listen {
     @neighbors.has_noted(old @neighbors, whisper.from, @round)
   } else {

@@ -422,8 +422,9 @@ fn long_unheard(charge: Energy, is_season: Bool) -> Sensor {
 }
 
 test "in a season, a member reports its oldest 16 readings, and halves that if it can't pay" {
-  (is_season, spare, count) = each((true, 1000, 16), (true, 42, 16), (true, 41, 8), (false, 90, 40))
-  var sensor = long_unheard(prices.listen + spare, is_season)
+  (is_season, charge, count) =
+    each((true, 1000, 16), (true, 42, 16), (true, 41, 8), (false, 90, 40))
+  var sensor = long_unheard(prices.listen + charge, is_season)
   _ = sensor.hear(whisper(1, 5000, :collecting, :beacon([], [])))
   expect sensor.report()?.body == :report(1, readings_of(0, count))
 }
