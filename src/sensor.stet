@@ -1,7 +1,10 @@
 // The rules that each sensor follows. A sensor knows only its own state and what it hears.
 //
-// A round is a series of time slots, and each has a method here. The network calls them in the
-// order that they're written in, and calls `hear` for each whisper that gets through.
+// A round is a series of time slots, and each has a method, here or in sensor_handovers.stet. The
+// network calls them in the order that they're written in, and calls `hear` for each whisper that
+// gets through.
+part sensor_handovers, sensor_visits, sensor_terms
+
 import ./battery { Battery, Energy, Purpose }
 import ./candidacy { Candidacy }
 import ./costs { Costs }
@@ -108,59 +111,6 @@ pub type Sensor {
   claim every pub method except [begin_round] {
     @announced_charge == old @announced_charge and @round == old @round
   }
-
-// Each offer is a whisper with the backlog and a wait for the answer, and then comes one upload.
-spec fn price_of_leaving(costs: Costs, offers: Int, readings: Int) -> Int {
-  offer = costs.whisper + costs.whisper_per_item * readings + costs.listen
-  offers * offer + costs.upload + costs.upload_per_reading * readings
-}
-
-spec fn price_of_whisper(costs: Costs, sent: Whisper?) -> Int {
-  whisper = sent else return 0
-  costs.whisper
-    + costs.whisper_per_item * match whisper.body {
-      :hello | :accept(_) => 0
-      :report(_, readings) => readings.size
-      :beacon(held, receipts) => held.size + receipts.size
-      :offer(_, backlog) => backlog.size
-    }
-}
-
-spec fn price_of_upload(costs: Costs, sent: Upload?) -> Int {
-  upload = sent else return 0
-  costs.upload + costs.upload_per_reading * upload.readings.size
-}
-
-// True if a sensor has the reserve for a handover, and enough besides for a round with an upload.
-spec fn Sensor.could_serve(self) -> Bool {
-  round = @costs.sense + @costs.whisper + @costs.upload + @costs.upload_per_reading * @backlog.size
-  @battery.remaining - round >= price_of_leaving(@costs, @rules.policy.offers, @backlog.size)
-}
-
-// True if a spare couldn't pay for leaving the job with the present backlog.
-pub spec fn Sensor.is_spare_too_small(self) -> Bool {
-  @battery.spare < price_of_leaving(@costs, @rules.policy.offers, @backlog.size)
-}
-
-pub spec fn Sensor.is_former_fixed_collector(self) -> Bool {
-  @rules.policy is :fixed and @has_collected and not @role.is_on_duty()
-}
-
-// True if it's no collector, and is too weak to stand or has lost the right to.
-pub spec fn Sensor.is_retired(self) -> Bool {
-  not @role.is_on_duty()
-    and (not @could_serve() or (@rules.policy is :fixed and @candidacy.has_settled))
-}
-
-// True if the only readings that have gone from the outbox are ones that a receipt here covers.
-spec fn only_receipted_are_gone(before: Outbox, after: Outbox, receipts: [Receipt]) -> Bool {
-  after.taken == before.taken
-    and before.receipted <= after.receipted
-    and after.kept() == before.kept()[after.receipted - before.receipted..]
-    and (after.receipted == before.receipted or any receipt in receipts {
-      receipt.sensor == before.owner and receipt.below == after.receipted
-    })
-}
 
 pub fn Sensor.new(
   id: SensorId,
@@ -329,92 +279,6 @@ pub fn Sensor.stand(edit self) -> Whisper? {
   @say(:beacon([], []))
 }
 
-// A collector decides whether to resign, and plans its handover if so.
-pub fn Sensor.review(edit self) -> Reason? {
-  claim @battery == old @battery
-  claim if old @role is :collecting and not (old self).could_serve() {
-    result == :running_low and @role is :resigning(_)
-  }
-
-  claim if result == :running_low { not (old self).could_serve() }
-  claim if result is none { identical(self, old self) }
-  claim if result is some(reason) {
-    old @role is :collecting and @role is :resigning(plan) and match @rules.policy {
-      :fixed => plan.is_empty()
-      :taking_turns => asks_best_first(
-        plan,
-        (old self).status(),
-        (old @neighbors).statuses(),
-        reason,
-        @rules.margin,
-      )
-    }
-  }
-
-  if @role is not :collecting { return none }
-  if @rules.policy is :fixed {
-    if @is_fit() { return none }
-    @role = :resigning([])
-    return :running_low
-  }
-
-  me = @status()
-  others = @neighbors.statuses()
-  reason = try reason_to_resign(me, others, @rules.margin)
-  if reason is not :running_low and @round < @stays_until { return none }
-  @role = :resigning(plan_handover(me, others, reason, @rules.margin))
-  reason
-}
-
-// A collector that's resigning makes the next offer in its plan, which its reserve pays for. There
-// are `max_offers` of these slots, and after each comes a slot for the answer.
-pub fn Sensor.offer(edit self) -> Whisper? {
-  spec listening = if result is none { 0 } else { old @costs.listen }
-  claim @battery.has_paid_to_talk(old @battery, price_of_whisper(@costs, result), listening)
-  claim if old @role is :resigning(plan) and not plan.is_empty() {
-    result is some(whisper)
-      and whisper.from == @status()
-      and whisper.body is :offer(to, backlog)
-      and to == plan[0]
-      and backlog == (old @backlog).keys()
-      and @role is :resigning(rest)
-      and rest == plan[1..]
-  } else {
-    result is none and identical(self, old self)
-  }
-
-  :resigning(plan) = @role else return none
-  successor = try plan.first()
-  @battery.spend(:whispering, @costs.to_whisper(@backlog.size))
-  @battery.spend(:listening, @costs.listen)
-  @role = :resigning(copy plan[1..])
-  Whisper { from: @status(), body: :offer(successor, @backlog.keys()) }
-}
-
-// Ends a handover that nobody accepted. A collector that's still fit stays on. One that isn't tells
-// the house that it has no successor, and sends its backlog with the news.
-pub fn Sensor.conclude(edit self) -> Upload? {
-  claim @battery.has_paid(old @battery, :uploading, price_of_upload(@costs, result))
-  claim @role is not :resigning(_)
-  claim if old @role.is_on_duty() and not @role.is_on_duty() {
-    result is some(upload) and upload.has_no_successor and upload.readings == (old @backlog).keys()
-  } else {
-    result is none and identical(@backlog, old @backlog)
-  }
-
-  if @role is not :resigning(_) { return none }
-  if @is_fit() {
-    @role = :collecting
-    @stays_until = @round + @rules.upload_every
-    return none
-  }
-
-  last_word = Upload { readings: @backlog.keys(), has_no_successor: true }
-  @step_down()
-  @battery.spend(:uploading, @costs.to_upload(last_word.readings.size))
-  last_word
-}
-
 // Returns the answer to send in the next slot, if the whisper calls for one.
 pub fn Sensor.hear(edit self, whisper: Whisper) -> Whisper? {
   claim if whisper.body is :beacon(_, receipts) {
@@ -493,60 +357,11 @@ pub fn Sensor.hear(edit self, whisper: Whisper) -> Whisper? {
   none
 }
 
-// A collector has to keep its battery if a spare would leave it without its reserve.
-pub fn Sensor.can_take_spare(self) -> Bool {
-  claim result == not (@role.is_on_duty() and @is_spare_too_small())
-
-  not @role.is_on_duty() or @battery.spare >= @reserve_for(@backlog.size)
-}
-
-pub fn Sensor.has_left_fixed_job(self) -> Bool {
-  claim result == @is_former_fixed_collector()
-
-  @rules.policy is :fixed and @has_collected and not @role.is_on_duty()
-}
-
-// This comes between rounds. A fixed collector that has left the job takes it up again, if the
-// spare covers its reserve.
-pub fn Sensor.change_battery(edit self) {
-  proved require @can_take_spare()
-  claim @battery.has_replaced(old @battery)
-  claim identical(@outbox, old @outbox) and identical(@backlog, old @backlog)
-  claim if old @role.is_on_duty() {
-    identical(self, Sensor { ..old self, battery: @battery })
-  } else if @rules.policy is :fixed and old @has_collected and not (old self).is_spare_too_small() {
-    @role is :collecting
-  } else {
-    identical(self, Sensor { ..old self, battery: @battery, role: :member })
-  }
-
-  @battery.change()
-  if @role.is_on_duty() { return }
-  has_reserve = @battery.remaining >= @reserve_for(@backlog.size)
-  if @has_left_fixed_job() and has_reserve { @become_collector() } else { @role = :member }
-}
-
-// Spares that are as large as the first battery always do for a sensor that has had the job.
-pub proof fn only_a_smaller_spare_is_too_small(sensor: Sensor) {
-  require sensor.battery.spare >= sensor.battery.starting
-  claim sensor.can_take_spare()
-  claim if sensor.has_collected { not sensor.is_spare_too_small() }
-}
-
 // True if it's a collector, or could make itself one. It may be attached for now.
 pub fn Sensor.could_collect(self) -> Bool {
   claim result == not @is_retired()
 
   @role.is_on_duty() or (@is_fit() and @candidacy.may_stand(@rules.policy))
-}
-
-// A collector that's resigning listens only for the answer to its offer, and has already paid for
-// that.
-fn Sensor.hear_answer(edit self, whisper: Whisper) {
-  if whisper.body != :accept(@id) { return }
-  @neighbors.note(whisper.from, @round)
-  @relay.owe_receipts_for(@backlog, @id)
-  @step_down()
 }
 
 fn Sensor.take_report(edit self, readings: [Reading]) {
@@ -560,19 +375,6 @@ fn Sensor.hear_beacon(edit self, all_held: [Held], receipts: [Receipt]) {
   for held in all_held { @outbox.note_held(held) }
   note_receipts(edit @outbox, receipts)
   @relay.pass_on_owed(receipts)
-}
-
-// Takes the job with the whole backlog, or stays silent if that's more than it can afford. An offer
-// that's repeated because the answer was lost is accepted again.
-fn Sensor.consider_offer(edit self, from: SensorId, backlog: [Reading]) -> Whisper? {
-  proved require @role is :member | :collecting
-
-  // Its own backlog may be far larger than the offer, so the work here mustn't grow with that.
-  added = backlog.filter(reading => not @backlog.has(reading))
-  if not @is_fit_for(@backlog.size + added.size) { return none }
-  @backlog.extend(added)
-  @become_collector()
-  @say(:accept(from))
 }
 
 fn note_receipts(edit outbox: Outbox, receipts: [Receipt]) {
@@ -609,11 +411,6 @@ fn Sensor.become_collector(edit self) {
   @collector = none
   @has_collected = true
   @candidacy.settle()
-}
-
-fn Sensor.step_down(edit self) {
-  @role = :member
-  @backlog.clear()
 }
 
 // Returns the charge that a collector must keep back to leave the job with a backlog of this size.
