@@ -5,7 +5,7 @@ import ./greenhouse { Greenhouse, Percent, RoundNumber }
 import ./outcome { Outcome }
 import ./report { Comparison }
 import ./rules { Policy }
-import ./season { SpareCharge, Visits }
+import ./season { Season, SpareCharge }
 import ./trace
 
 // Simulates greenhouse sensors that take turns to upload, and compares that with fixed collectors.
@@ -21,13 +21,13 @@ data Options {
 
 Options is cli.Cli { file as "FILE" }
 
-fn Options.visits(self) -> Visits? {
-  claim result?.period == @visit_every
-  claim if result is some(visits) and @change_below is some(asked) { visits.change_below == asked }
-  claim if result is some(visits) { visits.spare_charge == @spare_charge }
+fn Options.season(self) -> Season? {
+  claim result?.visit_every == @visit_every
+  claim if result is some(season) and @change_below is some(asked) { season.change_below == asked }
+  claim if result is some(season) { season.spare_charge == @spare_charge }
 
-  Visits {
-    period: try @visit_every,
+  Season {
+    visit_every: try @visit_every,
     change_below: @change_below else 25,
     spare_charge: @spare_charge,
   }
@@ -45,7 +45,7 @@ fn simulate_policy(
     policy,
     options.seed,
     options.rounds,
-    options.visits(),
+    options.season(),
     (round, event) => {
       if options.trace { print(trace.line(greenhouse, round, event)) }
     },
@@ -57,12 +57,12 @@ fn simulate_policy(
 
 // It reads no clock and draws no number but from the seed, so the same input gives the same report.
 fn print_comparison(greenhouse: Greenhouse, options: Options) uses Stdout {
-  // Both runs get the greenhouse, the seed, the last round and the visits that were asked for.
-  claim before outcome.run(simulated, _, seed, last_round, visits, _) {
+  // Both runs get the greenhouse, the seed, the last round and the season that were asked for.
+  claim before outcome.run(simulated, _, seed, last_round, season, _) {
     simulated == greenhouse
       and seed == options.seed
       and last_round == options.rounds
-      and visits == options.visits()
+      and season == options.season()
   }
 
   io.with_stdout(print => {

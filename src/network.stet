@@ -12,6 +12,7 @@ import ./messages { Upload, Whisper }
 import ./neighbors { Reason, max_offers }
 import ./readings { Round, SensorId }
 import ./rules { Policy, Rules }
+import ./season { Season }
 import ./sensor { Sensor }
 
 type Slot = sense | report | upload | beacon | stand | review | offer | answer | conclude
@@ -60,7 +61,7 @@ pub type Network {
   pub readonly round: Round = 0,
   pub readonly messages_arrived: Int = 0,  // A whisper counts once for each sensor in range.
   pub readonly messages_lost: Int = 0,
-  pub readonly is_season: Bool,
+  pub readonly rules: Rules,
   radio: Radio,
   luck: random.Rng,
   answers: List<Whisper> = [],  // waiting for the next slot
@@ -87,9 +88,9 @@ pub type Network {
     if node.fate is :flat(_) { not node.sensor.role.is_on_duty() }
   }
 
-  claim every method { @radio == old @radio and @is_season == old @is_season }
+  claim every method { @radio == old @radio and @rules == old @rules }
   claim every method except [visit, visit_sensor] {
-    stopped_are_untouched(old @nodes, @nodes, @is_season)
+    stopped_are_untouched(old @nodes, @nodes, @rules.is_season())
   }
   claim every method except [visit, visit_sensor] { nobody_is_recharged(old @nodes, @nodes) }
 
@@ -120,14 +121,13 @@ pub fn Network.new(
   greenhouse: Greenhouse,
   policy: Policy,
   seed: Int,
-  is_season: Bool = false,
-  spare_charge: Energy? = none,
+  season: Season? = none,
 ) -> Network {
   claim result.is_between_rounds() and result.radio == greenhouse.radio
-  claim result.is_season == is_season
+  claim result.rules.season == season
   claim result.nodes.size == greenhouse.sensors.size and every id, node in result.nodes {
     node.sensor.battery.starting == greenhouse.sensors[id].charge
-      and node.sensor.battery.spare == (spare_charge else greenhouse.sensors[id].charge)
+      and node.sensor.battery.spare == (season?.spare_charge else greenhouse.sensors[id].charge)
       and node.sensor.battery.used.count == 0
   }
 
@@ -135,7 +135,7 @@ pub fn Network.new(
     policy,
     upload_every: greenhouse.upload_every,
     margin: greenhouse.margin_percent,
-    is_season,
+    season,
   }
 
   var luck = random.new(seed), nodes = List<Node>()
@@ -148,11 +148,11 @@ pub fn Network.new(
 
     // A sensor may break at any moment of its round, even in the middle of a handover.
     breaks_at = placement.breaks_in_round.map(round => (Round(round), luck.below(schedule.size)))
-    sensor = Sensor(id, placement.charge, greenhouse.costs_for(id), rules, spare_charge)
+    sensor = Sensor(id, placement.charge, greenhouse.costs_for(id), rules)
     nodes.push(Node { sensor, in_range: greenhouse.in_range_of(id), breaks_at })
   }
 
-  Network { nodes, house: House(greenhouse.sensors.size), is_season, radio: greenhouse.radio, luck }
+  Network { nodes, house: House(greenhouse.sensors.size), rules, radio: greenhouse.radio, luck }
 }
 
 pub fn Network.is_running(self) -> Bool { @nodes.any(node => node.fate is :running) }
@@ -183,24 +183,28 @@ pub fn Network.play_round(edit self) -> List<Event> {
 }
 
 // The gardener goes through the sensors between two rounds. Returns what that changed.
-pub fn Network.visit(edit self, change_below: Percent) -> List<Event> {
-  proved require @is_season and @is_between_rounds()
+pub fn Network.visit(edit self) -> List<Event> {
+  proved require @rules.is_season() and @is_between_rounds()
   claim @is_between_rounds() and @round == old @round and identical(@house, old @house)
   claim @nodes.size == old @nodes.size
-    and every id, node in old @nodes { was_visited(node, @nodes[id], change_below) }
+    and @rules.season is some(season)
+    and every id, node in old @nodes { was_visited(node, @nodes[id], season.change_below) }
   claim new_turns_are_told(old @nodes, @nodes, result, old @events.size)
 
   // A visit never does less than it should without saying so.
-  claim every id, node in old @nodes {
-    if spare_was_too_small(node, @nodes[id], change_below) { tells_spare_was_too_small(result, id) }
+  claim @rules.season is some(season) and every id, node in old @nodes {
+    if spare_was_too_small(node, @nodes[id], season.change_below) {
+      tells_spare_was_too_small(result, id)
+    }
   }
 
+  change_below = @rules.season?.change_below else panic("only a season has visits")
   for id in 0..@nodes.size { @visit_sensor(id, change_below) }
   replace(edit @events, [])
 }
 
 fn Network.visit_sensor(edit self, id: SensorId, change_below: Percent) {
-  proved require id < @nodes.size and @is_season and @is_between_rounds()
+  proved require id < @nodes.size and @rules.is_season() and @is_between_rounds()
   claim @is_between_rounds() and @round == old @round and identical(@house, old @house)
   claim @nodes.size == old @nodes.size
     and every other, node in old @nodes { other == id or identical(@nodes[other], node) }
@@ -258,7 +262,7 @@ fn Network.play_slot(edit self, position: Int) {
     }
 
     is_running = @nodes[id].fate is :running
-    may_break = is_running or (@is_season and @nodes[id].fate is :flat(_))
+    may_break = is_running or (@rules.is_season() and @nodes[id].fate is :flat(_))
     if may_break and @nodes[id].breaks_at == (@round, position) {
       @nodes[id].fate = :broken(@round)
       @record(id, :broke)

@@ -2,8 +2,10 @@ import sim
 import ./battery { Purpose }
 import ./greenhouse { Charge, Meters, Placement, Prices, RoundNumber, parse }
 import ./samples {
-  EarlyRound, ShortPeriod, Sketch, SmallCharge, SmallSpare, Spot, kept_in, row, test_file,
+  EarlyRound, ShortPeriod, Sketch, SmallCharge, SmallSpare, Spot, kept_in, row, season_with,
+  test_file,
 }
+import ./season { SpareCharge }
 import ./trace
 
 fn Network.play(edit self, rounds: Int) -> List<Event> {
@@ -152,19 +154,19 @@ test "a sensor breaks in its round, and the seed may choose any slot" {
 }
 
 test "a sensor that's flat breaks in its slot all the same, but only in a season" {
-  is_season = each(false, true)
+  season = each(none, some(season_with()))
   breaks_at = each(0..schedule.size)
-  var network = Network(row([0]), :taking_turns, 1, is_season)
+  var network = Network(row([0]), :taking_turns, 1, season)
   network.nodes[0].breaks_at = (3, breaks_at)
   _ = network.play(2)
   network.round = 3
   for position in 0..schedule.size {
     network.play_slot(position)
     expect network.nodes[0].fate
-      == if is_season and position >= breaks_at { :broken(3) } else { :flat(1) }
+      == if season is not none and position >= breaks_at { :broken(3) } else { :flat(1) }
   }
 
-  expect network.events.map(event => event.change) == if is_season { [:broke] } else { [] }
+  expect network.events.map(event => event.change) == if season is not none { [:broke] } else { [] }
 }
 
 test "when a collector breaks with a backlog, its members elect another and lose nothing" {
@@ -256,9 +258,10 @@ test "with a third of all messages lost, the readings still get through" {
 
 // Each is alone. The first two spend 20 on a reading and a hello, and the last 10 more on a beacon.
 test "a visit changes the batteries that are flat or below the percent, in the order listed" {
-  var network = Network(row([2000, 1999, 9, 100_000], 0), :taking_turns, 1, true)
+  var network =
+    Network(row([2000, 1999, 9, 100_000], 0), :taking_turns, 1, season_with(change_below: 99))
   _ = network.play_round()
-  expect network.visit(99) == [
+  expect network.visit() == [
     Event { sensor: 1, change: :got_battery(1979) },
     Event { sensor: 2, change: :got_battery(9) },
   ]
@@ -269,17 +272,17 @@ test "a visit changes the batteries that are flat or below the percent, in the o
 test "a visit leaves a broken sensor alone, even one that had gone flat or reported no successor" {
   var greenhouse = row([10_000])
   greenhouse.sensors[0].breaks_in_round = each(RoundNumber(2), 20, 500)
-  var network = Network(greenhouse, each(Policy.all), 1, true)
+  var network = Network(greenhouse, each(Policy.all), 1, season_with(change_below: 100))
   _ = network.play(500)
   before = copy network.nodes
-  expect network.visit(100).is_empty() and network.nodes == before
+  expect network.visit().is_empty() and network.nodes == before
 }
 
 test "a report of no successor earns one new battery, if the house heard it" {
   (policy, loss) = (each(Policy.all), each(Percent(0), 100))
   var greenhouse = row([10_000])
   greenhouse.radio.upload_loss_percent = loss
-  var network = Network(greenhouse, policy, 1, true)
+  var network = Network(greenhouse, policy, 1, season_with(change_below: 0))
   while not network.play_round().any(event => event.change is :had_no_successor(_, _)) {}
 
   var expected = List<Change>()
@@ -288,48 +291,52 @@ test "a report of no successor earns one new battery, if the house heard it" {
   }
 
   if loss == 0 and policy is :fixed { expected.push(:resumed) }
-  expect network.visit(0).map(event => event.change) == expected
+  expect network.visit().map(event => event.change) == expected
   _ = network.play_round()
-  expect network.visit(0).is_empty()
+  expect network.visit().is_empty()
 }
 
 // It's too weak to collect, and spends 20 a round.
 test "the percent is of the file's charge until the first change, and then of a spare's" {
-  (spare, rounds, expected) = each((Energy(160), 20, [6, 11, 16]), (Energy(400), 30, [6, 17, 28]))
-  var network = Network(row([200]), each(Policy.all), 1, true, spare), changed_in = List<Int>()
+  (spare, rounds, expected) =
+    each((SpareCharge(160), 20, [6, 11, 16]), (SpareCharge(400), 30, [6, 17, 28]))
+  season = season_with(change_below: 50, spare_charge: spare)
+  var network = Network(row([200]), each(Policy.all), 1, season), changed_in = List<Int>()
   for round in 1..=rounds {
     _ = network.play_round()
-    if not network.visit(50).is_empty() { changed_in.push(round) }
+    if not network.visit().is_empty() { changed_in.push(round) }
   }
 
   expect changed_in == expected
 }
 
 test "a collector keeps its battery while a spare wouldn't cover its reserve, but a member doesn't" {
-  var network = Network(row([100_000, 95_000]), each(Policy.all), 1, true, 2055)
+  season = season_with(change_below: 100, spare_charge: 2055)
+  var network = Network(row([100_000, 95_000]), each(Policy.all), 1, season)
   _ = network.play(3)
   collector = copy network.nodes[0]
   expect collector.sensor.backlog.size == 6
   left = network.nodes[1].sensor.battery.remaining
-  expect network.visit(100)
+  expect network.visit()
     == [Event { sensor: 0, change: :kept_battery }, Event { sensor: 1, change: :got_battery(left) }]
   expect network.nodes[0] == collector
 
   // The upload empties the backlog, and so the reserve shrinks.
   _ = network.play_round()
-  expect network.visit(100).map(event => (event.sensor, event.change is :got_battery(_)))
+  expect network.visit().map(event => (event.sensor, event.change is :got_battery(_)))
     == [(0, true), (1, true)]
   expect network.collectors() == [0]
 }
 
 test "a report of no successor isn't held over when a collector has to keep its battery" {
-  var network = Network(row([100_000]), :taking_turns, 1, true, 2055)
+  season = season_with(change_below: 0, spare_charge: 2055)
+  var network = Network(row([100_000]), :taking_turns, 1, season)
   _ = network.play(3)
   network.nodes[0].has_reported = true
-  expect network.visit(0) == [Event { sensor: 0, change: :kept_battery }]
+  expect network.visit() == [Event { sensor: 0, change: :kept_battery }]
 
   _ = network.play_round()
-  expect network.nodes[0].sensor.can_take_spare() and network.visit(0).is_empty()
+  expect network.nodes[0].sensor.can_take_spare() and network.visit().is_empty()
 }
 
 const tries = 4000
@@ -535,15 +542,16 @@ test "in a season, the rules hold after every slot and every visit" (
   change_below: Percent,
   small: SmallSpare,
 ) {
-  spare: Energy? = each(none, Energy(small), Energy(20 * small))
+  spare: SpareCharge? = each(none, SpareCharge(small), SpareCharge(20 * small))
   greenhouse = sketch.greenhouse()
-  var network = Network(greenhouse, policy, seed, true, spare), past = List<Event>(), since = 0
+  var network = Network(greenhouse, policy, seed, season_with(change_below, spare))
+  var past = List<Event>(), since = 0
   for round in 1..=60 {
     past += network.play_checked_round(greenhouse, spare)
     if round % period != 0 { continue }
     before = copy network.nodes
     due = network.due_at_visit(greenhouse, policy, change_below, spare, past, since)
-    expect network.visit(change_below) == due
+    expect network.visit() == due
     network.expect_nothing_is_lost(greenhouse, spare)
     network.expect_orderly_exits(before, due)
     network.expect_turns_are_traced(greenhouse, before, due)
@@ -688,7 +696,7 @@ test "with ample charge and no losses, every reading soon has its receipt" (
 
 // The batteries are so large that every sensor stays fit, and the charges keep their order.
 fn expect_all_keep_being_heard(greenhouse: Greenhouse, from_round: Round = 120) {
-  var network = Network(greenhouse, :taking_turns, 1, each(false, true))
+  var network = Network(greenhouse, :taking_turns, 1, each(none, some(season_with())))
   _ = network.play(from_round)
   for _ in 0..2 {
     before = network.delivered()
@@ -742,8 +750,8 @@ test "taking turns, every sensor keeps being heard where many resign at once" (
 }
 
 // Plays 200 rounds, and returns the bytes that it asked for, for each whisper or item in one.
-fn bytes_per_item(greenhouse: Greenhouse, policy: Policy, is_season: Bool) -> Int {
-  var network = Network(greenhouse, policy, 1, is_season)
+fn bytes_per_item(greenhouse: Greenhouse, policy: Policy, season: Season?) -> Int {
+  var network = Network(greenhouse, policy, 1, season)
   bytes = sim.bytes_allocated(() => {
     for _ in 0..200 { _ = network.play_round() }
   })
@@ -758,12 +766,13 @@ test "the work of a run follows what's said in it, however long the backlogs wai
   is_lossy: Bool,
 ) {
   policy = each(Policy.all)
+  season: Season? = if is_season { season_with() } else { none }
   var greenhouse = row(doublings.map(count => Charge(10_000_000 << count)), 1)
   greenhouse.costs.whisper = 1
   if is_lossy { greenhouse.radio.whisper_loss_percent = 10 }
-  often = bytes_per_item(greenhouse, policy, is_season)
+  often = bytes_per_item(greenhouse, policy, season)
   greenhouse.upload_every = 200
-  expect bytes_per_item(greenhouse, policy, is_season) <= 2 * often
+  expect bytes_per_item(greenhouse, policy, season) <= 2 * often
 }
 
 // Here everyone hears everything, so what a collector knows is the truth about the batteries.

@@ -3,7 +3,7 @@ import ./greenhouse { Greenhouse }
 import ./network { Event, Network }
 import ./readings { Round }
 import ./rules { Policy }
-import ./season { Gaps, Visits }
+import ./season { Gaps, Season }
 
 pub type Outcome {
   pub readonly network: Network,
@@ -18,22 +18,19 @@ pub type Outcome {
   pub readonly gaps: List<Gaps> = [],  // for each sensor, in a season
 }
 
-// Runs until every sensor has stopped, or to the end of `last_round`. With visits it's a season,
-// which always runs to that end.
+// Runs until every sensor has stopped, or to the end of `last_round`. A season always
+// runs to that end.
 pub fn run<E>(
   greenhouse: Greenhouse,
   policy: Policy,
   seed: Int,
   last_round: Round?,
-  visits: Visits?,
+  season: Season?,
   watch: fn(Round, Event) fails E,
 ) -> Outcome {
-  require visits is none or last_round is not none
-  claim before Network.new(simulated, its_policy, its_seed, as_season, _) {
-    simulated == greenhouse
-      and its_policy == policy
-      and its_seed == seed
-      and as_season == (visits is not none)
+  require season is none or last_round is not none
+  claim before Network.new(simulated, its_policy, its_seed, its_season) {
+    simulated == greenhouse and its_policy == policy and its_seed == seed and its_season == season
   }
 
   // Each sensor began with the greenhouse's charge, and its spares were of the size that was asked
@@ -42,31 +39,29 @@ pub fn run<E>(
     result.network.nodes.size == greenhouse.sensors.size
       and every id, node in result.network.nodes {
         node.sensor.battery.starting == greenhouse.sensors[id].charge
-          and node.sensor.battery.spare == (visits?.spare_charge else greenhouse.sensors[id].charge)
+          and node.sensor.battery.spare == (season?.spare_charge else greenhouse.sensors[id].charge)
       }
   }
 
-  claim if succeeds and visits is not none { last_round == result.network.round }
-  claim before Network.visit(visited, change_below) {
-    visits is some(asked)
-      and change_below == asked.change_below
-      and visited.round % asked.period == 0
+  claim if succeeds and season is not none { last_round == result.network.round }
+  claim before Network.visit(visited) {
+    season is some(asked)
+      and visited.rules.season == asked
+      and visited.round % asked.visit_every == 0
       and last_round != visited.round
   }
 
-  is_season = visits is not none
-  var outcome = Outcome {
-    network: Network(greenhouse, policy, seed, is_season, visits?.spare_charge),
-  }
+  is_season = season is not none
+  var outcome = Outcome { network: Network(greenhouse, policy, seed, season) }
 
   if is_season { outcome.gaps = List.filled(greenhouse.sensors.size, Gaps()) }
   while (is_season or outcome.network.is_running()) and last_round != outcome.network.round {
     var events = outcome.network.play_round()
-    if visits is some(planned) {
+    if season is some(planned) {
       outcome.note_gaps()
-      if planned.is_due_after(outcome.network.round, last_round) {
+      if planned.has_visit_after(outcome.network.round, last_round) {
         outcome.visits += 1
-        events += outcome.network.visit(planned.change_below)
+        events += outcome.network.visit()
       }
     }
 

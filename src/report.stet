@@ -33,7 +33,7 @@ pub fn Comparison.report(self) -> Text {
   ].join("\n")
 }
 
-fn Comparison.is_season(self) -> Bool { @turns.network.is_season }
+fn Comparison.is_season(self) -> Bool { @turns.network.rules.is_season() }
 
 fn Comparison.season_rows(self) -> List<Row> {
   var rows: List<Row> = [

@@ -2,7 +2,7 @@ import ./greenhouse { Charge, Percent, Prices, RoundNumber }
 import ./network { Change }
 import ./outcome
 import ./samples { EarlyRound, Sketch, SmallSpare, cells, row }
-import ./season { SpareCharge, Visits }
+import ./season { Season, SpareCharge }
 
 fn compare(greenhouse: Greenhouse, seed: Int = 1, rounds: Round? = none) -> Comparison {
   Comparison {
@@ -97,7 +97,7 @@ data Diary {
   greenhouse: Greenhouse,
   policy: Policy,
   last_round: Round,
-  visits: Visits?,
+  season: Season?,
   run: Outcome,
   entries: List<(Round, SensorId, Change)>,
 }
@@ -107,14 +107,14 @@ fn keep_diary(
   policy: Policy,
   seed: Int,
   last_round: Round,
-  visits: Visits? = none,
+  season: Season? = none,
 ) -> Diary {
   var entries = List<(Round, SensorId, Change)>()
-  run = outcome.run(greenhouse, policy, seed, last_round, visits, (round, event) => {
+  run = outcome.run(greenhouse, policy, seed, last_round, season, (round, event) => {
     entries.push((round, event.sensor, event.change))
   })
 
-  Diary { greenhouse, policy, last_round, visits, run, entries }
+  Diary { greenhouse, policy, last_round, season, run, entries }
 }
 
 fn Diary.round_of(self, id: Int, change: Change) -> Round? {
@@ -291,7 +291,7 @@ fn Diary.leftovers(self, id: Int) -> List<Int> {
 
 // Returns the charge that came in this sensor's new batteries.
 fn Diary.added(self, id: Int) -> Int {
-  @leftovers(id).size * (@visits?.spare_charge else @greenhouse.sensors[id].charge)
+  @leftovers(id).size * (@season?.spare_charge else @greenhouse.sensors[id].charge)
 }
 
 fn Diary.season_figures(self) -> List<(Text, Int)> {
@@ -343,8 +343,8 @@ test "a season's figures agree with a plain account of the two runs" (
 ) {
   spare_charge: SpareCharge? = each(none, SpareCharge(small), SpareCharge(20 * small))
   greenhouse = sketch.greenhouse()
-  visits = Visits { period, change_below, spare_charge }
-  diaries = Policy.all.map(policy => keep_diary(greenhouse, policy, seed, 60, visits))
+  season = Season { visit_every: period, change_below, spare_charge }
+  diaries = Policy.all.map(policy => keep_diary(greenhouse, policy, seed, 60, season))
   report = Comparison { greenhouse, turns: diaries[0].run, fixed: diaries[1].run }.report()
   too_small = diaries.map(diary => {
     diary.entries.count(entry => entry.2 is :kept_battery | :stayed_member)

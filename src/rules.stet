@@ -1,6 +1,7 @@
 // What's the same for every sensor in a run.
 import ./greenhouse { Period }
 import ./neighbors { Margin, max_offers }
+import ./season { Season }
 
 // With `fixed`, the first collectors keep the job for as long as they can, and nobody follows them.
 pub table Policy | title: Str         | offers: Size {
@@ -8,4 +9,6 @@ pub table Policy | title: Str         | offers: Size {
   fixed          | "fixed collectors" | 0
 }
 
-pub data Rules { policy: Policy, upload_every: Period, margin: Margin, is_season: Bool = false }
+pub data Rules { policy: Policy, upload_every: Period, margin: Margin, season: Season? = none }
+
+pub fn Rules.is_season(self) -> Bool { @season is not none }

@@ -4,6 +4,7 @@ import ./messages { Standing, Status }
 import ./neighbors { Margin }
 import ./outbox { Outbox }
 import ./readings { Reading, SensorId }
+import ./season { Season, SpareCharge }
 
 const test_data = embed "../test/data/"
 const examples = embed "../greenhouses/"
@@ -51,6 +52,11 @@ pub fn row(charges: [Charge], whisper_range: greenhouse.Distance = 10) -> Greenh
       Placement { name: "s{at}", x: greenhouse.Meters.units(100 * at), y: 0, charge: charges[at] }
     }),
   }
+}
+
+// Returns a season for a test that plays the rounds, and makes any visits, by itself.
+pub fn season_with(change_below: Percent = 25, spare_charge: SpareCharge? = none) -> Season {
+  Season { visit_every: 1, change_below, spare_charge }
 }
 
 pub type Spot = Int where 0 <= it <= 4

@@ -4,15 +4,15 @@ import ./readings { Round }
 
 pub type SpareCharge = Int where 1 <= it <= 1_000_000_000_000
 
-pub data Visits {
-  period: RoundNumber,
+pub data Season {
+  visit_every: RoundNumber,
   change_below: Percent,  // of what the battery held when it went in
   // If it's none, each sensor's spares have its starting charge.
   spare_charge: SpareCharge? = none,
 }
 
-pub fn Visits.is_due_after(self, round: Round, last_round: Round?) -> Bool {
-  round % @period == 0 and last_round != round
+pub fn Season.has_visit_after(self, round: Round, last_round: Round?) -> Bool {
+  round % @visit_every == 0 and last_round != round
 }
 
 pub type Gaps {

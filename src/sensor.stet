@@ -112,16 +112,10 @@ pub type Sensor {
     @announced_charge == old @announced_charge and @round == old @round
   }
 
-pub fn Sensor.new(
-  id: SensorId,
-  charge: Energy,
-  costs: Costs,
-  rules: Rules,
-  spare: Energy? = none,
-) -> Sensor {
+pub fn Sensor.new(id: SensorId, charge: Energy, costs: Costs, rules: Rules) -> Sensor {
   Sensor {
     id,
-    battery: Battery(charge, spare),
+    battery: Battery(charge, rules.season?.spare_charge),
     outbox: Outbox(id),
     costs,
     rules,
@@ -181,7 +175,7 @@ pub fn Sensor.report(edit self) -> Whisper? {
 
   claim if result?.body is some(:report(to, _)) { @collector == to }
   claim @battery.has_paid(old @battery, :whispering, price_of_whisper(@costs, result))
-  claim if @rules.is_season {
+  claim if @rules.is_season() {
     @backlog.size <= old @backlog.size + 16
       and if result?.body is some(:report(_, readings)) { readings.size <= 16 }
   }
@@ -231,7 +225,7 @@ pub fn Sensor.hear_house(edit self, receipts: [Receipt]) {
   claim only_receipted_are_gone(old @outbox, @outbox, receipts)
 
   // In a season it remembers each of these receipts. It forgets none, and makes none up.
-  claim if @rules.is_season {
+  claim if @rules.is_season() {
     every receipt in receipts { @relay.remembers(receipt.sensor, receipt.below) }
   }
 
@@ -241,7 +235,7 @@ pub fn Sensor.hear_house(edit self, receipts: [Receipt]) {
   }
 
   note_receipts(edit @outbox, receipts)
-  if @rules.is_season { @relay.remember(receipts) }
+  if @rules.is_season() { @relay.remember(receipts) }
   if @role is not :collecting { return }
   @backlog.clear()
   @relay.pass_on(receipts, @id)
@@ -385,7 +379,7 @@ fn note_receipts(edit outbox: Outbox, receipts: [Receipt]) {
 
 fn Sensor.count_to_pass(self) -> Size {
   waiting = @outbox.unpassed_count()
-  if @rules.is_season { min(waiting, readings_per_round_in_season) } else { waiting }
+  if @rules.is_season() { min(waiting, readings_per_round_in_season) } else { waiting }
 }
 
 // Adds one sensor's readings to the backlog, for as long as the reserve can grow to cover them. It

@@ -2,7 +2,8 @@
 import ./greenhouse { Period }
 import ./neighbors { max_offers }
 import ./rules { Policy }
-import ./samples { kept_in, status }
+import ./samples { kept_in, season_with, status }
+import ./season { Season, SpareCharge }
 
 const prices = Costs {
   sense: 1,
@@ -13,8 +14,13 @@ const prices = Costs {
   upload_per_reading: 50,
 }
 
-fn new_sensor(charge: Energy, policy: Policy = :taking_turns, upload_every: Period = 2) -> Sensor {
-  Sensor(0, charge, prices, Rules { policy, upload_every, margin: 10 })
+fn new_sensor(
+  charge: Energy,
+  policy: Policy = :taking_turns,
+  upload_every: Period = 2,
+  season: Season? = none,
+) -> Sensor {
+  Sensor(0, charge, prices, Rules { policy, upload_every, margin: 10, season })
 }
 
 fn whisper(id: SensorId, charge: Energy, standing: Standing, take body: Body) -> Whisper {
@@ -30,8 +36,9 @@ fn new_collector(
   charge: Energy,
   policy: Policy = :taking_turns,
   upload_every: Period = 2,
+  season: Season? = none,
 ) -> Sensor {
-  var sensor = new_sensor(charge, policy, upload_every)
+  var sensor = new_sensor(charge, policy, upload_every, season)
   sensor.begin_round(1)
   expect sensor.report()?.body == :hello
   expect sensor.stand()?.body == :beacon([], [])
@@ -379,10 +386,8 @@ test "only a fixed collector takes up the job again, whether it's flat or has at
 }
 
 // Returns a collector whose spares have this size, with three of a member's readings.
-fn collector_with_spares(spare: Energy, policy: Policy) -> Sensor {
-  var sensor = Sensor(0, 10_000, prices, Rules { policy, upload_every: 2, margin: 10 }, spare)
-  sensor.begin_round(1)
-  expect sensor.stand() is not none
+fn collector_with_spares(spare: SpareCharge, policy: Policy) -> Sensor {
+  var sensor = new_collector(10_000, policy, season: season_with(spare_charge: spare))
   _ = sensor.hear(whisper(1, 5000, :attached(0), :report(0, readings_of(1, 3))))
   sensor
 }
@@ -414,24 +419,24 @@ test "a former fixed collector takes any spare, but the job only if it could rep
 }
 
 // Returns a sensor that has been alone for 40 rounds, and has this much charge left.
-fn long_unheard(charge: Energy, is_season: Bool) -> Sensor {
-  rules = Rules { policy: :taking_turns, upload_every: 2, margin: 10, is_season }
-  var sensor = Sensor(0, 40 + charge, prices, rules)
+fn long_unheard(charge: Energy, season: Season?) -> Sensor {
+  var sensor = new_sensor(40 + charge, season: season)
   for round in 1..=40 { sensor.begin_round(round) }
   sensor
 }
 
 test "in a season, a member reports its oldest 16 readings, and halves that if it can't pay" {
-  (is_season, charge, count) =
-    each((true, 1000, 16), (true, 42, 16), (true, 41, 8), (false, 90, 40))
-  var sensor = long_unheard(prices.listen + charge, is_season)
+  in_season = some(season_with())
+  (season, charge, count) =
+    each((in_season, 1000, 16), (in_season, 42, 16), (in_season, 41, 8), (none, 90, 40))
+  var sensor = long_unheard(prices.listen + charge, season)
   _ = sensor.hear(whisper(1, 5000, :collecting, :beacon([], [])))
   expect sensor.report()?.body == :report(1, readings_of(0, count))
 }
 
 test "in a season, a collector adds 16 of its own readings to its backlog in a round" {
-  (is_season, sizes) = each((true, [16, 32, 40]), (false, [40, 40, 40]))
-  var sensor = long_unheard(10_000, is_season)
+  (season, sizes) = each((some(season_with()), [16, 32, 40]), (none, [40, 40, 40]))
+  var sensor = long_unheard(10_000, season)
   expect sensor.stand() is not none
   for size in sizes {
     _ = sensor.report()
@@ -440,7 +445,7 @@ test "in a season, a collector adds 16 of its own readings to its backlog in a r
 }
 
 test "in a season, a successor still takes a whole backlog, even of its own readings" {
-  var sensor = long_unheard(10_000, true)
+  var sensor = long_unheard(10_000, season_with())
   expect sensor.hear(whisper(1, 500, :resigning, :offer(0, readings_of(0, 40)))) is not none
   expect sensor.backlog.size == 40
 }
@@ -460,16 +465,15 @@ test "in a season, a collector takes from a report just what it has no receipt f
   episodes: List<Episode>,
   policy: Policy,
 ) {
-  is_season = each(true, false)
-  rules = Rules { policy, upload_every: 2, margin: 10, is_season }
-  var sensor = Sensor(0, 1_000_000, prices, rules), given = [Size(0); 3]
+  season = each(some(season_with()), none)
+  var sensor = new_sensor(1_000_000, policy, season: season), given = [Size(0); 3]
   for episode in episodes {
     match episode {
       :report(owner, first, count) => {
         _ = sensor.hear(whisper(3, 500, :resigning, :offer(0, [])))
         _ = sensor.beacon()
         readings = copy readings_of(owner, first + count)[first..]
-        wanted = readings.filter(reading => not is_season or reading.number >= given[owner])
+        wanted = readings.filter(reading => season is none or reading.number >= given[owner])
         backlog = sensor.backlog.union(Set.of(wanted))
         _ = sensor.hear(whisper(owner, 500, :attached(0), :report(0, readings)))
         expect sensor.backlog == backlog
@@ -494,7 +498,7 @@ test "in a season, a collector takes from a report just what it has no receipt f
 }
 
 test "a receipt that's repeated goes ahead of those from that round's upload" {
-  var sensor = long_unheard(10_000, true)
+  var sensor = long_unheard(10_000, season_with())
   expect sensor.stand() is not none
   sensor.hear_house([Receipt { sensor: 1, below: 2 }])
   _ = sensor.beacon()
@@ -631,8 +635,7 @@ test "after 16 rounds of being put off by a collector, a sensor stands all the s
 }
 
 test "a sensor is put off only in the rounds in which it's fit to stand" {
-  var sensor =
-    Sensor(0, 2000, prices, Rules { policy: :taking_turns, upload_every: 2, margin: 10 }, 1_000_000)
+  var sensor = new_sensor(2000, season: season_with(spare_charge: 1_000_000))
   for round in 1..=20 + 17 {
     expect sensor.role is :member
     if round == 21 { sensor.change_battery() }
