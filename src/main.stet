@@ -2,10 +2,12 @@
 import cli
 import io
 import ./greenhouse { Greenhouse, Percent, RoundNumber }
+import ./network { Event }
 import ./outcome { Outcome }
+import ./readings { Round }
 import ./report { Comparison }
 import ./rules { Policy }
-import ./season { Season, SpareCharge }
+import ./season { Gaps, Season, SpareCharge }
 import ./trace
 
 // Simulates greenhouse sensors that take turns to upload, and compares that with fixed collectors.
@@ -22,53 +24,85 @@ data Options {
 Options is cli.Cli { file as "FILE" }
 
 fn Options.season(self) -> Season? {
+  require @visit_every is none or @rounds is not none
   claim result?.visit_every == @visit_every
   claim if result is some(season) and @change_below is some(asked) { season.change_below == asked }
-  claim if result is some(season) { season.spare_charge == @spare_charge }
+  claim if result is some(season) {
+    season.rounds == @rounds and season.spare_charge == @spare_charge
+  }
 
   Season {
+    rounds: try @rounds,
     visit_every: try @visit_every,
     change_below: @change_below else 25,
     spare_charge: @spare_charge,
   }
 }
 
-fn simulate_policy(
+// Makes a run, and prints its events if they were asked for.
+fn traced<Run>(
   greenhouse: Greenhouse,
   policy: Policy,
   options: Options,
   print: fn([u8]) fails io.Error,
-) -> Outcome {
+  simulate: fn(fn(Round, Event) fails io.Error) -> Run fails io.Error,
+) -> Run {
   if options.trace { print("Events, {policy.title}\n") }
-  finished = outcome.run(
-    greenhouse,
-    policy,
-    options.seed,
-    options.rounds,
-    options.season(),
-    (round, event) => {
-      if options.trace { print(trace.line(greenhouse, round, event)) }
-    },
-  )
+  finished = simulate((round, event) => {
+    if options.trace { print(trace.line(greenhouse, round, event)) }
+  })
 
   if options.trace { print("\n") }
   finished
 }
 
+fn simulate_life(
+  greenhouse: Greenhouse,
+  policy: Policy,
+  options: Options,
+  print: fn([u8]) fails io.Error,
+) -> Outcome {
+  traced(greenhouse, policy, options, print, watch => {
+    outcome.run(greenhouse, policy, options.seed, options.rounds, watch)
+  })
+}
+
+fn simulate_season(
+  greenhouse: Greenhouse,
+  policy: Policy,
+  season: Season,
+  options: Options,
+  print: fn([u8]) fails io.Error,
+) -> (Outcome, List<Gaps>) {
+  traced(greenhouse, policy, options, print, watch => {
+    outcome.run_season(greenhouse, policy, options.seed, season, watch)
+  })
+}
+
 // It reads no clock and draws no number but from the seed, so the same input gives the same report.
 fn print_comparison(greenhouse: Greenhouse, options: Options) uses Stdout {
-  // Both runs get the greenhouse, the seed, the last round and the season that were asked for.
-  claim before outcome.run(simulated, _, seed, last_round, season, _) {
+  // Both runs get the greenhouse, the seed, and the last round or the season that were asked for.
+  claim before outcome.run(simulated, _, seed, last_round, _) {
     simulated == greenhouse
       and seed == options.seed
       and last_round == options.rounds
-      and season == options.season()
+      and options.season() is none
+  }
+
+  claim before outcome.run_season(simulated, _, seed, season, _) {
+    simulated == greenhouse and seed == options.seed and season == options.season()
   }
 
   io.with_stdout(print => {
-    turns = simulate_policy(greenhouse, :taking_turns, options, print)
-    fixed = simulate_policy(greenhouse, :fixed, options, print)
-    print(Comparison { greenhouse, turns, fixed }.report())
+    if options.season() is some(season) {
+      (turns, turns_gaps) = simulate_season(greenhouse, :taking_turns, season, options, print)
+      (fixed, fixed_gaps) = simulate_season(greenhouse, :fixed, season, options, print)
+      print(Comparison { greenhouse, turns, fixed }.season_report(turns_gaps, fixed_gaps))
+    } else {
+      turns = simulate_life(greenhouse, :taking_turns, options, print)
+      fixed = simulate_life(greenhouse, :fixed, options, print)
+      print(Comparison { greenhouse, turns, fixed }.life_report())
+    }
   })
 }
 

@@ -105,11 +105,11 @@ test "each column is the run of its policy, with the seed that was asked for" wi
   (option, seed) = each(("", 1), ("--seed 7", 7), ("--seed=-8", -8))
   glasshouse = test_file("glasshouse.json")
   described = greenhouse.parse(glasshouse)
-  turns = outcome.run(described, :taking_turns, seed, 200, none, (_, _) => {})
-  fixed = outcome.run(described, :fixed, seed, 200, none, (_, _) => {})
+  turns = outcome.run(described, :taking_turns, seed, 200, (_, _) => {})
+  fixed = outcome.run(described, :fixed, seed, 200, (_, _) => {})
   expect turns.handovers > 0 and fixed.handovers == 0
   expect uplink(glasshouse, "--rounds 200 {option}").stdout
-    == Comparison { greenhouse: described, turns, fixed }.report()
+    == Comparison { greenhouse: described, turns, fixed }.life_report()
 }
 
 // The trace

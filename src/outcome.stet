@@ -1,4 +1,5 @@
 // One whole run, and the figures that come from it.
+import ./battery { Energy }
 import ./greenhouse { Greenhouse }
 import ./network { Event, Network }
 import ./readings { Round }
@@ -15,57 +16,34 @@ pub type Outcome {
   pub readonly times_flat: Int = 0,
   pub readonly visits: Int = 0,
   pub readonly spares_too_small: Int = 0,
-  pub readonly gaps: List<Gaps> = [],  // for each sensor, in a season
 }
 
-// Runs until every sensor has stopped, or to the end of `last_round`. A season always
-// runs to that end.
+// True if each sensor began with the greenhouse's charge, and its spares were of this size.
+spec fn has_batteries_of(network: Network, greenhouse: Greenhouse, spare: Energy?) -> Bool {
+  network.nodes.size == greenhouse.sensors.size and every id, node in network.nodes {
+    node.sensor.battery.starting == greenhouse.sensors[id].charge
+      and node.sensor.battery.spare == (spare else greenhouse.sensors[id].charge)
+  }
+}
+
+// Runs with no visits, until every sensor has stopped or to the end of `last_round`.
 pub fn run<E>(
   greenhouse: Greenhouse,
   policy: Policy,
   seed: Int,
   last_round: Round?,
-  season: Season?,
   watch: fn(Round, Event) fails E,
 ) -> Outcome {
-  require season is none or last_round is not none
   claim before Network.new(simulated, its_policy, its_seed, its_season) {
-    simulated == greenhouse and its_policy == policy and its_seed == seed and its_season == season
+    simulated == greenhouse and its_policy == policy and its_seed == seed and its_season is none
   }
 
-  // Each sensor began with the greenhouse's charge, and its spares were of the size that was asked
-  // for.
-  claim if succeeds {
-    result.network.nodes.size == greenhouse.sensors.size
-      and every id, node in result.network.nodes {
-        node.sensor.battery.starting == greenhouse.sensors[id].charge
-          and node.sensor.battery.spare == (season?.spare_charge else greenhouse.sensors[id].charge)
-      }
-  }
+  claim if succeeds { has_batteries_of(result.network, greenhouse, none) }
+  claim Network.visit never called
 
-  claim if succeeds and season is not none { last_round == result.network.round }
-  claim before Network.visit(visited) {
-    season is some(asked)
-      and visited.rules.season == asked
-      and visited.round % asked.visit_every == 0
-      and last_round != visited.round
-  }
-
-  is_season = season is not none
-  var outcome = Outcome { network: Network(greenhouse, policy, seed, season) }
-
-  if is_season { outcome.gaps = List.filled(greenhouse.sensors.size, Gaps()) }
-  while (is_season or outcome.network.is_running()) and last_round != outcome.network.round {
-    var events = outcome.network.play_round()
-    if season is some(planned) {
-      outcome.note_gaps()
-      if planned.has_visit_after(outcome.network.round, last_round) {
-        outcome.visits += 1
-        events += outcome.network.visit()
-      }
-    }
-
-    for event in events {
+  var outcome = Outcome { network: Network(greenhouse, policy, seed) }
+  while outcome.network.is_running() and last_round != outcome.network.round {
+    for event in outcome.network.play_round() {
       outcome.count(event)
       watch(outcome.network.round, event)
     }
@@ -74,11 +52,53 @@ pub fn run<E>(
   outcome
 }
 
+// Runs to the season's end, even if every sensor stops. It also returns each sensor's gaps.
+pub fn run_season<E>(
+  greenhouse: Greenhouse,
+  policy: Policy,
+  seed: Int,
+  season: Season,
+  watch: fn(Round, Event) fails E,
+) -> (Outcome, List<Gaps>) {
+  claim before Network.new(simulated, its_policy, its_seed, its_season) {
+    simulated == greenhouse and its_policy == policy and its_seed == seed and its_season == season
+  }
+
+  claim if succeeds {
+    has_batteries_of(result.0.network, greenhouse, season.spare_charge)
+  }
+
+  claim if succeeds { result.0.network.round == season.rounds }
+  claim before Network.visit(visited) {
+    visited.rules.season == season
+      and visited.round % season.visit_every == 0
+      and visited.round != season.rounds
+  }
+
+  var outcome = Outcome { network: Network(greenhouse, policy, seed, season) }
+  var gaps = List.filled(greenhouse.sensors.size, Gaps())
+  while outcome.network.round != season.rounds {
+    var events = outcome.network.play_round()
+    note_gaps(edit gaps, outcome.network)
+    if season.has_visit_after(outcome.network.round) {
+      outcome.visits += 1
+      events += outcome.network.visit()
+    }
+
+    for event in events {
+      outcome.count(event)
+      watch(outcome.network.round, event)
+    }
+  }
+
+  (outcome, gaps)
+}
+
 // A sensor that breaks counts only through the round before.
-fn Outcome.note_gaps(edit self) {
-  for id, node in @network.nodes {
+fn note_gaps(edit gaps: [Gaps], network: Network) {
+  for id, node in network.nodes {
     if node.fate is :broken(_) { continue }
-    @gaps[id].note(@network.round, node.sensor.outbox.taken, @network.house.records[id].delivered)
+    gaps[id].note(network.round, node.sensor.outbox.taken, network.house.records[id].delivered)
   }
 }
 

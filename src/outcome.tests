@@ -5,14 +5,14 @@ test "a season goes on when every sensor has stopped, with no visit after its la
   (rounds, expected) = each((10, []), (30, [10, 20]), (31, [10, 20, 30]))
   var greenhouse = row([0, 0]), changed_in = List<Round>()
   greenhouse.sensors[1].breaks_in_round = 5
-  season = Season { visit_every: 10, change_below: 25 }
-  outcome = run(greenhouse, each(Policy.all), 1, rounds, season, (round, event) => {
+  season = Season { rounds, visit_every: 10, change_below: 25 }
+  (outcome, all_gaps) = run_season(greenhouse, each(Policy.all), 1, season, (round, event) => {
     if event.change is :got_battery(_) { changed_in.push(round) }
   })
 
   expect changed_in == expected and outcome.network.round == rounds
   expect (outcome.visits, outcome.times_flat) == (expected.size, 2 + expected.size)
-  expect outcome.gaps.map(gaps => (gaps.missed, gaps.longest_silence)) == [(rounds, rounds), (4, 4)]
+  expect all_gaps.map(gaps => (gaps.missed, gaps.longest_silence)) == [(rounds, rounds), (4, 4)]
 }
 
 // The member's readings wait in the collector until the upload in round 10.
@@ -20,10 +20,10 @@ test "a silence ends with the round before a sensor breaks, whatever arrives lat
   var greenhouse = row([900_000, 100_000])
   greenhouse.upload_every = 10
   greenhouse.sensors[1].breaks_in_round = 6
-  outcome =
-    run(greenhouse, :fixed, 1, 30, Season { visit_every: 10, change_below: 25 }, (_, _) => {})
+  season = Season { rounds: 30, visit_every: 10, change_below: 25 }
+  (outcome, all_gaps) = run_season(greenhouse, :fixed, 1, season, (_, _) => {})
   expect outcome.network.house.records[1].delivered > 0
-  expect outcome.gaps.map(gaps => (gaps.missed, gaps.longest_silence)) == [(0, 9), (0, 5)]
+  expect all_gaps.map(gaps => (gaps.missed, gaps.longest_silence)) == [(0, 9), (0, 5)]
 }
 
 test "the gaps agree with a plain list of what happened in each round" (
@@ -34,7 +34,7 @@ test "the gaps agree with a plain list of what happened in each round" (
   change_below: Percent,
 ) {
   greenhouse = sketch.greenhouse()
-  season = Season { visit_every: period, change_below }
+  season = Season { rounds: 50, visit_every: period, change_below }
   var network = Network(greenhouse, policy, seed, season), history: List<Network> = [network]
   for round in 1..=50 {
     _ = network.play_round()
@@ -42,9 +42,9 @@ test "the gaps agree with a plain list of what happened in each round" (
     if round % period == 0 and round < 50 { _ = network.visit() }
   }
 
-  outcome = run(greenhouse, policy, seed, 50, season, (_, _) => {})
+  (outcome, all_gaps) = run_season(greenhouse, policy, seed, season, (_, _) => {})
   expect outcome.network.nodes == network.nodes
-  for id, gaps in outcome.gaps {
+  for id, gaps in all_gaps {
     end = sketch.seats[id].breaks_in_round else 51
     var missed = 0, rounds_heard: List<Int> = [0]
     for round in 1..end {
@@ -73,9 +73,8 @@ test "with no losses, each new battery brings the house new readings from every 
   var greenhouse = row(extras[..count].map(extra => Charge(45_000 + 50 * extra)))
   greenhouse.costs.upload_per_reading = 100
   greenhouse.upload_every = upload_every
-  season = Season { visit_every: 150 + period, change_below: 100 }
-  outcome = run(greenhouse, each(Policy.all), 1, 6 * season.visit_every, season, (_, _) => {})
-  for gaps in outcome.gaps {
-    expect gaps.longest_silence < season.visit_every + upload_every
-  }
+  visit_every = 150 + period
+  season = Season { rounds: 6 * visit_every, visit_every, change_below: 100 }
+  (_, all_gaps) = run_season(greenhouse, each(Policy.all), 1, season, (_, _) => {})
+  for gaps in all_gaps { expect gaps.longest_silence < visit_every + upload_every }
 }

@@ -2,13 +2,13 @@ import ./greenhouse { Charge, Percent, Prices, RoundNumber }
 import ./network { Change }
 import ./outcome
 import ./samples { EarlyRound, Sketch, SmallSpare, cells, row }
-import ./season { Season, SpareCharge }
+import ./season { Gaps, Season, SpareCharge }
 
 fn compare(greenhouse: Greenhouse, seed: Int = 1, rounds: Round? = none) -> Comparison {
   Comparison {
     greenhouse,
-    turns: outcome.run(greenhouse, :taking_turns, seed, rounds, none, (_, _) => {}),
-    fixed: outcome.run(greenhouse, :fixed, seed, rounds, none, (_, _) => {}),
+    turns: outcome.run(greenhouse, :taking_turns, seed, rounds, (_, _) => {}),
+    fixed: outcome.run(greenhouse, :fixed, seed, rounds, (_, _) => {}),
   }
 }
 
@@ -33,7 +33,7 @@ test "half is rounded up, both for flat batteries and for sensors that are still
   (count, half_flat, half_heard) =
     each((1, 41, 40), (2, 11, 40), (3, 41, 40), (4, 21, 40), (5, 31, 30), (6, 31, 40), (7, 41, 40))
   readings: List<Charge> = [40, 10, 70, 20, 30, 60, 50]
-  report = compare(loners(readings[..count])).report()
+  report = compare(loners(readings[..count])).life_report()
   expect cells(report, "half the batteries flat") == ["{half_flat}", "{half_flat}", "1.00"]
   expect cells(report, "half of them heard until") == ["{half_heard}", "{half_heard}", "1.00"]
 }
@@ -41,7 +41,7 @@ test "half is rounded up, both for flat batteries and for sensors that are still
 test "a broken sensor is one of the batteries, but not one of the sensors to be heard" {
   var greenhouse = loners([10, 20, 30, 90, 90])
   for id in [3, 4] { greenhouse.sensors[id].breaks_in_round = 2 }
-  report = compare(greenhouse).report()
+  report = compare(greenhouse).life_report()
   expect cells(report, "half the batteries flat")[0] == "31"
   expect cells(report, "all sensors heard until")[0] == "10"
   expect cells(report, "half of them heard until")[0] == "20"
@@ -58,7 +58,7 @@ test "a sensor that breaks in just one run is left out of what's heard in both" 
 
   // The other sensor's figures are the only ones, so they're both the least and the middle.
   for label in ["all sensors heard until", "half of them heard until"] {
-    expect cells(comparison.report(), label)[..2]
+    expect cells(comparison.life_report(), label)[..2]
       == runs.map(run => "{run.house.records[1 - victim].heard_until}")
   }
 }
@@ -73,7 +73,7 @@ test "a short run's figures so far are worked out like a whole run's, though the
   }
 
   for label in ["all sensors heard until", "half of them heard until"] {
-    expect cells(comparison.report(), label) == ["-", "-", "-"]
+    expect cells(comparison.life_report(), label) == ["-", "-", "-"]
   }
 }
 
@@ -84,7 +84,7 @@ test "a run has a summary of what was heard only if going on would bring the hou
 ) {
   short = compare(sketch.greenhouse(), seed, rounds)
   long = compare(sketch.greenhouse(), seed, rounds + 100)
-  report = short.report()
+  report = short.life_report()
   for column, (stopped, carried_on) in [(short.turns, long.turns), (short.fixed, long.fixed)] {
     for label in ["all sensors heard until", "half of them heard until"] {
       expect cells(report, label)[column] == "-" or stopped.delivered() == carried_on.delivered()
@@ -97,24 +97,17 @@ data Diary {
   greenhouse: Greenhouse,
   policy: Policy,
   last_round: Round,
-  season: Season?,
   run: Outcome,
   entries: List<(Round, SensorId, Change)>,
 }
 
-fn keep_diary(
-  greenhouse: Greenhouse,
-  policy: Policy,
-  seed: Int,
-  last_round: Round,
-  season: Season? = none,
-) -> Diary {
+fn keep_diary(greenhouse: Greenhouse, policy: Policy, seed: Int, last_round: Round) -> Diary {
   var entries = List<(Round, SensorId, Change)>()
-  run = outcome.run(greenhouse, policy, seed, last_round, season, (round, event) => {
+  run = outcome.run(greenhouse, policy, seed, last_round, (round, event) => {
     entries.push((round, event.sensor, event.change))
   })
 
-  Diary { greenhouse, policy, last_round, season, run, entries }
+  Diary { greenhouse, policy, last_round, run, entries }
 }
 
 fn Diary.round_of(self, id: Int, change: Change) -> Round? {
@@ -250,7 +243,7 @@ test "every figure agrees with a plain account of the two runs" (
   greenhouse.sensors = copy greenhouse.sensors[..count]
   diaries = Policy.all.map(policy => keep_diary(greenhouse, policy, seed, last_round))
   comparison = Comparison { greenhouse, turns: diaries[0].run, fixed: diaries[1].run }
-  report = comparison.report()
+  report = comparison.life_report()
   unbroken = List
     .filled_by(count, id => Int(id))
     .filter(id => diaries.all(diary => diary.round_of(id, :broke) is none))
@@ -282,26 +275,49 @@ test "every figure agrees with a plain account of the two runs" (
   }
 }
 
+// The same kind of account, of one run of a season.
+data SeasonDiary {
+  greenhouse: Greenhouse,
+  season: Season,
+  run: Outcome,
+  gaps: List<Gaps>,
+  entries: List<(Round, SensorId, Change)>,
+}
+
+fn keep_season_diary(
+  greenhouse: Greenhouse,
+  policy: Policy,
+  seed: Int,
+  season: Season,
+) -> SeasonDiary {
+  var entries = List<(Round, SensorId, Change)>()
+  (run, gaps) = outcome.run_season(greenhouse, policy, seed, season, (round, event) => {
+    entries.push((round, event.sensor, event.change))
+  })
+
+  SeasonDiary { greenhouse, season, run, gaps, entries }
+}
+
 // Returns what was left in each battery that was taken out of this sensor.
-fn Diary.leftovers(self, id: Int) -> List<Int> {
+fn SeasonDiary.leftovers(self, id: Int) -> List<Int> {
   @entries.filter_map(entry => {
     if entry.1 == id and entry.2 is :got_battery(left) { Int(left) } else { none }
   })
 }
 
 // Returns the charge that came in this sensor's new batteries.
-fn Diary.added(self, id: Int) -> Int {
-  @leftovers(id).size * (@season?.spare_charge else @greenhouse.sensors[id].charge)
+fn SeasonDiary.added(self, id: Int) -> Int {
+  @leftovers(id).size * (@season.spare_charge else @greenhouse.sensors[id].charge)
 }
 
-fn Diary.season_figures(self) -> List<(Text, Int)> {
+fn SeasonDiary.figures(self) -> List<(Text, Int)> {
   ids = List.filled_by(@greenhouse.sensors.size, id => Int(id))
   [
-    ("rounds run", @last_round),
+    ("rounds run", @season.rounds),
     ("batteries changed", ids.sum(id => Int(@leftovers(id).size))),
     ("times a sensor went flat", @entries.count(entry => entry.2 is :went_flat)),
-    ("readings missed", ids.sum(id => @run.gaps[id].missed)),
-    ("longest silence", ids.map(id => @run.gaps[id].longest_silence).sorted()[ids.size - 1]),
+    ("readings missed", ids.sum(id => @gaps[id].missed)),
+    ("longest silence", ids.map(id => @gaps[id].longest_silence).sorted()[ids.size - 1]),
     ("elected", @entries.count(entry => entry.2 is :stood)),
     ("handovers", @entries.count(entry => entry.2 is :handed_over(_, _))),
     ("thrown away", ids.sum(id => @leftovers(id).sum())),
@@ -310,7 +326,7 @@ fn Diary.season_figures(self) -> List<(Text, Int)> {
   ]
 }
 
-fn Diary.season_row(self, id: Int) -> Text {
+fn SeasonDiary.sensor_row(self, id: Int) -> Text {
   last_turn_of_fate = @entries.last_where(entry => {
     entry.1 == id and entry.2 is :went_flat | :broke | :got_battery(_)
   })
@@ -327,7 +343,7 @@ fn Diary.season_row(self, id: Int) -> Text {
   remaining = node.sensor.battery.remaining
   spent = @greenhouse.sensors[id].charge + @added(id) - @leftovers(id).sum() - remaining
   "{fate} {node.rounds_on_duty} {record.heard_until} {node.sensor.outbox.taken} "
-    + "{record.delivered} {spent} {remaining} {changes} {@run.gaps[id].longest_silence}"
+    + "{record.delivered} {spent} {remaining} {changes} {@gaps[id].longest_silence}"
 }
 
 fn total(report: Str, column: Int, labels: [Str]) -> Int {
@@ -343,9 +359,10 @@ test "a season's figures agree with a plain account of the two runs" (
 ) {
   spare_charge: SpareCharge? = each(none, SpareCharge(small), SpareCharge(20 * small))
   greenhouse = sketch.greenhouse()
-  season = Season { visit_every: period, change_below, spare_charge }
-  diaries = Policy.all.map(policy => keep_diary(greenhouse, policy, seed, 60, season))
-  report = Comparison { greenhouse, turns: diaries[0].run, fixed: diaries[1].run }.report()
+  season = Season { rounds: 60, visit_every: period, change_below, spare_charge }
+  diaries = Policy.all.map(policy => keep_season_diary(greenhouse, policy, seed, season))
+  comparison = Comparison { greenhouse, turns: diaries[0].run, fixed: diaries[1].run }
+  report = comparison.season_report(diaries[0].gaps, diaries[1].gaps)
   too_small = diaries.map(diary => {
     diary.entries.count(entry => entry.2 is :kept_battery | :stayed_member)
   })
@@ -357,9 +374,7 @@ test "a season's figures agree with a plain account of the two runs" (
   }
 
   for column, diary in diaries {
-    for (label, figure) in diary.season_figures() {
-      expect cells(report, label)[column] == "{figure}"
-    }
+    for (label, figure) in diary.figures() { expect cells(report, label)[column] == "{figure}" }
 
     expect cells(report, "visits")[column] == "{59 / period}"
     expect total(report, column, [
@@ -369,7 +384,7 @@ test "a season's figures agree with a plain account of the two runs" (
     (_, some(table)) =
       report.cut_text("Each sensor, {Policy.all[column].title}") else panic("no such table")
     for id in 0..greenhouse.sensors.size {
-      expect cells(table, "s{id}").join(" ") == diary.season_row(id)
+      expect cells(table, "s{id}").join(" ") == diary.sensor_row(id)
     }
   }
 }

@@ -54,9 +54,10 @@ pub fn row(charges: [Charge], whisper_range: greenhouse.Distance = 10) -> Greenh
   }
 }
 
-// Returns a season for a test that plays the rounds, and makes any visits, by itself.
+// Returns a season for a test that plays the rounds, and makes any visits, by itself. The network
+// doesn't look at when it ends or when they're due.
 pub fn season_with(change_below: Percent = 25, spare_charge: SpareCharge? = none) -> Season {
-  Season { visit_every: 1, change_below, spare_charge }
+  Season { rounds: 1, visit_every: 1, change_below, spare_charge }
 }
 
 pub type Spot = Int where 0 <= it <= 4

@@ -1,18 +1,20 @@
-// When the gardener visits during a season, and the gaps that it leaves in each sensor's readings.
+// A season, in which the gardener visits to change batteries, and the gaps that it leaves in each
+// sensor's readings.
 import ./greenhouse { Percent, RoundNumber }
 import ./readings { Round }
 
 pub type SpareCharge = Int where 1 <= it <= 1_000_000_000_000
 
 pub data Season {
+  rounds: RoundNumber,
   visit_every: RoundNumber,
   change_below: Percent,  // of what the battery held when it went in
   // If it's none, each sensor's spares have its starting charge.
   spare_charge: SpareCharge? = none,
 }
 
-pub fn Season.has_visit_after(self, round: Round, last_round: Round?) -> Bool {
-  round % @visit_every == 0 and last_round != round
+pub fn Season.has_visit_after(self, round: Round) -> Bool {
+  round % @visit_every == 0 and round != @rounds
 }
 
 pub type Gaps {
