@@ -2,7 +2,7 @@ import sim
 import ./battery { Purpose }
 import ./greenhouse { Charge, Meters, Placement, Prices, RoundNumber, parse }
 import ./samples {
-  EarlyRound, ShortPeriod, Sketch, SmallCharge, SmallSpare, Spot, kept_in, row, season_with,
+  FewMeters, MediumPeriod, ShortPeriod, Sketch, SmallCharge, SmallSpare, kept_in, row, season_with,
   test_file,
 }
 import ./season { SpareCharge }
@@ -538,7 +538,7 @@ test "in a season, the rules hold after every slot and every visit" (
   sketch: Sketch,
   policy: Policy,
   seed: u8,
-  period: EarlyRound,
+  period: MediumPeriod,
   change_below: Percent,
   small: SmallSpare,
 ) {
@@ -675,7 +675,7 @@ type Doublings = Int where 0 <= it <= 6
 
 // Whispers reach only the nearest sensors, and the charges stay far apart, so backlogs travel.
 test "with ample charge and no losses, every reading soon has its receipt" (
-  seats: [(Spot, Bool, Doublings); 8],
+  seats: [(FewMeters, Bool, Doublings); 8],
   upload_every: ShortPeriod,
 ) {
   var greenhouse = row(seats.map(seat => Charge(10_000_000 << seat.2)), 1)
@@ -730,9 +730,14 @@ test "taking turns, every sensor keeps being heard between two slopes of charge"
   expect_all_keep_being_heard(greenhouse)
 }
 
+type GridLine = Int where 0 <= it <= 100
+
+// One more sensor for a layout, on a grid that covers it.
+data Newcomer { column: GridLine, row: GridLine, charge: SmallCharge }
+
 // Random layouts hardly ever have many handovers in one round, so this varies two that do.
 test "taking turns, every sensor keeps being heard where many resign at once" (
-  newcomer: (Percent, Percent, SmallCharge),
+  newcomer: Newcomer,
   upload_every: ShortPeriod,
   seed: u8,
 ) {
@@ -740,9 +745,9 @@ test "taking turns, every sensor keeps being heard where many resign at once" (
   greenhouse.upload_every = upload_every
   greenhouse.sensors.push(Placement {
     name: "newcomer",
-    x: Meters.units(5 * newcomer.0 - 50),
-    y: Meters.units(3 * newcomer.1 - 100),
-    charge: 500_000_000 * (1 + newcomer.2),
+    x: Meters.units(5 * newcomer.column - 50),
+    y: Meters.units(3 * newcomer.row - 100),
+    charge: 500_000_000 * (1 + newcomer.charge),
   })
 
   luck.shuffle(edit greenhouse.sensors)

@@ -1,5 +1,5 @@
 import ./greenhouse { Charge, Percent }
-import ./samples { EarlyRound, Sketch, SmallCharge, row }
+import ./samples { MediumPeriod, Sketch, SmallCharge, row }
 
 test "a season goes on when every sensor has stopped, with no visit after its last round" {
   (rounds, expected) = each((10, []), (30, [10, 20]), (31, [10, 20, 30]))
@@ -30,7 +30,7 @@ test "the gaps agree with a plain list of what happened in each round" (
   sketch: Sketch,
   policy: Policy,
   seed: u8,
-  period: EarlyRound,
+  period: MediumPeriod,
   change_below: Percent,
 ) {
   greenhouse = sketch.greenhouse()
@@ -61,19 +61,19 @@ test "the gaps agree with a plain list of what happened in each round" (
 }
 
 type GroupSize = Int where 2 <= it <= 4
+type LongPeriod = Int where 150 <= it <= 250
 
 // A battery carries about 400 readings, which is six rounds of full reports. Between two visits the
 // sensors may take fewer than that, or twice as many.
 test "with no losses, each new battery brings the house new readings from every sensor" (
   extras: [SmallCharge; 4],
   count: GroupSize,
-  upload_every: EarlyRound,
-  period: SmallCharge,
+  upload_every: MediumPeriod,
+  visit_every: LongPeriod,
 ) {
   var greenhouse = row(extras[..count].map(extra => Charge(45_000 + 50 * extra)))
   greenhouse.costs.upload_per_reading = 100
   greenhouse.upload_every = upload_every
-  visit_every = 150 + period
   season = Season { rounds: 6 * visit_every, visit_every, change_below: 100 }
   (_, all_gaps) = run_season(greenhouse, each(Policy.all), 1, season, (_, _) => {})
   for gaps in all_gaps { expect gaps.longest_silence < visit_every + upload_every }

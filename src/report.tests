@@ -1,7 +1,7 @@
 import ./greenhouse { Charge, Percent, Prices, RoundNumber }
 import ./network { Change }
 import ./outcome
-import ./samples { EarlyRound, Sketch, SmallSpare, cells, row }
+import ./samples { EarlyRound, MediumPeriod, Sketch, SmallSpare, cells, row }
 import ./season { Gaps, Season, SpareCharge }
 
 fn compare(greenhouse: Greenhouse, seed: Int = 1, rounds: Round? = none) -> Comparison {
@@ -353,7 +353,7 @@ fn total(report: Str, column: Int, labels: [Str]) -> Int {
 test "a season's figures agree with a plain account of the two runs" (
   sketch: Sketch,
   seed: u8,
-  period: EarlyRound,
+  period: MediumPeriod,
   change_below: Percent,
   small: SmallSpare,
 ) {

@@ -60,26 +60,27 @@ pub fn season_with(change_below: Percent = 25, spare_charge: SpareCharge? = none
   Season { rounds: 1, visit_every: 1, change_below, spare_charge }
 }
 
-pub type Spot = Int where 0 <= it <= 4
-pub type SmallCharge = Int where 0 <= it <= 100  // in hundreds
+pub type FewMeters = Int where 0 <= it <= 4
+pub type SmallCharge = Int where 0 <= it <= 100  // Each test scales this to suit it.
 pub type SmallSpare = Int where 1 <= it <= 3000  // Many are too small for a collector's reserve.
 pub type SmallCost = Int where 0 <= it <= 30
 pub type EarlyRound = Int where 1 <= it <= 30
 pub type ShortPeriod = Int where 1 <= it <= 5
-pub data Seat { x: Spot, y: Spot, charge: SmallCharge, breaks_in_round: EarlyRound? }
+pub type MediumPeriod = Int where 1 <= it <= 30
+pub data Seat { x: FewMeters, y: FewMeters, charge: SmallCharge, breaks_in_round: EarlyRound? }
 
 // A greenhouse to generate, where radios may be perfect or useless, and any job may be free or cost
 // more than a battery holds.
 pub data Sketch {
   seats: [Seat; 6],
-  range: Spot,
+  range: FewMeters,
   costs: [SmallCost; 7],
   losses: [Percent; 2],
   upload_every: ShortPeriod,
   margin: Margin,
 }
 
-pub fn meters(count: Spot) -> greenhouse.Meters { greenhouse.Meters.units(100 * count) }
+pub fn meters(count: FewMeters) -> greenhouse.Meters { greenhouse.Meters.units(100 * count) }
 
 pub fn Sketch.greenhouse(self) -> Greenhouse {
   Greenhouse {
