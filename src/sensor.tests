@@ -1,9 +1,9 @@
-// These tests play the part of one sensor's neighbors and of the house.
+// These tests play the part of one sensor's neighbors and of the house. The tests of handovers
+// and of visits are beside those parts, and use the helpers here too.
 import ./greenhouse { Period }
-import ./neighbors { max_offers }
 import ./rules { Policy }
 import ./samples { kept_in, season_with, status }
-import ./season { Season, SpareCharge }
+import ./season { Season }
 
 const prices = Costs {
   sense: 1,
@@ -23,14 +23,6 @@ fn new_sensor(
   Sensor(0, charge, prices, Rules { policy, upload_every, margin: 10, season })
 }
 
-fn whisper(id: SensorId, charge: Energy, standing: Standing, take body: Body) -> Whisper {
-  Whisper { from: status(id, charge, standing), body }
-}
-
-fn readings_of(sensor: SensorId, count: Size) -> List<Reading> {
-  List.filled_by(count, number => Reading { sensor, number, taken_in: number + 1 })
-}
-
 // Returns a sensor that has made itself a collector in round 1.
 fn new_collector(
   charge: Energy,
@@ -44,6 +36,154 @@ fn new_collector(
   expect sensor.stand()?.body == :beacon([], [])
   sensor
 }
+
+// Returns a collector in round 1 that holds three readings of a member with the given charge.
+fn collector_with_member(
+  charge: Energy,
+  member_charge: Energy,
+  policy: Policy = :taking_turns,
+  season: Season? = none,
+) -> Sensor {
+  var sensor = new_collector(charge, policy, season: season)
+  _ = sensor.hear(whisper(1, member_charge, :attached(0), :report(0, readings_of(1, 3))))
+  sensor
+}
+
+// Returns a sensor that has been alone for 40 rounds, and has this much charge left.
+fn long_unheard(charge: Energy, season: Season?) -> Sensor {
+  var sensor = new_sensor(40 + charge, season: season)
+  for round in 1..=40 { sensor.begin_round(round) }
+  sensor
+}
+
+fn whisper(id: SensorId, charge: Energy, standing: Standing, take body: Body) -> Whisper {
+  Whisper { from: status(id, charge, standing), body }
+}
+
+fn readings_of(sensor: SensorId, count: Size) -> List<Reading> {
+  List.filled_by(count, number => Reading { sensor, number, taken_in: number + 1 })
+}
+
+// Reports to neighbor 1, which turns out to have left the job.
+fn Sensor.misdirect(edit self, reports: Int) {
+  for _ in 0..reports {
+    _ = @hear(whisper(1, 2_000_000, :collecting, :beacon([], [])))
+    _ = @report()
+    _ = @hear(whisper(1, 2_000_000, :attached(9), :report(9, [])))
+  }
+}
+
+type Owner = Int where 1 <= it <= 2
+type Few = Int where 0 <= it <= 3
+
+// Something that befalls a collector. Readings are given by their first number and their count.
+type Episode =
+  | report(Owner, Few, Few)
+  | offer(Owner, Few, Few)
+  | answer(Owner, Few)  // The house's receipt covers this many more than its last.
+  | leave
+  | new_battery
+
+// What a richer neighbor does in a round. Only in the first case is it a collector at the start.
+type Letdown = resigns_in_vain | stands_and_resigns | attaches_elsewhere
+
+// Taking readings, and reporting them
+
+test "a sensor that can't afford a reading is flat, and does nothing more" {
+  var sensor = new_sensor(1)
+  sensor.begin_round(1)
+  expect sensor.report() is none and sensor.stand() is none and sensor.role is :member
+
+  sensor.begin_round(2)
+  expect sensor.role is :flat and sensor.outbox.taken == 1
+}
+
+test "a member reports to the richest collector, and says so, whoever it had before" {
+  var sensor = new_sensor(10_000)
+  for (id, charge, expected) in [(1, 5000, 1), (2, 6000, 2), (3, 5500, 2), (2, 4000, 3)] {
+    _ = sensor.hear(whisper(id, charge, :collecting, :beacon([], [])))
+    sent = sensor.report()
+    expect sent?.body == :report(expected, []) and sent?.from.standing == :attached(expected)
+  }
+}
+
+test "a member that can't afford to send all its readings sends the oldest" {
+  var sensor = new_sensor(43)
+  for round in 1..=20 { sensor.begin_round(round) }
+  _ = sensor.hear(whisper(1, 5000, :collecting, :beacon([], [])))
+  expect sensor.report()?.body == :report(1, readings_of(0, 5))
+}
+
+test "in a season, a member reports its oldest 16 readings, and halves that if it can't pay" {
+  in_season = some(season_with())
+  (season, charge, count) =
+    each((in_season, 1000, 16), (in_season, 42, 16), (in_season, 41, 8), (none, 90, 40))
+  var sensor = long_unheard(prices.listen + charge, season)
+  _ = sensor.hear(whisper(1, 5000, :collecting, :beacon([], [])))
+  expect sensor.report()?.body == :report(1, readings_of(0, count))
+}
+
+// Collecting and uploading
+
+test "a collector uploads on schedule, and keeps its backlog until the house answers" {
+  var sensor = new_collector(10_000)
+  expect sensor.upload() is none
+
+  sensor.begin_round(2)
+  expect sensor.report() is none
+  _ = sensor.hear(whisper(1, 5000, :attached(0), :report(0, readings_of(1, 2))))
+  _ = sensor.hear(whisper(2, 5000, :attached(9), :report(9, readings_of(2, 2))))
+  expect sensor.upload() == Upload { readings: readings_of(0, 2) + readings_of(1, 2) }
+  expect (sensor.backlog.size, sensor.battery.spent_on(:uploading)) == (4, 1200)
+
+  sensor.hear_house([Receipt { sensor: 0, below: 2 }, Receipt { sensor: 1, below: 2 }])
+  expect sensor.backlog.is_empty() and kept_in(sensor.outbox).is_empty()
+  expect sensor.beacon()?.body
+    == :beacon([Held { sensor: 1, below: 2 }], [Receipt { sensor: 1, below: 2 }])
+}
+
+test "a collector doesn't add its own reading to the backlog again while it waits for a receipt" {
+  var sensor = new_collector(10_000)
+  _ = sensor.report()
+  sensor.hear_house([])
+  sensor.begin_round(2)
+  _ = sensor.report()
+  expect sensor.backlog.keys() == readings_of(0, 2)[1..]
+}
+
+test "a collector takes only the readings that it could still get rid of" {
+  var sensor = new_collector(2110, :fixed)
+  _ = sensor.hear(whisper(1, 5000, :attached(0), :report(0, readings_of(1, 100))))
+  expect sensor.backlog.size == 21  // 2,086 is left, and to upload 21 readings costs 2,050.
+  expect sensor.beacon()?.body == :beacon([Held { sensor: 1, below: 21 }], [])
+  expect sensor.review() == :running_low
+  expect sensor.conclude() == Upload { readings: readings_of(1, 21), has_no_successor: true }
+  expect sensor.role is :member
+}
+
+test "a full collector acknowledges repeats, but nothing past the first reading that it refuses" {
+  var sensor = new_collector(2110, :fixed)
+  readings = readings_of(1, 30)
+  _ = sensor.hear(whisper(1, 5000, :attached(0), :report(0, copy readings[29..])))
+  for _ in 0..2 {
+    _ = sensor.hear(whisper(1, 5000, :attached(0), :report(0, readings)))
+  }
+
+  expect sensor.backlog.size == 21
+  expect sensor.beacon()?.body == :beacon([30, 20, 20].map(below => Held { sensor: 1, below }), [])
+}
+
+test "in a season, a collector adds 16 of its own readings to its backlog in a round" {
+  (season, sizes) = each((some(season_with()), [16, 32, 40]), (none, [40, 40, 40]))
+  var sensor = long_unheard(10_000, season)
+  expect sensor.stand() is not none
+  for size in sizes {
+    _ = sensor.report()
+    expect sensor.backlog.keys() == readings_of(0, size)
+  }
+}
+
+// Receipts
 
 test "a member repeats a reading until it's held, and keeps it until the receipt" {
   var sensor = new_sensor(10_000)
@@ -65,70 +205,18 @@ test "a member repeats a reading until it's held, and keeps it until the receipt
   expect Purpose.all.map(purpose => sensor.battery.spent_on(purpose)) == [3, 12 + 14 + 12, 9, 0]
 }
 
-test "a collector uploads on schedule, and keeps its backlog until the house answers" {
-  var sensor = new_collector(10_000)
-  expect sensor.upload() is none
+test "a member passes its readings again after every three upload periods with no receipt" {
+  period = each(Period(1), 2, 7)
+  var sensor = new_sensor(100_000, upload_every: period), repeats = List<Int>()
+  for round in 1..=1 + 6 * period {
+    sensor.begin_round(round)
+    _ = sensor.hear(whisper(1, 5000, :collecting, :beacon([], [])))
+    :report(_, readings) = sensor.report()?.body else panic("it has a collector")
+    if readings[0].number == 0 { repeats.push(round) }
+    _ = sensor.hear(whisper(1, 5000, :collecting, :beacon([Held { sensor: 0, below: round }], [])))
+  }
 
-  sensor.begin_round(2)
-  expect sensor.report() is none
-  _ = sensor.hear(whisper(1, 5000, :attached(0), :report(0, readings_of(1, 2))))
-  _ = sensor.hear(whisper(2, 5000, :attached(9), :report(9, readings_of(2, 2))))
-  expect sensor.upload() == Upload { readings: readings_of(0, 2) + readings_of(1, 2) }
-  expect (sensor.backlog.size, sensor.battery.spent_on(:uploading)) == (4, 1200)
-
-  sensor.hear_house([Receipt { sensor: 0, below: 2 }, Receipt { sensor: 1, below: 2 }])
-  expect sensor.backlog.is_empty() and kept_in(sensor.outbox).is_empty()
-  expect sensor.beacon()?.body
-    == :beacon([Held { sensor: 1, below: 2 }], [Receipt { sensor: 1, below: 2 }])
-}
-
-test "a collector takes only the readings that it could still get rid of" {
-  var sensor = new_collector(2110, :fixed)
-  _ = sensor.hear(whisper(1, 5000, :attached(0), :report(0, readings_of(1, 100))))
-  expect sensor.backlog.size == 21  // 2,086 is left, and to upload 21 readings costs 2,050.
-  expect sensor.beacon()?.body == :beacon([Held { sensor: 1, below: 21 }], [])
-  expect sensor.review() == :running_low
-  expect sensor.conclude() == Upload { readings: readings_of(1, 21), has_no_successor: true }
-  expect sensor.role is :member
-}
-
-test "a member that can't afford to send all its readings sends the oldest" {
-  var sensor = new_sensor(43)
-  for round in 1..=20 { sensor.begin_round(round) }
-  _ = sensor.hear(whisper(1, 5000, :collecting, :beacon([], [])))
-  expect sensor.report()?.body == :report(1, readings_of(0, 5))
-}
-
-test "a sensor that can't afford a reading is flat, and does nothing more" {
-  var sensor = new_sensor(1)
-  sensor.begin_round(1)
-  expect sensor.report() is none and sensor.stand() is none and sensor.role is :member
-
-  sensor.begin_round(2)
-  expect sensor.role is :flat and sensor.outbox.taken == 1
-}
-
-// Returns a collector in round 1 that holds three readings of a member with the given charge.
-fn collector_with_member(charge: Energy, member_charge: Energy) -> Sensor {
-  var sensor = new_collector(charge)
-  _ = sensor.hear(whisper(1, member_charge, :attached(0), :report(0, readings_of(1, 3))))
-  sensor
-}
-
-test "a collector keeps the job and the backlog until its successor accepts" {
-  var sensor = collector_with_member(10_000, 20_000)
-  expect sensor.review() == :turn_is_over
-  expect sensor.offer()?.body == :offer(1, readings_of(1, 3))
-  _ = sensor.hear(whisper(1, 20_000, :collecting, :accept(5)))
-  expect sensor.role.is_on_duty() and sensor.backlog.size == 3
-
-  expect sensor.offer()?.body == :offer(1, readings_of(1, 3))
-  _ = sensor.hear(whisper(1, 20_000, :collecting, :accept(0)))
-  expect sensor.role is :member and sensor.backlog.is_empty()
-  expect sensor.offer() is none and sensor.conclude() is none
-
-  sensor.begin_round(2)
-  expect sensor.report()?.body == :report(1, readings_of(0, 2))
+  expect repeats == [1, 1 + 3 * period, 1 + 6 * period]
 }
 
 test "a sensor that has handed readings over passes their receipt on, once, when it next collects" {
@@ -149,317 +237,6 @@ test "a sensor that has handed readings over passes their receipt on, once, when
     == :beacon([], [Receipt { sensor: 1, below: 2 }, Receipt { sensor: 4, below: 1 }])
   expect sensor.beacon()?.body == :beacon([], [])
 }
-
-test "the offers go to the richest neighbor and then the next, whoever was heard first" {
-  var sensor = new_collector(10_000)
-  for id in each([1, 2, 3], [2, 3, 1], [3, 1, 2]) {
-    _ = sensor.hear(whisper(id, [0, 20_000, 40_000, 30_000][id], :attached(0), :report(0, [])))
-  }
-
-  expect sensor.review() == :turn_is_over
-  for to in [2, 2, 3, 3] { expect sensor.offer()?.body == :offer(to, []) }
-  expect sensor.offer() is none
-}
-
-test "a fit collector that gets no answer stays on, and waits before it tries again" {
-  var sensor = collector_with_member(10_000, 20_000)
-  expect sensor.review() == :turn_is_over
-  for _ in 0..max_offers { expect sensor.offer() is not none }
-  expect sensor.conclude() is none and sensor.role is :collecting and sensor.backlog.size == 3
-
-  sensor.begin_round(2)
-  expect sensor.review() is none
-  sensor.begin_round(3)
-  expect sensor.review() == :turn_is_over
-}
-
-test "a collector that's down to its reserve pays for every offer, and then for the report" {
-  var sensor = collector_with_member(2309, 2400)
-  for _ in 0..1000 { _ = sensor.hear(whisper(1, 2400, :attached(0), :hello)) }
-  expect sensor.battery.remaining == 4 * 19 + 1150
-
-  expect sensor.review() == :running_low
-  for _ in 0..max_offers { expect sensor.offer()?.body == :offer(1, readings_of(1, 3)) }
-  expect sensor.offer() is none
-  expect sensor.conclude() == Upload { readings: readings_of(1, 3), has_no_successor: true }
-  expect sensor.battery.remaining == 0 and sensor.role is :member
-}
-
-test "a successor takes the whole backlog once, however often it's offered" {
-  var sensor = new_sensor(10_000)
-  for _ in 0..2 {
-    answer = sensor.hear(whisper(1, 500, :resigning, :offer(0, readings_of(2, 3))))
-    expect answer?.body == :accept(1)
-    expect sensor.role is :collecting and sensor.backlog.keys() == readings_of(2, 3)
-  }
-}
-
-test "an offer that's too costly, or for someone else, gets no answer" {
-  var sensor = new_sensor(10_000)
-  body: Body = each(:offer(0, readings_of(2, 100)), :offer(3, []))
-  expect sensor.hear(whisper(1, 500, :resigning, body)) is none
-  expect sensor.role is :member and sensor.backlog.is_empty()
-}
-
-test "when its collector falls silent, a member stands only if sensors take turns" {
-  policy = each(Policy.all)
-  var sensor = new_sensor(10_000, policy)
-  sensor.begin_round(1)
-  _ = sensor.hear(whisper(1, 5000, :collecting, :beacon([], [])))
-  for round in 2..=6 {
-    sensor.begin_round(round)
-    _ = sensor.report()
-    expect (sensor.stand() is not none) == (round == 6 and policy is :taking_turns)
-  }
-}
-
-test "a sensor is fit with its reserve and the price of a round with an upload, and no less" {
-  // The hello and the reading are paid for before it says whether it's fit.
-  (policy, reserve) = each((Policy.taking_turns, 4 * 13 + 1000), (Policy.fixed, 1000))
-  shortfall = each(0, 1)
-  charge = 11 + reserve + 1011 - shortfall
-  var sensor = new_sensor(charge, policy)
-  sensor.begin_round(1)
-  expect sensor.report()?.from
-    == Status { id: 0, charge, standing: :searching, is_fit: shortfall == 0 }
-}
-
-test "a fixed collector doesn't give way to a richer neighbor" {
-  var sensor = new_collector(10_000, :fixed)
-  _ = sensor.hear(whisper(1, 90_000, :attached(0), :report(0, [])))
-  expect sensor.review() is none
-}
-
-test "a member that missed the handover hears the successor's beacon, and doesn't stand" {
-  var sensor = new_sensor(10_000)
-  sensor.begin_round(1)
-  _ = sensor.hear(whisper(1, 5000, :resigning, :offer(2, [])))
-  sensor.begin_round(2)
-  expect sensor.report()?.body == :hello
-  _ = sensor.hear(whisper(2, 6000, :collecting, :beacon([], [])))
-  expect sensor.stand() is none
-}
-
-test "a member passes its readings again after every three upload periods with no receipt" {
-  period = each(Period(1), 2, 7)
-  var sensor = new_sensor(100_000, upload_every: period), repeats = List<Int>()
-  for round in 1..=1 + 6 * period {
-    sensor.begin_round(round)
-    _ = sensor.hear(whisper(1, 5000, :collecting, :beacon([], [])))
-    :report(_, readings) = sensor.report()?.body else panic("it has a collector")
-    if readings[0].number == 0 { repeats.push(round) }
-    _ = sensor.hear(whisper(1, 5000, :collecting, :beacon([Held { sensor: 0, below: round }], [])))
-  }
-
-  expect repeats == [1, 1 + 3 * period, 1 + 6 * period]
-}
-
-test "a member reports to the richest collector, and says so, whoever it had before" {
-  var sensor = new_sensor(10_000)
-  for (id, charge, expected) in [(1, 5000, 1), (2, 6000, 2), (3, 5500, 2), (2, 4000, 3)] {
-    _ = sensor.hear(whisper(id, charge, :collecting, :beacon([], [])))
-    sent = sensor.report()
-    expect sent?.body == :report(expected, []) and sent?.from.standing == :attached(expected)
-  }
-}
-
-test "a member whose collector turns out to have left waits for the next round to stand" {
-  var sensor = new_sensor(10_000)
-  _ = sensor.hear(whisper(1, 5000, :collecting, :beacon([], [])))
-  _ = sensor.report()
-  _ = sensor.hear(whisper(1, 5000, :searching, :hello))
-  expect sensor.stand() is none
-  expect sensor.report()?.body == :hello and sensor.stand() is not none
-}
-
-test "a collector doesn't add its own reading to the backlog again while it waits for a receipt" {
-  var sensor = new_collector(10_000)
-  _ = sensor.report()
-  sensor.hear_house([])
-  sensor.begin_round(2)
-  _ = sensor.report()
-  expect sensor.backlog.keys() == readings_of(0, 2)[1..]
-}
-
-test "a full collector acknowledges repeats, but nothing past the first reading that it refuses" {
-  var sensor = new_collector(2110, :fixed)
-  readings = readings_of(1, 30)
-  _ = sensor.hear(whisper(1, 5000, :attached(0), :report(0, copy readings[29..])))
-  for _ in 0..2 {
-    _ = sensor.hear(whisper(1, 5000, :attached(0), :report(0, readings)))
-  }
-
-  expect sensor.backlog.size == 21
-  expect sensor.beacon()?.body == :beacon([30, 20, 20].map(below => Held { sensor: 1, below }), [])
-}
-
-test "a member takes an offer if it would be just fit with that backlog, and leaves its collector" {
-  // Two whispers are heard and one is sent before it decides. Then come the reserve and a round.
-  shortfall = each(0, 1)
-  var sensor = new_sensor(3 + 10 + 3 + (4 * 19 + 1150) + (11 + 1150) - shortfall)
-  _ = sensor.hear(whisper(1, 500, :collecting, :beacon([], [])))
-  _ = sensor.report()
-  answer = sensor.hear(whisper(1, 500, :resigning, :offer(0, readings_of(2, 3))))
-  expect (answer?.body, sensor.collector)
-    == if shortfall == 0 { (:accept(1), none) } else { (none, 1) }
-}
-
-test "the wait after a failed handover is one upload period, unless the collector runs low" {
-  period = each(Period(1), 5)
-  var sensor = new_collector(10_000, upload_every: period)
-  for round in 1..=1 + period {
-    sensor.begin_round(round)
-    _ = sensor.hear(whisper(1, 20_000, :attached(0), :report(0, [])))
-    expect (sensor.review() is not none) == (round == 1 or round == 1 + period)
-    expect sensor.conclude() is none
-  }
-
-  _ = sensor.hear(whisper(1, 20_000, :attached(0), :report(0, readings_of(1, 100))))
-  expect sensor.review() == :running_low
-}
-
-test "a collector that its unanswered offers leave unfit reports no successor, and asks nobody else" {
-  var sensor = collector_with_member(2420, 20_000)
-  _ = sensor.hear(whisper(2, 2400, :attached(0), :report(0, [])))
-  expect sensor.review() == :turn_is_over
-  for _ in 0..max_offers { expect sensor.offer()?.body == :offer(1, readings_of(1, 3)) }
-  expect sensor.conclude() == Upload { readings: readings_of(1, 3), has_no_successor: true }
-}
-
-test "a collector keeps its job and its backlog through a change of battery" {
-  var sensor = new_collector(10_000, each(Policy.all))
-  _ = sensor.hear(whisper(1, 5000, :attached(0), :report(0, readings_of(1, 3))))
-  sensor.change_battery()
-  expect sensor.role is :collecting and sensor.backlog.keys() == readings_of(1, 3)
-  expect sensor.battery.remaining == 10_000 and kept_in(sensor.outbox) == readings_of(0, 1)
-}
-
-// Uses up the battery on listening to collector 1, and goes flat as this round begins.
-fn Sensor.go_flat_in(edit self, round: Round) {
-  while @battery.remaining >= prices.listen {
-    _ = @hear(whisper(1, 5000, :collecting, :beacon([], [])))
-  }
-
-  @battery.spend(:listening, @battery.remaining)
-  @begin_round(round)
-  expect @role is :flat
-}
-
-test "a flat sensor runs again as a member, and remembers a neighbor for as long as usual" {
-  (round, body) = each(
-    (5, Body.report(1, readings_of(0, 1) + [Reading { sensor: 0, number: 1, taken_in: 5 }])),
-    (6, Body.hello),
-  )
-  var sensor = new_sensor(100, each(Policy.all))
-  sensor.begin_round(1)
-  sensor.go_flat_in(2)
-  sensor.change_battery()
-  sensor.begin_round(round)
-  expect sensor.role is :member and sensor.report()?.body == body
-}
-
-// The wait is six rounds. Round 2, in which it goes flat, is the first of them.
-test "the wait for a receipt goes on from where it stopped" {
-  var sensor = new_sensor(100)
-  sensor.begin_round(1)
-  _ = sensor.hear(whisper(1, 5000, :collecting, :beacon([Held { sensor: 0, below: 1 }], [])))
-  sensor.go_flat_in(2)
-  sensor.change_battery()
-  for round in 51..=55 {
-    sensor.begin_round(round)
-    expect sensor.outbox.unpassed(1)[0].number == if round < 55 { 1 } else { 0 }
-  }
-}
-
-test "only a fixed collector takes up the job again, whether it's flat or has attached elsewhere" {
-  policy = each(Policy.all)
-  var sensor = new_collector(2110, policy)
-  _ = sensor.hear(whisper(1, 5000, :attached(0), :report(0, readings_of(1, 100))))
-  expect sensor.review() == :running_low and sensor.conclude() is not none
-  _ = sensor.hear(whisper(1, 5000, :collecting, :beacon([], [])))
-  _ = sensor.report()
-  if each(false, true) { sensor.go_flat_in(2) }
-
-  sensor.change_battery()
-  expect (sensor.role, sensor.collector)
-    == if policy is :fixed { (:collecting, none) } else { (:member, 1) }
-}
-
-// Returns a collector whose spares have this size, with three of a member's readings.
-fn collector_with_spares(spare: SpareCharge, policy: Policy) -> Sensor {
-  var sensor = new_collector(10_000, policy, season: season_with(spare_charge: spare))
-  _ = sensor.hear(whisper(1, 5000, :attached(0), :report(0, readings_of(1, 3))))
-  sensor
-}
-
-test "a collector can take a spare that just covers its reserve, and can then still leave the job" {
-  (policy, reserve) = each((Policy.taking_turns, 4 * 19 + 1150), (Policy.fixed, 1150))
-  expect not collector_with_spares(reserve - 1, policy).can_take_spare()
-
-  var sensor = collector_with_spares(reserve, policy)
-  expect sensor.can_take_spare()
-  sensor.change_battery()
-  sensor.begin_round(2)
-  expect sensor.review() == :running_low
-  for _ in 0..policy.offers { expect sensor.offer()?.body == :offer(1, readings_of(1, 3)) }
-  expect sensor.conclude() == Upload { readings: readings_of(1, 3), has_no_successor: true }
-  expect sensor.battery.remaining == 0
-}
-
-test "a former fixed collector takes any spare, but the job only if it could report no successor" {
-  (spare, role) = each((1, Role.member), (999, Role.member), (1000, Role.collecting))
-  var sensor = collector_with_spares(spare, :fixed)
-  _ = sensor.hear(whisper(1, 5000, :attached(0), :report(0, readings_of(1, 200))))
-  expect sensor.review() == :running_low and sensor.conclude() is not none
-  if each(false, true) { sensor.go_flat_in(2) }
-
-  expect sensor.can_take_spare()
-  sensor.change_battery()
-  expect sensor.role == role and sensor.battery.remaining == spare
-}
-
-// Returns a sensor that has been alone for 40 rounds, and has this much charge left.
-fn long_unheard(charge: Energy, season: Season?) -> Sensor {
-  var sensor = new_sensor(40 + charge, season: season)
-  for round in 1..=40 { sensor.begin_round(round) }
-  sensor
-}
-
-test "in a season, a member reports its oldest 16 readings, and halves that if it can't pay" {
-  in_season = some(season_with())
-  (season, charge, count) =
-    each((in_season, 1000, 16), (in_season, 42, 16), (in_season, 41, 8), (none, 90, 40))
-  var sensor = long_unheard(prices.listen + charge, season)
-  _ = sensor.hear(whisper(1, 5000, :collecting, :beacon([], [])))
-  expect sensor.report()?.body == :report(1, readings_of(0, count))
-}
-
-test "in a season, a collector adds 16 of its own readings to its backlog in a round" {
-  (season, sizes) = each((some(season_with()), [16, 32, 40]), (none, [40, 40, 40]))
-  var sensor = long_unheard(10_000, season)
-  expect sensor.stand() is not none
-  for size in sizes {
-    _ = sensor.report()
-    expect sensor.backlog.keys() == readings_of(0, size)
-  }
-}
-
-test "in a season, a successor still takes a whole backlog, even of its own readings" {
-  var sensor = long_unheard(10_000, season_with())
-  expect sensor.hear(whisper(1, 500, :resigning, :offer(0, readings_of(0, 40)))) is not none
-  expect sensor.backlog.size == 40
-}
-
-type Owner = Int where 1 <= it <= 2
-type Few = Int where 0 <= it <= 3
-
-// Something that befalls a collector. Readings are given by their first number and their count.
-type Episode =
-  | report(Owner, Few, Few)
-  | offer(Owner, Few, Few)
-  | answer(Owner, Few)  // The house's receipt covers this many more than its last.
-  | leave
-  | new_battery
 
 test "in a season, a collector takes from a report just what it has no receipt from the house for" (
   episodes: List<Episode>,
@@ -510,6 +287,50 @@ test "a receipt that's repeated goes ahead of those from that round's upload" {
     == :beacon([Held { sensor: 1, below: 3 }], [2, 3].map(below => Receipt { sensor: 1, below }))
 }
 
+// Standing
+
+test "a sensor is fit with its reserve and the price of a round with an upload, and no less" {
+  // The hello and the reading are paid for before it says whether it's fit.
+  (policy, reserve) = each((Policy.taking_turns, 4 * 13 + 1000), (Policy.fixed, 1000))
+  shortfall = each(0, 1)
+  charge = 11 + reserve + 1011 - shortfall
+  var sensor = new_sensor(charge, policy)
+  sensor.begin_round(1)
+  expect sensor.report()?.from
+    == Status { id: 0, charge, standing: :searching, is_fit: shortfall == 0 }
+}
+
+test "when its collector falls silent, a member stands only if sensors take turns" {
+  policy = each(Policy.all)
+  var sensor = new_sensor(10_000, policy)
+  sensor.begin_round(1)
+  _ = sensor.hear(whisper(1, 5000, :collecting, :beacon([], [])))
+  for round in 2..=6 {
+    sensor.begin_round(round)
+    _ = sensor.report()
+    expect (sensor.stand() is not none) == (round == 6 and policy is :taking_turns)
+  }
+}
+
+test "a member that missed the handover hears the successor's beacon, and doesn't stand" {
+  var sensor = new_sensor(10_000)
+  sensor.begin_round(1)
+  _ = sensor.hear(whisper(1, 5000, :resigning, :offer(2, [])))
+  sensor.begin_round(2)
+  expect sensor.report()?.body == :hello
+  _ = sensor.hear(whisper(2, 6000, :collecting, :beacon([], [])))
+  expect sensor.stand() is none
+}
+
+test "a member whose collector turns out to have left waits for the next round to stand" {
+  var sensor = new_sensor(10_000)
+  _ = sensor.hear(whisper(1, 5000, :collecting, :beacon([], [])))
+  _ = sensor.report()
+  _ = sensor.hear(whisper(1, 5000, :searching, :hello))
+  expect sensor.stand() is none
+  expect sensor.report()?.body == :hello and sensor.stand() is not none
+}
+
 // Three richer neighbors say in each round whether they're searching. None is ever a collector.
 test "a sensor stands as soon as it has waited out each neighbor that's searching" (
   rounds: List<[Bool; 3]>,
@@ -538,14 +359,7 @@ test "a sensor stands as soon as it has waited out each neighbor that's searchin
   }
 }
 
-// Reports to neighbor 1, which turns out to have left the job.
-fn Sensor.misdirect(edit self, reports: Int) {
-  for _ in 0..reports {
-    _ = @hear(whisper(1, 2_000_000, :collecting, :beacon([], [])))
-    _ = @report()
-    _ = @hear(whisper(1, 2_000_000, :attached(9), :report(9, [])))
-  }
-}
+// Becoming wary
 
 test "after 16 misdirected reports in a row, a sensor that stands always stays for the next round" {
   (before, acknowledged, after, stays) =
@@ -568,18 +382,36 @@ test "after 16 misdirected reports in a row, a sensor that stands always stays f
   }
 }
 
-test "readings that a successor already has don't count twice against an offer" {
-  var sensor = new_sensor(10_000)
-  for _ in 0..2 {
-    expect sensor.hear(whisper(1, 500, :resigning, :offer(0, readings_of(2, 60)))) is not none
+test "after 16 rounds of being put off by a collector, a sensor stands all the same, and stays" {
+  (attaches_in, stands_in) = each((0, 17), (10, 27))
+  var sensor = new_sensor(1_000_000)
+  for round in 1..=stands_in {
+    expect sensor.role is :member
+    sensor.begin_round(round)
+    _ = sensor.hear(whisper(1, 2_000_000, :resigning, :offer(9, [])))
+    _ = sensor.report()
+    _ = sensor.hear(whisper(1, 2_000_000, :collecting, :beacon([], [])))
+    if round == attaches_in { _ = sensor.report() }
+    _ = sensor.stand()
   }
 
-  expect sensor.hear(whisper(1, 500, :resigning, :offer(0, readings_of(3, 60)))) is none
-  expect sensor.backlog.keys() == readings_of(2, 60)
+  expect sensor.role is :collecting and sensor.review() is none
 }
 
-// What a richer neighbor does in a round. Only in the first case is it a collector at the start.
-type Letdown = resigns_in_vain | stands_and_resigns | attaches_elsewhere
+test "a sensor is put off only in the rounds in which it's fit to stand" {
+  var sensor = new_sensor(2000, season: season_with(spare_charge: 1_000_000))
+  for round in 1..=20 + 17 {
+    expect sensor.role is :member
+    if round == 21 { sensor.change_battery() }
+    sensor.begin_round(round)
+    _ = sensor.hear(whisper(1, 2_000_000, :resigning, :offer(9, [])))
+    expect sensor.report()?.from.is_fit == (round > 20)
+    _ = sensor.hear(whisper(1, 2_000_000, :collecting, :beacon([], [])))
+    _ = sensor.stand()
+  }
+
+  expect sensor.role is :collecting
+}
 
 // Whenever the sensor resigns, neighbor 2 takes the job, and keeps it for one round.
 test "however a neighbor lets it down, a fit sensor's readings come to be collected" (
@@ -616,35 +448,4 @@ test "however a neighbor lets it down, a fit sensor's readings come to be collec
   }
 
   expect last_collected >= 290
-}
-
-test "after 16 rounds of being put off by a collector, a sensor stands all the same, and stays" {
-  (attaches_in, stands_in) = each((0, 17), (10, 27))
-  var sensor = new_sensor(1_000_000)
-  for round in 1..=stands_in {
-    expect sensor.role is :member
-    sensor.begin_round(round)
-    _ = sensor.hear(whisper(1, 2_000_000, :resigning, :offer(9, [])))
-    _ = sensor.report()
-    _ = sensor.hear(whisper(1, 2_000_000, :collecting, :beacon([], [])))
-    if round == attaches_in { _ = sensor.report() }
-    _ = sensor.stand()
-  }
-
-  expect sensor.role is :collecting and sensor.review() is none
-}
-
-test "a sensor is put off only in the rounds in which it's fit to stand" {
-  var sensor = new_sensor(2000, season: season_with(spare_charge: 1_000_000))
-  for round in 1..=20 + 17 {
-    expect sensor.role is :member
-    if round == 21 { sensor.change_battery() }
-    sensor.begin_round(round)
-    _ = sensor.hear(whisper(1, 2_000_000, :resigning, :offer(9, [])))
-    expect sensor.report()?.from.is_fit == (round > 20)
-    _ = sensor.hear(whisper(1, 2_000_000, :collecting, :beacon([], [])))
-    _ = sensor.stand()
-  }
-
-  expect sensor.role is :collecting
 }
