@@ -78,27 +78,26 @@ pub fn Candidacy.decide(edit self, me: Status, neighbors: [Status]) -> Bool {
 }
 
 // Call this for each whisper that the sensor hears, with the collector that it's attached to.
+// Nearly every whisper changes nothing, so each test begins with the part that's cheapest to rule
+// out.
 pub fn Candidacy.hear(edit self, whisper: Whisper, me: SensorId, collector: SensorId?) {
   speaker = whisper.from
-
-  // Nearly every whisper is heard by a sensor with no waits, so that's tested first.
   if not @waited_for.is_empty()
       and speaker.standing is not :searching
       and @waited_for.has(speaker.id) {
     @waited_out.add(speaker.id)
   }
 
-  match whisper.body {
-    // Its collector had left the job, which it may have missed if both resigned in the same round.
-    :hello | :report(_, _) => if collector == speaker.id {
-      @misdirected_reports += 1
-      if @misdirected_reports >= misses_before_wary { @is_wary = true }
-    }
-    :beacon(all_held, _) => if @misdirected_reports > 0
-        and all_held.any(held => held.sensor == me) {
-      @misdirected_reports = 0
-    }
-    :offer(_, _) | :accept(_) => {}
+  // Its collector has left the job, which it may have missed if both resigned in the same round.
+  if collector == speaker.id and whisper.body is :hello | :report(_, _) {
+    @misdirected_reports += 1
+    if @misdirected_reports >= misses_before_wary { @is_wary = true }
+  }
+
+  if @misdirected_reports > 0
+      and whisper.body is :beacon(all_held, _)
+      and all_held.any(held => held.sensor == me) {
+    @misdirected_reports = 0
   }
 }
 

@@ -47,6 +47,15 @@ pub fn Neighbors.statuses(self) -> List<Status> {
   @latest.map((_, heard) => heard.status)
 }
 
+// Returns the collector to report to. A sensor may know of none for millions of rounds, and then
+// this makes no list.
+pub fn Neighbors.best_collector(self) -> SensorId? {
+  claim result == choose_collector(@statuses())?.id
+
+  if @latest.all((_, heard) => heard.status.standing is not :collecting) { return none }
+  choose_collector(@statuses())?.id
+}
+
 // More charge wins, and a tie goes to the sensor that's listed first.
 pub fn outranks(a: Status, b: Status) -> Bool {
   a.charge > b.charge or (a.charge == b.charge and a.id < b.id)

@@ -186,7 +186,7 @@ pub fn Sensor.report(edit self) -> Whisper? {
   }
 
   if @role is not :member { return none }
-  @collector = choose_collector(@neighbors.statuses())?.id
+  @collector = @neighbors.best_collector()
   collector = @collector else return @say(:hello)
   @candidacy.settle()
 
