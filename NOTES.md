@@ -29,21 +29,16 @@ These add to what SPEC.md and README.md say.
   pay. A lost upload is tried again when the next is due.
 - **Richer.** Charges are compared as they stood at the start of the round. A tie goes to the sensor
   listed first.
-- **Fitness.** A sensor is fit to collect if it has the reserve for a handover, and enough besides for a
-  round with an upload. A collector that's no longer fit is running low.
 - **The reserve.** A collector skips any job, even taking a reading, that would touch its reserve. It
   acknowledges only as much of a report as its reserve can cover.
-- **Standing.** A fit sensor that's searching stands unless it knows of a collector, or is waiting.
-  - If it could stand but for them, it waits for all its richer, fit, searching neighbors. Once it hears
-    one that it has waited for say that it isn't searching, it doesn't wait for that one again. Attaching
-    or becoming a collector wipes out its waits.
+- **Standing.** A searching sensor that could stand but for its richer, fit, searching neighbors waits for
+  them all. Once it hears one that it has waited for say that it isn't searching, it doesn't wait for
+  that one again. Attaching or becoming a collector wipes out its waits.
   - It becomes wary, for good, in either of two ways. One is 16 reports with no acknowledgment between
     them, after each of which it hears its collector report or say hello, as a member. The other is 16
     rounds, since it last attached or became a collector, in which it's fit and searching but knows of a
     collector, and so doesn't stand.
-  - A wary sensor takes no notice of collectors as it decides, but still waits for its neighbors. When it
-    stands, it keeps the job into the next round unless it's running low, and so collects its own
-    readings.
+  - A wary sensor still waits for its neighbors, and doesn't stay for the next round if it's running low.
   - With fixed collectors, only a sensor that has never collected or attached may stand, and nobody waits
     for one that may not. When sensors take turns, any may, even after a report of no successor.
   - Nobody stands for a neighbor's sake. So a sensor that's too weak to collect, and hears only members,

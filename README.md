@@ -1,42 +1,84 @@
 # Taking Turns on Uplink
 
-Simulates greenhouse sensors that take turns at the costly job of uploading to the house, and
-compares their battery life with keeping the same collectors throughout. Messages get lost, and
-sensors break and go flat.
+This program tells a gardener whether battery sensors would last longer if they shared their costliest
+job. A sensor can whisper cheaply to its neighbors, but reaching the house takes much more power, so a
+few act as collectors and upload everyone's readings. The program simulates a greenhouse twice, once
+with the sensors taking turns as collectors and once with the same collectors throughout, and reports
+the two runs side by side. In both, messages get lost, and sensors break and go flat.
+
+## Running it
+Build the program, and run it on the sample greenhouse of twelve sensors.
 
     stet build -o tmp/uplink
     tmp/uplink greenhouses/glasshouse.json
-    tmp/uplink greenhouses/glasshouse.json --seed 7 --rounds 200 --trace
 
-The first run's report begins like this, and goes on to readings, handovers, energy and each sensor.
+Each run lasts until every sensor has stopped. The report begins like this.
 
     Life, in rounds             taking turns  fixed collectors  ratio
       first battery flat               2,191               475   4.61
       half the batteries flat          2,439            28,189   0.09
       all sensors heard until          2,110               404   5.22
 
-With fixed collectors most batteries last longer, but only because nobody is left to upload for them.
+It measures life both by when batteries went flat and by how long the house kept hearing the sensors.
+Here the house hears them all for five times as long if they take turns. With fixed collectors most
+batteries last longer, but only because nobody is left to upload for them. The report goes on to
+readings, handovers, energy and each sensor.
 
 `--seed` chooses which messages are lost, `--rounds` stops early, and `--trace` first lists every
-election, attachment, taking of the job, handover, death and change of battery. The exit code is 2 for
-bad input and 3 for lost output.
+election, attachment, taking of the job, handover, death and change of battery.
 
-Outside a season, a run lasts until every sensor has stopped. The sample with 1,000 times the charge,
-about a coin cell each, takes about 35 s and 1 MB, and the time grows with the charge. A thousand
-sensors like the sample's take about 16 s and 30 MB. A sensor with no collector takes no more memory
-as it waits, but a collector's backlog does until an upload is answered: with every upload lost, those
-coin cells take about 70 MB.
-
-Rare uploads cost little more time. [Three coin cells](test/data/daily.json) with `upload_every` 86,400
-take about 11 s and 55 MB, against 8 s at 1,440. But the time grows with each reading that's sent, and
-only its price holds that down. So a run may be very slow if every upload is lost and readings cost
-nothing to send. It may also be slow if uploads are rare and `whisper_per_item` is 0, since a huge
-backlog can then change hands every few rounds.
+    tmp/uplink greenhouses/glasshouse.json --seed 7 --rounds 200 --trace
 
 If a run is stopped while the house could still hear more, its "heard until" summary is a dash. The
-table of each sensor still gives the figure so far.
+table of each sensor still gives the figure so far. The exit code is 2 for bad input and 3 for lost
+output.
 
-## A season
+## Describing a greenhouse
+Copy [the sample](greenhouses/glasshouse.json), and change these fields. Lengths are in meters, to two
+places and within 10 km of the origin. Energy is in whole microjoules, up to 10^12 for a charge and 10^9
+for a cost.
+
+| Field | Meaning |
+|-|-|
+| `house` | Its `x` and `y`. |
+| `sensors` | Each one's `name`, `x`, `y`, `charge` and, if it's to break, `breaks_in_round`. |
+| `radio.whisper_range` | How far a whisper carries, up to 30 km. |
+| `radio.whisper_loss_percent` | The chance that each listener misses a whisper. 0 by default. |
+| `radio.upload_loss_percent` | The chance of losing an upload, and again its answer. 0 by default. |
+| `costs.sense` | Living for a round and taking a reading. At least 1. |
+| `costs.whisper`, `whisper_per_item` | A whisper, and each reading, acknowledgment or receipt in it. |
+| `costs.listen` | Hearing a whisper, whoever it's meant for. |
+| `costs.upload`, `upload_per_reading` | An upload with its answer, and each reading in it. |
+| `costs.upload_per_square_meter` | Added to an upload, times the squared distance to the house. Up to 10^6. |
+| `upload_every` | The rounds between uploads, up to 10^6. 4 by default. |
+| `margin_percent` | How far a collector's charge may fall behind a neighbor's, from 1 to 100. 10 by default. |
+
+## What happens in a round
+A sensor that isn't a collector is a member, and one that has no collector and may become one is
+searching. A collector's backlog is the readings that it holds for the house, and its reserve is the
+charge that it keeps back to pay for leaving the job. A sensor is fit to collect if it has that reserve,
+and enough besides for a round with an upload. A collector that's no longer fit is running low.
+
+Each sensor follows [the same rules](src/sensor.stet), and knows only what it has overheard.
+1. It takes a reading, and whispers its new readings to the richest collector in range, which is the one
+   with the most charge.
+2. When an upload is due, collectors send their backlogs, and the house answers with receipts.
+3. Each collector whispers a beacon, which acknowledges reports and passes the receipts on. Those for
+   a backlog that was handed over go back the way that it came.
+4. A fit sensor that's searching [stands](src/candidacy.stet), which is to make itself a collector. It
+   holds back if it has heard of a collector, or if a richer neighbor is searching too and is fit. It
+   waits for each such neighbor only once in a search. A sensor that collectors have failed 16 times
+   becomes wary. From then on it stands even if it has heard of one, and stays for the next round, so
+   that its own readings are collected.
+5. A collector resigns if it's running low, if it's behind a neighbor by more than the margin, or if
+   it has no members and a richer collector is in range. It offers the job and its backlog twice to
+   the best successor, and twice to the next best. If nobody accepts, it stays on or, if it's running
+   low, tells the house that it has no successor.
+
+With fixed collectors, only the first election counts, and a collector keeps the job until it's running
+low. [NOTES.md](NOTES.md) has the finer points of these rules.
+
+## Planning a season
 To find how often to visit and how many batteries to buy, add `--visit-every` to `--rounds`. Both runs
 then last exactly that many rounds, even if every sensor stops.
 
@@ -65,13 +107,7 @@ which no new reading of a sensor's reaches the house. The report also gives the 
 away and that came in new batteries, and each sensor's changes and longest silence.
 
 A collector in a season also remembers the house's receipts. If a member sends readings that one covers,
-the collector repeats the receipt, and doesn't spend its battery on them again. But a battery that's too
-small to carry a round of everyone's reports may still leave members unheard, however often it's
-changed. With `--spare-charge 35000`, five of the sample's sensors are never heard again after their
-fixed collector's first battery.
-
-A season's time grows with its rounds: a million of the sample's take about 5 s and 2 MB. A sensor
-whose readings are waiting takes a few more bytes for each time that it was flat.
+the collector repeats the receipt, and doesn't spend its battery on them again.
 
 ### Spares of another size
 A new battery has the file's charge for its sensor, unless `--spare-charge` gives one size for them all,
@@ -91,7 +127,7 @@ for each battery changed.
 A collector must always be able to pay for leaving the job. So while a spare holds less than that
 reserve, a visit leaves the collector its old battery, and a fixed collector that had left the job gets
 the spare but stays a member. In the sample the reserve is 11,000 to 19,000 microjoules, and about 100
-more for each unsent reading. The trace tells of each such case:
+more for each unsent reading. The trace tells of each such case, in lines like these.
 
       round 5: mint keeps its battery, as a spare is too small
       round 15: mint stays a member, as a spare is too small
@@ -99,41 +135,35 @@ more for each unsent reading. The trace tells of each such case:
 The report counts both kinds in a row "spares too small", which is left out if it's 0 in both runs. With
 `--spare-charge 10000` it's 2 and 22, so the 108 and 22 batteries changed didn't do the job.
 
-## The greenhouse file
-Copy [the sample](greenhouses/glasshouse.json). Lengths are in meters, to two places and within 10 km
-of the origin. Energy is in whole microjoules, up to 10^12 for a charge and 10^9 for a cost.
+## Limits
+### Time and memory
+Outside a season, the time grows with the charge. The sample with 1,000 times the charge, about a coin
+cell each, takes about 35 s and 1 MB. A thousand sensors like the sample's take about 16 s and 30 MB. A
+sensor with no collector takes no more memory as it waits, but a collector's backlog does until an upload
+is answered. With every upload lost, those coin cells take about 70 MB.
 
-| Field | Meaning |
-|-|-|
-| `house` | Its `x` and `y`. |
-| `sensors` | Each one's `name`, `x`, `y`, `charge` and, if it's to break, `breaks_in_round`. |
-| `radio.whisper_range` | How far a whisper carries, up to 30 km. |
-| `radio.whisper_loss_percent` | The chance that each listener misses a whisper. 0 by default. |
-| `radio.upload_loss_percent` | The chance of losing an upload, and again its answer. 0 by default. |
-| `costs.sense` | Living for a round and taking a reading. At least 1. |
-| `costs.whisper`, `whisper_per_item` | A whisper, and each reading, acknowledgment or receipt in it. |
-| `costs.listen` | Hearing a whisper, whoever it's meant for. |
-| `costs.upload`, `upload_per_reading` | An upload with its answer, and each reading in it. |
-| `costs.upload_per_square_meter` | Added to an upload, times the squared distance to the house. Up to 10^6. |
-| `upload_every` | The rounds between uploads, up to 10^6. 4 by default. |
-| `margin_percent` | How far a collector's charge may fall behind a neighbor's, from 1 to 100. 10 by default. |
+A season's time grows with its rounds, and a million of the sample's take about 5 s and 2 MB. A sensor
+whose readings are waiting takes a few more bytes for each time that it was flat.
 
-## A round
-Each sensor follows [the same rules](src/sensor.stet), and knows only what it has overheard.
-1. It takes a reading, and whispers its new readings to the richest collector in range.
-2. When an upload is due, collectors send their backlogs, and the house answers with receipts.
-3. Each collector whispers a beacon, which acknowledges reports and passes the receipts on. Those for
-   a backlog that was handed over go back the way that it came.
-4. A sensor with no collector becomes one, unless a richer neighbor is searching too and could serve.
-   It waits for each such neighbor only once in a search.
-5. A collector resigns if it's running low, if it's behind a neighbor by more than the margin, or if
-   it has no members and a richer collector is in range. It offers the job and its backlog twice to
-   the best successor, and twice to the next best. If nobody accepts, it stays on or, if it's running
-   low, tells the house that it has no successor.
+Rare uploads cost little more time. [Three coin cells](test/data/daily.json) with `upload_every` 86,400
+take about 11 s and 55 MB, against 8 s at 1,440. But the time grows with each reading that's sent, and
+only its price holds that down. So a run may be very slow if every upload is lost and readings cost
+nothing to send. It may also be slow if uploads are rare and `whisper_per_item` is 0, since a huge
+backlog can then change hands every few rounds.
+
+### Sensors that go unheard
+In a season, a battery that's too small to carry a round of everyone's reports may leave members
+unheard, however often it's changed. With `--spare-charge 35000`, five of the sample's sensors are never
+heard again after their fixed collector's first battery.
+
+In the few layouts where a sensor has to become wary, it can first go unheard for about 100 rounds.
 
 ## What's proved
-The numbers are those of the rules in [NOTES.md](NOTES.md). These hold for the whole network, for
-any greenhouse and seed, in a season or not, whatever is lost and whoever dies.
+The compiler proves the claims in this section for every input. The numbers are those of the rules in
+[NOTES.md](NOTES.md).
+
+These hold for the whole network, for any greenhouse and seed, in a season or not, whatever is lost and
+whoever dies.
 - **Energy (1).** What a sensor has spent, has left and has had thrown away adds up to the charge that
   the greenhouse gave it, and a spare's charge for each new battery. Its charge rises only when a visit
   changes its battery.
@@ -181,7 +211,9 @@ These hold for one sensor, whatever messages it's given.
 - **Receipts in a season (11).** It remembers each receipt that the house gives it, through changes of
   job and battery, and takes no reading from a report that one of them covers. Taking the rest, and
   repeating the receipt, are only tested.
-- A sensor that says it's searching becomes a collector if it's fit and knows of nobody to wait for.
+- A sensor that says it's searching becomes a collector if the rule for standing says so, and no sensor
+  stands otherwise. Of two fit ones that begin to search and hear only each other, just one stands, and
+  it isn't the poorer. The rest of that rule is only tested.
 - A collector that's unfit starts to resign at its next review. A member attaches to the richest
   collector that it knows of.
 - Each reading, whisper, listen and upload is charged exactly its price, by the sensor's own prices.
@@ -196,26 +228,27 @@ The proofs say what can't go wrong in a round. They don't say that a round gets 
 every sensor ever finds a collector.
 
 ## What's only tested
-- That every sensor gets its slots, elections cover every sensor, readings get through, receipts
-  come back, overdue readings are passed again, and an offer that can be afforded is accepted.
-- That the house keeps hearing every fit sensor when they take turns and nothing is lost (12). The tests
-  draw rows with slopes of charge, and variants of two layouts where a sensor has to become wary, as
-  NOTES.md defines that. In those, a sensor can first go unheard for about 100 rounds.
-- That each new battery brings news of every sensor, in small seasons with no losses.
-- That the later offers go to the next best, when a fit collector chooses to resign, and which
-  neighbors a searching sensor waits for.
-- That messages are lost at the given rates, and separately for each listener. Who is in range, and
-  when a sensor breaks.
-- That the same greenhouse and seed give both policies the same prices and breakdowns, and that each
-  column of the report is its own policy's run.
-- The report's figures, which are compared with a plain account of generated runs, and the trace.
-- That a season's sensors are given its rules and send their oldest readings first, that a flat one
-  breaks on time, and the counts of missed readings and silences.
-- That a reading keeps its round on the way to the house, and that a sensor with no collector takes no
-  more memory. [slow/coin_cells.py](slow/coin_cells.py), which is run by hand, measures a whole run.
-- That rare uploads don't slow a run down. [slow/rare_uploads.py](slow/rare_uploads.py), which is run by
+Tests check the following, on examples and on generated greenhouses. Run them with
+`stet test --thorough --scripts`, and the proofs with `stet prove --thorough`.
+- Every sensor gets its slots, elections cover every sensor, readings get through, receipts come back,
+  overdue readings are passed again, and an offer that can be afforded is accepted.
+- The house keeps hearing every fit sensor when they take turns and nothing is lost (12). The tests draw
+  rows with slopes of charge, and variants of two layouts where a sensor has to become wary.
+- A searching sensor waits for the right neighbors, and becomes wary at the right time.
+- Each new battery brings news of every sensor, in small seasons with no losses.
+- A fit collector resigns when it should, and its later offers go to the next best successor.
+- Messages are lost at the given rates, and separately for each listener. Just the sensors in range hear
+  a whisper, and a sensor breaks in its round.
+- The same greenhouse and seed give both policies the same prices and breakdowns, and each column of the
+  report is its own policy's run.
+- The report's figures agree with a plain account of generated runs, and the trace tells each event.
+- A season's sensors are given its rules and send their oldest readings first, a flat one breaks on time,
+  and missed readings and silences are counted rightly.
+- A reading keeps its round on the way to the house, and a sensor with no collector takes no more memory.
+  [slow/coin_cells.py](slow/coin_cells.py), which is run by hand, measures a whole run.
+- Rare uploads don't slow a run down much. [slow/rare_uploads.py](slow/rare_uploads.py), which is run by
   hand, times a whole run.
-- Reading the file, working out each sensor's prices from it, and the exit codes.
+- The file is read rightly, each sensor's prices follow from it, and the exit codes are as given above.
 
 ## What's checked at run time
 The ranges of the file's numbers are checked as it's read. Overflow, indexes, and that no handover
